@@ -1,6 +1,6 @@
 // Run and tumble. This module knows nothing of places or of the pool, so it has no goal to aim at,
 // and no other module can write a Pilot's heading.
-import random
+import ./luck { Luck }
 import ./temperature { Discomfort }
 
 // The chances, out of 256, that a swimmer tumbles in one tick.
@@ -13,8 +13,8 @@ pub type Heading = u8
 // One tick's luck. It's thrown before the swimmer senses anything.
 pub data Dice { roll: u8, heading: Heading }
 
-pub fn Dice.throw(edit rng: random.Rng) -> Dice {
-  bits = rng.next()
+pub fn Dice.throw(edit luck: Luck) -> Dice {
+  bits = luck.bits()
   Dice { roll: u8.wrap(bits), heading: u8.wrap(bits >> 8) }
 }
 

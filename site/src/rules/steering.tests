@@ -1,7 +1,7 @@
 fn count_tumbles(change: Int) -> Int {
-  var rng = random.new(1), pilot = Pilot(0, 1_000_000), count = 0
+  var luck = Luck(1), pilot = Pilot(0, 1_000_000), count = 0
   for tick in 1..=25_600 {
-    if pilot.steer(1_000_000 + change * tick, Dice.throw(edit rng)) { count += 1 }
+    if pilot.steer(1_000_000 + change * tick, Dice.throw(edit luck)) { count += 1 }
   }
 
   count
@@ -16,9 +16,9 @@ test "no change counts as no improvement" { expect count_tumbles(0) == count_tum
 
 test "new headings are spread evenly, whether things are improving or not" {
   change = each(-1, 1)
-  var rng = random.new(2), pilot = Pilot(0, 1_000_000), eighths = [0; 8]
+  var luck = Luck(2), pilot = Pilot(0, 1_000_000), eighths = [0; 8]
   for tick in 1..=200_000 {
-    if pilot.steer(1_000_000 + change * tick, Dice.throw(edit rng)) {
+    if pilot.steer(1_000_000 + change * tick, Dice.throw(edit luck)) {
       eighths[pilot.heading / 32] += 1
     }
   }
