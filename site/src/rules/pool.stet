@@ -1,0 +1,82 @@
+// The pool without its life: a basin, the vents and trickles in it, and the heat that they give it.
+import ./basin { Basin }
+import ./heat { Heat, Influence }
+import ./map { Place }
+import ./temperature
+
+pub const most_sources = 16
+pub const smallest_source = 2.0
+pub const largest_source = 9.0
+
+pub type Kind = vent | trickle
+pub data Source { kind: Kind, at: Place, radius: F64 = smallest_source }
+
+// `influences` follows from the basin and the sources. Changing either empties it, and the next
+// step works it out again.
+pub type Pool {
+  pub readonly basin: Basin = Basin(),
+  pub readonly heat: Heat = Heat(),
+  pub readonly sources: List<Source> = [],
+  influences: List<Influence> = [],
+}
+
+pub fn Pool.new() -> Pool { Pool {} }
+
+pub fn Pool.step(edit self) {
+  if @influences.is_empty() {
+    @influences = List.filled_by(map.tile_count, tile => @influence_on(tile))
+  }
+
+  for _ in 0..2 { @heat.spread(@influences) }
+}
+
+// Rock draws heat away much faster than the air does, so the rings take the shape of the shore.
+fn Pool.influence_on(self, tile: Size) -> Influence {
+  at = map.center_of(tile)
+  rockiness = (-@basin.depths[tile] / 3.0).clamp(0.0, 1.0)
+  var pull = 0.00005 + rockiness * rockiness * 0.08, weighted = pull * F64(temperature.ground)
+  for source in @sources {
+    nearness = max(1.0 - (at - source.at).length() / (source.radius + 2.0), 0.0)
+    strength = nearness * nearness * 2.0
+    pull += strength
+    weighted += strength
+      * F64(if source.kind == :vent { temperature.boiling } else { temperature.snowmelt })
+  }
+
+  Influence {
+    target: (weighted / pull).round().to_int_clamped(temperature.snowmelt, temperature.boiling),
+    pull: (pull * F64(heat.full_pull)).to_int_clamped(0, heat.full_pull),
+  }
+}
+
+pub fn Pool.dig(edit self, at: Place, radius: F64) {
+  @basin.dig(at, radius)
+  @influences.clear()
+}
+
+// Rock plugs any source that it covers.
+pub fn Pool.fill(edit self, at: Place, radius: F64) {
+  @basin.fill(at, radius)
+  @sources.retain(source => @basin.is_water(source.at))
+  @influences.clear()
+}
+
+// A source that opens on land washes out a hollow for itself. If there are too many, the oldest
+// dries up.
+pub fn Pool.open(edit self, source: Source) {
+  at = map.keep_inside(source.at, 6.0)
+  if not @basin.is_water(at) { @basin.dig(at, source.radius + 6.0) }
+  if @sources.size >= most_sources { _ = @sources.remove(0) }
+  @sources.push(Source { ..source, at })
+  @influences.clear()
+}
+
+// Closes the nearest source of this kind whose mouth is at this place, and returns it.
+pub fn Pool.close(edit self, kind: Kind, at: Place) -> Source? {
+  within_reach = @sources.filter(
+    source => source.kind == kind and (source.at - at).length() < 2.0 + source.radius * 0.4
+  )
+  nearest = try within_reach.min_by(source => (source.at - at).length())
+  @influences.clear()
+  @sources.remove(try @sources.find(nearest))
+}

@@ -1,0 +1,57 @@
+import ./map { place }
+import ./temperature { degree }
+
+const middle = place(64.0, 42.0)
+
+fn round_pool(kind: Kind) -> Pool {
+  var pool = Pool()
+  pool.dig(middle, 30.0)
+  pool.open(Source { kind, at: middle, radius: 6.0 })
+  pool
+}
+
+fn settle(edit pool: Pool) {
+  for _ in 0..300 { pool.step() }
+}
+
+test "the water cools steadily from a vent to the shore" {
+  var pool = round_pool(:vent)
+  settle(edit pool)
+  readings = List.filled_by(30, distance => pool.heat.at(middle + place(F64(distance), 0.0)))
+  expect readings[0] > 95 * degree and readings[29] < 36 * degree
+  expect readings == readings.sorted().reversed()
+}
+
+test "a trickle chills the water, which warms again once it's closed" {
+  var pool = round_pool(:trickle)
+  settle(edit pool)
+  expect pool.heat.at(middle) < 5 * degree
+  expect pool.close(:vent, middle) is none and pool.close(:trickle, place(80.0, 42.0)) is none
+  expect pool.close(:trickle, middle) is not none
+  for _ in 0..2 { settle(edit pool) }
+  expect pool.heat.at(middle) > 25 * degree
+}
+
+test "an island shelters the water behind it" {
+  var open = round_pool(:vent), sheltered = round_pool(:vent)
+  sheltered.fill(place(77.0, 42.0), 4.0)
+  settle(edit open)
+  settle(edit sheltered)
+  expect sheltered.heat.at(place(83.0, 42.0)) < open.heat.at(place(83.0, 42.0)) - 10 * degree
+}
+
+test "rock plugs the source that it covers, and no other" {
+  var pool = round_pool(:vent)
+  pool.open(Source { kind: :trickle, at: place(80.0, 42.0) })
+  pool.fill(middle, 4.0)
+  expect pool.sources.map(source => source.kind) == [:trickle]
+}
+
+test "sources are always in water and never too many, wherever they're opened" {
+  var pool = Pool()
+  for count in 1..=20 {
+    pool.open(Source { kind: :vent, at: place(F64(count * 13 - 60), F64(count * 7 - 30)) })
+    expect pool.sources.size == min(count, 16)
+    expect pool.sources.all(source => pool.basin.is_water(source.at))
+  }
+}
