@@ -1,0 +1,5 @@
+// What every shader needs to know about the picture that it's part of.
+import shading { Camera2d }
+
+// `pixel` is the width of one pixel, in tiles. `time` is the world's, in seconds.
+pub data Lens { camera: Camera2d, pixel: F32, time: F32 }
