@@ -26,10 +26,10 @@ fn color_of_tile(tab: BrowserTab, x: F64, y: F64) -> TestColor {
 }
 
 test "the hot water is blue, and the shore is pale" {
+  set_time_limit(180s)
   tab = open_spring()
   watch(tab, 100ms)
-  hot = color_of_tile(tab, 61.0, 41.0)
-  expect hot.b > 100 and hot.b > hot.r + 50
+  expect colors_along(tab, 60.0, 41.0, 9).count(hot => hot.b > 100 and hot.b > hot.r + 50) >= 5
   shore = color_of_tile(tab, 17.0, 41.0)
   expect shore.r > 120 and shore.r > shore.b
 }
@@ -38,4 +38,17 @@ test "a browser with no GPU is told so" {
   tab = open_tab("/")
   wait(100ms)
   expect tab.is_visible("This page needs a browser that has WebGPU.")
+}
+
+// The colors of a row of neighboring pixels, starting at a tile.
+fn colors_along(tab: BrowserTab, x: F64, y: F64, count: Size) -> List<TestColor> {
+  List.filled_by(count, index => color_of_tile(tab, x + F64(index) / 5.0, y))
+}
+
+test "swimmers speckle the dark water" {
+  set_time_limit(180s)
+  tab = open_spring()
+  watch(tab, 100ms)
+  row = colors_along(tab, 76.0, 50.0, 30)
+  expect row.count(color => color.r > 110) >= 2 and row.count(color => color.r < 50) >= 10
 }

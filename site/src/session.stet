@@ -29,7 +29,7 @@ task find_gpu {
 task play {
   run while @screen is some(canvas)
 
-  var world = World(:great)
+  var world = World(:great, u32(Random.below(1_000_000)))
   var last_frame = await Window.next_frame(), ticks_due = 0.0
   loop {
     now = await Window.next_frame()
@@ -49,11 +49,12 @@ task play {
 }
 
 fn draw(canvas: HTMLCanvasElement, world: World, part_of_tick: F64) {
-  graphics.resize_to_display(canvas)
+  graphics.resize_to_display(canvas, most_pixels: 2_600_000)
   camera = @viewport.camera()
   scene.draw(canvas, world, Lens {
     camera,
     pixel: camera.size.y / F32(max(canvas.height, 1)),
     time: F32((F64(world.ticks) + part_of_tick) / ticks_per_second),
+    part_of_tick: F32(part_of_tick),
   })
 }

@@ -7,6 +7,7 @@ import ../rules/world { World }
 import ./fields
 import ./land
 import ./lens { Lens }
+import ./microbes { Microbe }
 import ./patterns { clouds }
 import ./water
 
@@ -17,6 +18,7 @@ pub fn draw(canvas: HTMLCanvasElement, world: World, lens: Lens) {
   frame.render_to_screen(black, (edit pass) => {
     pass.camera = lens.camera
     pass.fill(pixel => ground_color(pixel.position_2d(), depths, heat, lens))
+    microbes.draw(edit pass, world.colony.cells.map(cell => Microbe(cell, lens)), lens)
     pass.fill_with_alpha(:alpha, pixel => {
       at = pixel.position_2d()
       degrees = fields.reading(heat, water.upwind(at, lens.time)).value

@@ -54,7 +54,7 @@ pub fn Pilot.forget(edit self, now: Discomfort) {
   @memory = now
 }
 
-spec fn tumbles(pilot: Pilot, now: Discomfort, dice: Dice) -> Bool {
+pub spec fn tumbles(pilot: Pilot, now: Discomfort, dice: Dice) -> Bool {
   var trial = pilot
   trial.steer(now, dice)
 }

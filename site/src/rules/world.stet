@@ -1,14 +1,28 @@
 // Everything that's simulated. It all lives on the CPU, so it outlasts the loss of a GPU.
+import ./colony { Colony }
 import ./pool { Pool }
+import ./species { Species }
 import ./springs { Spring }
 
 pub const ticks_per_second = 30
 
-pub type World { pub pool: Pool, pub readonly ticks: Size = 0 }
+// Most of them land on rock.
+const first_spores_of_each_species = 3000
 
-pub fn World.new(spring: Spring) -> World { World { pool: spring.pool() } }
+pub type World { pub pool: Pool, pub readonly colony: Colony, pub readonly ticks: Size = 0 }
+
+pub fn World.new(spring: Spring, seed: u32) -> World {
+  var world = World { pool: spring.pool(), colony: Colony(seed) }
+  for _ in 0..first_spores_of_each_species { world.drop_spores() }
+  world
+}
+
+fn World.drop_spores(edit self) {
+  for species in Species.all { @colony.drop_spore(species, @pool) }
+}
 
 pub fn World.step(edit self) {
   @ticks += 1
   @pool.step()
+  @colony.swim(@pool)
 }

@@ -1,0 +1,89 @@
+// Cells are specks from afar. Close up, each is a rod with flagella, which twist into one tail for
+// a run and fly apart in a tumble.
+import gpu
+import graphics { RenderPass }
+import math { tau }
+import shading { Rgba, Vec2, direction, sin, smoothstep, vec2, white }
+import ../rules/cell { Cell }
+import ../rules/species { Species }
+import ./lens { Lens }
+import ./palette { pigment }
+
+// `splay` is 1 at a tumble, and falls to 0 as the next run gets going.
+pub data Microbe {
+  x: F32,
+  y: F32,
+  angle: F32,
+  radius: F32,
+  splay: F32,
+  phase: F32,
+  species: Species,
+}
+
+pub fn Microbe.new(cell: Cell, lens: Lens, magnified: F32 = 1) -> Microbe {
+  at = cell.was_at.mix(cell.at, F64(lens.part_of_tick))
+  Microbe {
+    x: F32(at.x),
+    y: F32(at.y),
+    angle: F32(cell.pilot.heading) * tau / 256,
+    radius: (0.05 + min(lens.pixel, 0.12) * 0.5) * magnified,
+    splay: max(1 - F32(cell.run_ticks) / 5, 0),
+    phase: F32(cell.id % 64),
+    species: cell.species,
+  }
+}
+
+// The corners of the two triangles that make a quad.
+const corners = [vec2(0, 0), vec2(1, 0), vec2(0, 1), vec2(0, 1), vec2(1, 0), vec2(1, 1)]
+
+// This is one long list of triangles, since a software GPU takes seconds over the thousands of
+// instances that draw_quads would make.
+pub fn draw(edit pass: RenderPass, microbes: List<Microbe>, lens: Lens) {
+  sent = gpu.Buffer.of(microbes)
+  pass.draw(
+    :triangles,
+    microbes.size * 6,
+    1,
+    :premultiplied,
+    (vertex, _) => {
+      microbe = try sent.items().get(vertex / 6)
+      uv = corners[vertex % 6]
+      some((lens.camera.project(microbe.corner(uv)), Corner { uv, microbe }))
+    },
+    (_, corner, _) => corner.microbe.color_at(corner.uv, lens.pixel, lens.time),
+  )
+}
+
+data Corner { uv: Vec2, microbe: Microbe }
+
+// The quad reaches four radii ahead of the cell's middle, ten behind, and three to each side.
+fn in_radii(uv: Vec2) -> Vec2 { vec2(uv.x * 14 - 10, uv.y * 6 - 3) }
+
+fn Microbe.corner(self, uv: Vec2) -> Vec2 {
+  vec2(@x, @y) + in_radii(uv).rotate(direction(@angle)) * @radius
+}
+
+fn Microbe.color_at(self, uv: Vec2, pixel_size: F32, time: F32) -> Rgba {
+  at = in_radii(uv)
+  blur = min(pixel_size / @radius * 0.7, 1)
+  from_spine = vec2(max(at.x.abs() - 1.3, 0), at.y).length()
+  body = smoothstep(1 + blur, 1 - blur, from_spine)
+  color = pigment(@species).mix(white, 0.08 + smoothstep(0.9, 0, from_spine) * 0.4)
+
+  // A dark halo keeps a swimmer visible over a mat of its own color.
+  halo = shading.black.with_alpha(smoothstep(2.6, 0.8, from_spine) * 0.6)
+  halo.mix(color.opaque(), max(body, @flagella(at, blur, time)))
+}
+
+fn Microbe.flagella(self, at: Vec2, blur: F32, time: F32) -> F32 {
+  behind = -at.x - 2
+  var nearest: F32 = 9
+  for strand in -1..=1 {
+    fan = F32(strand) * (0.03 + @splay * 0.4)
+    wave = sin(behind * 1.7 - time * 24 + @phase + fan * 6) * min(behind * 0.2, 0.45)
+    nearest = min(nearest, (at.y - fan * behind - wave).abs())
+  }
+
+  smoothstep(0.1 + blur, 0, nearest) * smoothstep(-0.2, 0.2, behind)
+    * smoothstep(8 - @splay * 2.5, 1, behind) * (0.8 - blur * 0.5)
+}
