@@ -29,7 +29,7 @@ test "a trickle chills the water, which warms again once it's closed" {
   expect pool.close(:vent, middle) is none and pool.close(:trickle, place(80.0, 42.0)) is none
   expect pool.close(:trickle, middle) is not none
   for _ in 0..2 { settle(edit pool) }
-  expect pool.heat.at(middle) > 25 * degree
+  expect pool.heat.at(middle) > 21 * degree
 }
 
 test "an island shelters the water behind it" {

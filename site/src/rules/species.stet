@@ -1,4 +1,4 @@
-// The six kinds of microbe, which differ only in their color and their favorite temperature.
+// The seven kinds of microbe, which differ only in their color and their favorite temperature.
 import ./temperature { Discomfort, Temperature, degree }
 
 // A cell is comfortable within this many degrees of its favorite temperature.
@@ -10,7 +10,8 @@ pub table Species | label: Str | favorite: Int | color: u32 {
   lemon           | "Lemon"    | 60            | 0xf5e03a
   amber           | "Amber"    | 50            | 0xff9420
   coral           | "Coral"    | 40            | 0xf5413d
-  violet          | "Violet"   | 19            | 0xb673ff
+  violet          | "Violet"   | 30            | 0xb45cf0
+  frost           | "Frost"    | 12            | 0xffc4e4
 }
 
 pub fn Species.discomfort(self, water: Temperature) -> Discomfort {

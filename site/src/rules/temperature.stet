@@ -3,7 +3,7 @@
 pub const degree = 100_000
 
 pub const snowmelt = 4 * degree
-pub const ground = 26 * degree
+pub const ground = 22 * degree
 pub const boiling = 96 * degree
 
 pub type Temperature = Int where snowmelt <= it <= boiling
