@@ -1,0 +1,71 @@
+// The pool's floor, in plots that each hold one settled cell. The mat that a cell lays down
+// outlasts it, and leaves a pale crust that lasts longer still, so the floor remembers where the
+// rings have been.
+import ./map { Place }
+import ./species { Species }
+
+pub const plots_per_tile = 2
+pub const columns = map.width * plots_per_tile
+pub const rows = map.height * plots_per_tile
+
+// Each plot is tended once in this many ticks.
+const ticks_per_round = 8
+
+pub data Plot {
+  species: Species = :azure,
+  is_taken: Bool = false,
+  thickness: u8 = 0,
+  crust: u8 = 0,
+}
+
+pub type Mats { pub readonly plots: List<Plot> } where plots.size == columns * rows
+
+pub fn Mats.new() -> Mats { Mats { plots: List.filled(columns * rows, Plot {}) } }
+
+// It's never on the very edge, so it always has eight neighbors.
+pub fn plot_under(at: Place) -> Size {
+  column = (at.x * plots_per_tile).to_int_clamped(1, columns - 2)
+  row = (at.y * plots_per_tile).to_int_clamped(1, rows - 2)
+  row * columns + column
+}
+
+// Returns false if another cell has the plot.
+pub fn Mats.occupy(edit self, at: Place, species: Species) -> Bool {
+  edit plot = @plots[plot_under(at)]
+  if plot.is_taken { return false }
+  if plot.species != species { plot.thickness /= 2 }
+  (plot.species, plot.is_taken) = (species, true)
+  true
+}
+
+pub fn Mats.vacate(edit self, at: Place) { @plots[plot_under(at)].is_taken = false }
+
+// Whether most of the nine plots at this place are free.
+pub fn Mats.has_room(self, at: Place) -> Bool {
+  middle = plot_under(at)
+  var taken = 0
+  for down in -1..=1 {
+    for across in -1..=1 {
+      if @plots[middle + down * columns + across].is_taken { taken += 1 }
+    }
+  }
+
+  taken <= 4
+}
+
+pub fn Mats.step(edit self, tick: Size) {
+  is_weathering = tick / ticks_per_round % 4 == 0
+  for index in tick % ticks_per_round..@plots.size by ticks_per_round {
+    @plots[index].tend(is_weathering)
+  }
+}
+
+fn Plot.tend(edit self, is_weathering: Bool) {
+  if @is_taken {
+    @thickness += min(255 - @thickness, 20)
+    @crust += min(255 - @crust, 2)
+  } else {
+    @thickness -= min(@thickness, 3)
+    if is_weathering { @crust -= min(@crust, 1) }
+  }
+}
