@@ -2,6 +2,7 @@
 import math { tau }
 import ./basin { Basin }
 import ./map { Place, place }
+import ./mats { Mats }
 import ./species { Species }
 import ./steering { Dice, Heading, Pilot }
 import ./temperature { Temperature }
@@ -12,6 +13,16 @@ const strokes: List<Place> = List.filled_by(256, heading => {
   place(angle.cos(), angle.sin()) * 0.1
 })
 
+pub const spore_food = 13
+pub const food_to_divide = 24
+pub const most_food = 31
+
+pub type Food = Int where 0 <= it <= most_food
+
+// A buried cell is an old one that sinter has grown over. It keeps its plot until its food runs
+// out.
+pub type Stage = swimming | settled | buried
+
 // `run_ticks` counts the ticks since its last tumble.
 pub type Cell {
   pub readonly id: Size,
@@ -20,6 +31,9 @@ pub type Cell {
   pub readonly was_at: Place,
   pub readonly pilot: Pilot,
   pub readonly run_ticks: Size = 0,
+  pub readonly food: Food = spore_food,
+  pub readonly stage: Stage = :swimming,
+  pub readonly has_divided: Bool = false,
 }
 
 pub fn Cell.new(
@@ -51,4 +65,68 @@ pub fn Cell.swim(edit self, water: Temperature, dice: Dice, basin: Basin) {
   @run_ticks += 1
   ahead = @at + strokes[@pilot.heading]
   if basin.is_water(ahead) { @at = ahead }
+}
+
+// A comfortable swimmer settles if the plot under it is free, and a settled cell whose water has
+// turned bad soon lets go. `roll` is a random fraction.
+pub fn Cell.settle_or_leave(edit self, is_comfortable: Bool, roll: F64, edit mats: Mats) {
+  claim if old @stage == :swimming and @stage != :swimming { is_comfortable }
+  claim @food == old @food and @pilot == old @pilot
+
+  match @stage {
+    :swimming => if is_comfortable and mats.occupy(@at, @species) {
+      (@stage, @was_at) = (:settled, @at)
+    }
+    :settled if is_comfortable => if roll < 0.004 { @stage = :buried }
+    :settled => if roll < 0.12 { @lift_off(edit mats) }
+    :buried => {}
+  }
+}
+
+pub fn Cell.lift_off(edit self, edit mats: Mats) {
+  if @stage != :swimming { mats.vacate(@at) }
+  @stage = :swimming
+}
+
+// Returns how much it ate.
+pub fn Cell.eat(edit self) -> Food {
+  meal = min(most_food - @food, 2)
+  @food += meal
+  meal
+}
+
+// Returns how much it burned.
+pub fn Cell.burn(edit self) -> Food {
+  crumb = min(@food, 1)
+  @food -= crumb
+  crumb
+}
+
+// Every cell that settles and feeds divides once. It goes on doing so only while it has room.
+pub fn Cell.is_ready_to_divide(self, mats: Mats) -> Bool {
+  @stage == :settled and @food >= food_to_divide and (not @has_divided or mats.has_room(@at))
+}
+
+// This cell becomes one daughter, and stays where it is. The other is returned, and swims away.
+pub fn Cell.divide(edit self, id: Size, heading: Heading) -> Cell {
+  proved require @food >= food_to_divide
+  claim @food + result.food == old @food
+  claim 0 <= @food - result.food <= 1
+
+  // Neither daughter is born starving, or of another species.
+  claim @food >= 12 and result.food >= 12
+  claim @species == old @species and result.species == @species
+  claim result.pilot.heading == heading
+
+  share = @food / 2
+  @food -= share
+  @has_divided = true
+  Cell {
+    id,
+    species: @species,
+    at: @at,
+    was_at: @at,
+    pilot: Pilot(heading, @pilot.memory),
+    food: share,
+  }
 }

@@ -1,25 +1,95 @@
-// All of the pool's cells.
+// All of the pool's cells, and the ledger of their food.
 import ./cell { Cell }
 import ./luck { Luck }
 import ./map
+import ./mats { Mats }
 import ./pool { Pool }
 import ./species { Species }
 import ./steering { Dice }
 
-pub type Colony { pub readonly cells: List<Cell> = [], next_id: Size = 0, luck: Luck }
+pub const most_cells = 32_000
+
+// A cell swims at every tick, but settles, feeds and divides only on its turn, twice a second.
+const ticks_per_turn = 15
+
+// `gained` is all the food that has been eaten or has come in spores, and `burned` is all that has
+// been used.
+pub type Colony {
+  pub readonly cells: List<Cell> = [],
+  pub readonly mats: Mats = Mats(),
+  pub readonly gained: Int = 0,
+  pub readonly burned: Int = 0,
+  next_id: Size = 0,
+  luck: Luck,
+}
+  claim @cells.sum(food_of) == @gained - @burned
+  claim @cells.size <= most_cells
+
+fn food_of(cell: Cell) -> Int { cell.food }
+
+fn has_turn(cell: Cell, tick: Size) -> Bool { cell.id % ticks_per_turn == tick % ticks_per_turn }
 
 pub fn Colony.new(seed: u32) -> Colony { Colony { luck: Luck(seed) } }
 
 // A spore lands anywhere on the map, and wakes if it finds itself in water.
 pub fn Colony.drop_spore(edit self, species: Species, pool: Pool) {
   at = map.place(@luck.fraction() * map.width, @luck.fraction() * map.height)
-  if not pool.basin.is_water(at) { return }
-  @cells.push(Cell(@next_id, species, at, Dice.throw(edit @luck).heading, pool.heat.at(at)))
+  if @cells.size >= most_cells or not pool.basin.is_water(at) { return }
+  spore = Cell(@next_id, species, at, Dice.throw(edit @luck).heading, pool.heat.at(at))
   @next_id += 1
+  @gained += spore.food
+  @cells.push(spore)
 }
 
 pub fn Colony.swim(edit self, pool: Pool) {
   for edit cell in @cells {
-    cell.swim(pool.heat.at(cell.at), Dice.throw(edit @luck), pool.basin)
+    if cell.stage != :swimming { continue }
+    dice = Dice.throw(edit @luck)
+    cell.swim(pool.heat.at(cell.at), dice, pool.basin)
   }
+}
+
+pub fn Colony.live(edit self, pool: Pool, tick: Size) {
+  @settle_and_feed(pool, tick)
+  @divide(tick)
+  @clear_the_dead()
+}
+
+// Only a comfortable cell in a mat can eat. Any other lives on its store, for a minute or two.
+fn Colony.settle_and_feed(edit self, pool: Pool, tick: Size) {
+  for edit cell in @cells {
+    if not has_turn(cell, tick) { continue }
+    is_comfortable =
+      pool.basin.is_water(cell.at) and cell.species.is_comfortable(pool.heat.at(cell.at))
+    cell.settle_or_leave(is_comfortable, @luck.fraction(), edit @mats)
+    if cell.stage == :settled and is_comfortable {
+      @gained += cell.eat()
+    } else if cell.stage == :buried or @luck.fraction() < 0.125 {
+      @burned += cell.burn()
+    }
+  }
+}
+
+fn Colony.divide(edit self, tick: Size) {
+  // The ledger isn't touched, so it can't cover up a loss.
+  claim @cells.sum(food_of) == old @cells.sum(food_of)
+
+  count = @cells.size
+  for index in 0..count {
+    if @cells.size >= most_cells { return }
+    if not has_turn(@cells[index], tick) or not @cells[index].is_ready_to_divide(@mats) { continue }
+    daughter = @cells[index].divide(@next_id, Dice.throw(edit @luck).heading)
+    @next_id += 1
+    @cells.push(daughter)
+  }
+}
+
+fn Colony.clear_the_dead(edit self) {
+  claim @cells.sum(food_of) == old @cells.sum(food_of)
+
+  for cell in @cells {
+    if cell.food == 0 and cell.stage != :swimming { @mats.vacate(cell.at) }
+  }
+
+  @cells.retain(cell => cell.food > 0)
 }

@@ -7,7 +7,11 @@ import ./springs { Spring }
 pub const ticks_per_second = 30
 
 // Most of them land on rock.
-const first_spores_of_each_species = 3000
+const first_spores_of_each_species = 2000
+
+// A few more keep blowing in, so a species that has died out comes back once there's water to suit
+// it.
+const ticks_between_spores = 6
 
 pub type World { pub pool: Pool, pub readonly colony: Colony, pub readonly ticks: Size = 0 }
 
@@ -25,4 +29,6 @@ pub fn World.step(edit self) {
   @ticks += 1
   @pool.step()
   @colony.swim(@pool)
+  @colony.live(@pool, @ticks)
+  if @ticks % ticks_between_spores == 0 { @drop_spores() }
 }

@@ -1,3 +1,6 @@
+import ./map { place }
+import ./mats
+
 fn World.run(edit self, seconds: Int) {
   for _ in 0..seconds * ticks_per_second { @step() }
 }
@@ -13,4 +16,50 @@ test "scattered swimmers gather at their favorite temperatures, and stay in the 
   world.run(30)
   for index, species in Species.all { expect world.percent_at_home(species) > 2 * before[index] }
   expect world.colony.cells.all(cell => world.pool.basin.is_water(cell.at))
+}
+
+fn World.count_settled(self, species: Species) -> Int {
+  @colony.cells.count(cell => cell.species == species and cell.stage == :settled)
+}
+
+fn World.has_one_cell_on_each_taken_plot(self) -> Bool {
+  homes =
+    @colony.cells.filter(cell => cell.stage != :swimming).map(cell => mats.plot_under(cell.at))
+  plots = @colony.mats.plots
+  Set.of(homes).size == homes.size
+    and homes.all(home => plots[home].is_taken)
+    and plots.count(plot => plot.is_taken) == homes.size
+}
+
+test "mats form in rings, from the hottest species outward, and last" {
+  set_time_limit(120s)
+  var world = World(:great, 2)
+  for _ in 0..3 {
+    world.run(50)
+    expect Species.all.all(species => world.count_settled(species) > 300)
+    expect world.has_one_cell_on_each_taken_plot()
+    settled = world.colony.cells.filter(cell => cell.stage == :settled)
+    radii = Species.all.map(species => {
+      kin = settled.filter(cell => cell.species == species)
+      kin.sum(cell => (cell.at - world.pool.sources[0].at).length()) / F64(kin.size)
+    })
+
+    for index in 1..radii.size { expect radii[index] > radii[index - 1] + 2.0 }
+  }
+}
+
+test "the hot rings starve when the vent closes, and come back when it opens" {
+  set_time_limit(120s)
+  var world = World(:great, 3)
+  world.run(20)
+  vent = world.pool.close(:vent, place(55.0, 41.0)) else panic("the vent has moved")
+
+  // A full store lasts about two minutes. After that, only the latest spores are left.
+  world.run(180)
+  expect world.count_settled(:jade) == 0
+  expect world.colony.cells.count(cell => cell.species == :jade) < 250
+  expect world.has_one_cell_on_each_taken_plot()
+  world.pool.open(vent)
+  world.run(60)
+  expect world.count_settled(:jade) > 500
 }

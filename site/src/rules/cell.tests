@@ -1,0 +1,34 @@
+import ./temperature { degree }
+
+const middle = place(64.0, 42.0)
+
+fn spore() -> Cell { Cell(1, :lemon, middle, 0, 60 * degree) }
+
+test "an odd store leaves its last crumb with the daughter that stays" {
+  (food, kept, given) = each((24, 12, 12), (25, 13, 12), (31, 16, 15))
+  var mother = Cell { ..spore(), food, stage: :settled }
+  daughter = mother.divide(2, 0)
+  expect (mother.food, daughter.food) == (kept, given)
+  expect mother.stage == :settled and daughter.stage == :swimming
+}
+
+test "a run is straight, and the shore stops it without turning it" {
+  var basin = Basin(), swimmer = spore()
+  basin.dig(middle, 10.0)
+  for _ in 0..300 {
+    swimmer.swim(60 * degree, Dice { roll: 255, heading: 99 }, basin)
+  }
+
+  expect swimmer.pilot.heading == 0 and swimmer.at.y == 42.0
+  expect basin.is_water(swimmer.at) and not basin.is_water(swimmer.at + place(0.1, 0.0))
+}
+
+test "a cell settles in good water, and frees its plot when it leaves bad" {
+  var mats = Mats(), first = spore(), second = spore()
+  first.settle_or_leave(true, 0.5, edit mats)
+  second.settle_or_leave(true, 0.5, edit mats)
+  expect first.stage == :settled and second.stage == :swimming
+  first.settle_or_leave(false, 0.1, edit mats)
+  second.settle_or_leave(true, 0.5, edit mats)
+  expect first.stage == :swimming and second.stage == :settled
+}
