@@ -52,3 +52,60 @@ test "swimmers speckle the dark water" {
   row = colors_along(tab, 76.0, 50.0, 30)
   expect row.count(color => color.r > 110) >= 2 and row.count(color => color.r < 50) >= 10
 }
+
+// Names a pixel by its hue, or gives "" if it's dark or dull.
+fn hue_of(color: TestColor) -> Text {
+  (r, g, b) = (F64(color.r), F64(color.g), F64(color.b))
+  (most, least) = (max(r, max(g, b)), min(r, min(g, b)))
+  if most < 95.0 or most - least < 45.0 { return "" }
+  angle = (1.732 * (g - b)).atan2(2.0 * r - g - b) * 57.3
+  match angle.to_int_clamped(-180, 180).floor_mod(360) {
+    0..=12 | 350..=359 => "coral"
+    20..=38 => "amber"
+    44..=62 => "lemon"
+    135..=168 => "jade"
+    195..=212 => "azure"
+    280..=305 => "violet"
+    else => ""
+  }
+}
+
+// The bands that a row of pixels crosses. A band has five pixels out of six, which is too wide for
+// a swimmer.
+fn bands_in(row: [TestColor]) -> List<Text> {
+  hues = row.map(hue_of)
+  var bands = List<Text>()
+  for index in 0..hues.size - 5 {
+    hue = hues[index]
+    is_wide = hues[index..index + 6].count(other => other == hue) >= 5
+    if hue != "" and is_wide and not bands.has(hue) { bands.push(hue) }
+  }
+
+  bands
+}
+
+test "mats paint six rings around the vent, and one around the trickle" {
+  set_time_limit(300s)
+  tab = open_spring()
+  watch(tab, 30s)
+  downward = List.filled_by(140, step => color_of_tile(tab, 55.0, 48.0 + F64(step) / 5.0))
+  expect bands_in(downward) == ["azure", "jade", "lemon", "amber", "coral", "violet"]
+  expect colors_along(tab, 106.0, 54.0, 20).count(frost => frost.g > 130 and frost.b > frost.r)
+    >= 10
+}
+
+test "a vent glows orange, and a trickle splashes white" {
+  set_time_limit(180s)
+  tab = open_spring()
+  watch(tab, 100ms)
+  expect shows_vent(tab, 55.0, 41.0) and not shows_trickle(tab, 55.0, 41.0)
+  expect shows_trickle(tab, 102.0, 54.0) and not shows_vent(tab, 102.0, 54.0)
+}
+
+fn shows_vent(tab: BrowserTab, x: F64, y: F64) -> Bool {
+  colors_along(tab, x - 0.2, y, 2).all(color => color.r > 220 and color.r > color.b + 30)
+}
+
+fn shows_trickle(tab: BrowserTab, x: F64, y: F64) -> Bool {
+  colors_along(tab, x - 0.2, y, 2).all(color => color.r > 200 and color.b > 230)
+}

@@ -15,11 +15,22 @@ pub fn upload(edit frame: Frame, values: List<F32>) -> Texture {
   frame.render_to_texture(map.width, map.height, transparent, (edit pass) => {
     pass.fill_with_alpha(:replace, pixel => {
       (x, y) = (Int(pixel.column()), Int(pixel.row()))
-      across = tiles.at(x + 1, y) - tiles.at(x - 1, y)
-      down = tiles.at(x, y + 1) - tiles.at(x, y - 1)
-      rgba(tiles.at(x, y), across / 2, down / 2, 1)
+      slope = slope_around(tiles, x, y)
+      rgba(tiles.at(x, y), slope.x, slope.y, 1)
     })
   })
+}
+
+// The slope is taken over a wide patch, so that patterns that follow it flow smoothly.
+fn slope_around(tiles: Grid<F32>, x: Int, y: Int) -> Vec2 {
+  var sum = Vec2.zero()
+  for down in -2..=2 {
+    for across in -2..=2 {
+      sum += vec2(F32(across), F32(down)) * tiles.at(x + across * 3, y + down * 3)
+    }
+  }
+
+  sum / 150
 }
 
 pub inline fn reading(field: Texture, at: Vec2) -> Reading {

@@ -18,6 +18,7 @@ pub data Microbe {
   splay: F32,
   phase: F32,
   species: Species,
+  is_swimming: Bool,
 }
 
 pub fn Microbe.new(cell: Cell, lens: Lens, magnified: F32 = 1) -> Microbe {
@@ -30,7 +31,26 @@ pub fn Microbe.new(cell: Cell, lens: Lens, magnified: F32 = 1) -> Microbe {
     splay: max(1 - F32(cell.run_ticks) / 5, 0),
     phase: F32(cell.id % 64),
     species: cell.species,
+    is_swimming: cell.stage == :swimming,
   }
+}
+
+// From afar a mat is drawn as a whole, and its cells fade in as the viewer comes closer.
+fn closeness(pixel_size: F32) -> F32 { smoothstep(0.045, 0.025, pixel_size) }
+
+pub fn in_view(cells: [Cell], lens: Lens) -> List<Microbe> {
+  (from, to) =
+    ((lens.camera.top_left - 2).to_f64(), (lens.camera.top_left + lens.camera.size + 2).to_f64())
+  shows_mats = closeness(lens.pixel) > 0
+  var microbes = List<Microbe>()
+  for cell in cells {
+    if cell.stage != :swimming and not shows_mats { continue }
+    if from.x < cell.at.x < to.x and from.y < cell.at.y < to.y {
+      microbes.push(Microbe(cell, lens))
+    }
+  }
+
+  microbes
 }
 
 // The corners of the two triangles that make a quad.
@@ -68,7 +88,11 @@ fn Microbe.color_at(self, uv: Vec2, pixel_size: F32, time: F32) -> Rgba {
   blur = min(pixel_size / @radius * 0.7, 1)
   from_spine = vec2(max(at.x.abs() - 1.3, 0), at.y).length()
   body = smoothstep(1 + blur, 1 - blur, from_spine)
-  color = pigment(@species).mix(white, 0.08 + smoothstep(0.9, 0, from_spine) * 0.4)
+  color = pigment(@species).mix(white, 0.03 + smoothstep(0.9, 0, from_spine) * 0.25)
+
+  if not @is_swimming {
+    return pigment(@species).opaque() * (body * closeness(pixel_size) * 0.6)
+  }
 
   // A dark halo keeps a swimmer visible over a mat of its own color.
   halo = shading.black.with_alpha(smoothstep(2.6, 0.8, from_spine) * 0.6)

@@ -1,34 +1,48 @@
 // Draws the world, from the ground up.
 import browser
 import graphics { Frame, Texture }
-import shading { Rgb, Vec2, black, smoothstep }
+import shading { Rgb, Rgba, Vec2, black, smoothstep }
 import ../rules/temperature
 import ../rules/world { World }
+import ./carpet { Carpet }
 import ./fields
 import ./land
 import ./lens { Lens }
 import ./microbes { Microbe }
 import ./patterns { clouds }
+import ./sources
 import ./water
+
+// What the ground's shaders read.
+data Layers { depths: Texture, heat: Texture, carpet: Carpet }
 
 pub fn draw(canvas: HTMLCanvasElement, world: World, lens: Lens) {
   var frame = Frame.new(canvas)
-  depths = fields.upload(edit frame, world.pool.basin.depths.map(depth => F32(depth)))
-  heat = fields.upload(edit frame, world.pool.heat.tiles.map(tile => temperature.in_degrees(tile)))
+  layers = Layers {
+    depths: fields.upload(edit frame, world.pool.basin.depths.map(depth => F32(depth))),
+    heat: fields.upload(
+      edit frame,
+      world.pool.heat.tiles.map(tile => temperature.in_degrees(tile)),
+    ),
+    carpet: carpet.upload(edit frame, world.colony.mats),
+  }
+
   frame.render_to_screen(black, (edit pass) => {
     pass.camera = lens.camera
-    pass.fill(pixel => ground_color(pixel.position_2d(), depths, heat, lens))
-    microbes.draw(edit pass, world.colony.cells.map(cell => Microbe(cell, lens)), lens)
-    pass.fill_with_alpha(:alpha, pixel => {
-      at = pixel.position_2d()
-      degrees = fields.reading(heat, water.upwind(at, lens.time)).value
-      water.steam_color.with_alpha(water.steam(at, degrees, lens.time))
-    })
+    pass.fill(pixel => ground_color(pixel.position_2d(), layers, lens))
+    microbes.draw(edit pass, microbes.in_view(world.colony.cells, lens), lens)
+    sources.draw(edit pass, world.pool.sources, lens)
+    pass.fill_with_alpha(:alpha, pixel => steam_color(pixel.position_2d(), layers, lens))
   })
 }
 
-fn ground_color(at: Vec2, depths: Texture, heat: Texture, lens: Lens) -> Rgb {
-  basin = fields.reading(depths, at)
+fn steam_color(at: Vec2, layers: Layers, lens: Lens) -> Rgba {
+  degrees = fields.reading(layers.heat, water.upwind(at, lens.time)).value
+  water.steam_color.with_alpha(water.steam(at, degrees, lens.time))
+}
+
+fn ground_color(at: Vec2, layers: Layers, lens: Lens) -> Rgb {
+  basin = fields.reading(layers.depths, at)
 
   // The shore is drawn a little ragged, always on the land's side so that it covers no swimmer.
   depth = basin.value - fields.distance_outside(at) + clouds(at * 0.7) * 0.9
@@ -37,14 +51,14 @@ fn ground_color(at: Vec2, depths: Texture, heat: Texture, lens: Lens) -> Rgb {
   if wetness < 1 { color = land.color(at, -depth, basin.slope, lens.pixel) }
   if wetness > 0 {
     bank_shadow = smoothstep(0.6 - basin.slope.dot(land.toward_sun) * 0.9, -0.8, depth)
-    color = color.mix(underwater_color(at, depth, heat, lens) * (1 - bank_shadow * 0.9), wetness)
+    color = color.mix(underwater_color(at, depth, layers, lens) * (1 - bank_shadow * 0.9), wetness)
   }
 
   color
 }
 
-fn underwater_color(at: Vec2, depth: F32, heat: Texture, lens: Lens) -> Rgb {
-  warmth = fields.reading(heat, at)
+fn underwater_color(at: Vec2, depth: F32, layers: Layers, lens: Lens) -> Rgb {
+  warmth = fields.reading(layers.heat, at)
   bed = water.floor_color(at, depth, warmth.value)
-  bed * (0.9 + water.caustics(at, lens.time) * 0.4)
+  layers.carpet.over(bed, at, warmth) * (0.9 + water.caustics(at, lens.time) * 0.4)
 }

@@ -5,7 +5,7 @@ import ./patterns { clouds, wobble }
 const icy = srgb(0x4c7fa0)
 const tepid = srgb(0x12333a)
 const warm = srgb(0x083d4d)
-const scalding = srgb(0x08308c)
+const scalding = srgb(0x0a3f9a)
 const shallows = srgb(0x5f7561)
 
 pub const steam_color = srgb(0xdfe8f2)

@@ -53,6 +53,7 @@ pub fn Colony.live(edit self, pool: Pool, tick: Size) {
   @settle_and_feed(pool, tick)
   @divide(tick)
   @clear_the_dead()
+  @mats.step(tick)
 }
 
 // Only a comfortable cell in a mat can eat. Any other lives on its store, for a minute or two.

@@ -1,4 +1,5 @@
 // How heat spreads from tile to tile.
+import shading { noise }
 import ./map { Place }
 import ./temperature { Temperature }
 
@@ -9,6 +10,14 @@ pub type Pull = Int where 0 <= it <= full_pull
 // What a tile's surroundings do to it. At each pass they take it `pull` parts in `full_pull` of the
 // way to `target`.
 pub data Influence { target: Temperature, pull: Pull }
+
+type Conductance = Int where 1 <= it <= 50
+
+// Heat travels better over some parts of the floor than others, which gives the rings their lobes.
+const conductances: List<Conductance> = List.filled_by(map.tile_count, tile => {
+  openness = noise((map.center_of(tile).rotate(map.place(0.16, 0.09)) + 40.0).to_f32())
+  (14 * (openness * 1.25).exp()).to_int_clamped(1, 50)
+})
 
 pub type Heat { pub readonly tiles: List<Temperature> } where tiles.size == map.tile_count
 
@@ -28,12 +37,20 @@ pub fn Heat.spread(edit self, influences: [Influence]) {
     for row in 1..map.height - 1 {
       for column in 1 + (row + color) % 2..map.width - 1 by 2 {
         tile = row * map.width + column
-        around =
-          @tiles[tile - 1] + @tiles[tile + 1] + @tiles[tile - map.width] + @tiles[tile + map.width]
-        @tiles[tile] = influences[tile].applied_to(around / 4)
+        @tiles[tile] = influences[tile].applied_to(@average_around(tile))
       }
     }
   }
+}
+
+fn Heat.average_around(self, tile: Size) -> Temperature {
+  var total = 0, weight = 0
+  for neighbor in [tile - 1, tile + 1, tile - map.width, tile + map.width] {
+    total += @tiles[neighbor] * conductances[neighbor]
+    weight += conductances[neighbor]
+  }
+
+  total / weight
 }
 
 fn Influence.applied_to(self, water: Temperature) -> Temperature {
