@@ -29,7 +29,7 @@ test "the hot water is blue, and the shore is pale" {
   set_time_limit(180s)
   tab = open_spring()
   watch(tab, 100ms)
-  expect colors_along(tab, 60.0, 41.0, 9).count(hot => hot.b > 100 and hot.b > hot.r + 50) >= 5
+  expect colors_around(tab, 60.0, 41.0).count(hot => hot.b > 100 and hot.b > hot.r + 50) >= 27
   shore = color_of_tile(tab, 17.0, 41.0)
   expect shore.r > 120 and shore.r > shore.b
 }
@@ -45,12 +45,20 @@ fn colors_along(tab: BrowserTab, x: F64, y: F64, count: Size) -> List<TestColor>
   List.filled_by(count, index => color_of_tile(tab, x + F64(index) / 5.0, y))
 }
 
+// 49 pixels in a square three tiles wide. They're too far apart for one swimmer to cover many.
+fn colors_around(tab: BrowserTab, x: F64, y: F64) -> List<TestColor> {
+  List.filled_by(
+    49,
+    index => color_of_tile(tab, x + F64(index % 7 - 3) / 2.0, y + F64(index / 7 - 3) / 2.0),
+  )
+}
+
 test "swimmers speckle the dark water" {
   set_time_limit(180s)
   tab = open_spring()
   watch(tab, 100ms)
-  row = colors_along(tab, 76.0, 50.0, 30)
-  expect row.count(color => color.r > 110) >= 2 and row.count(color => color.r < 50) >= 10
+  patch = colors_around(tab, 80.0, 50.0)
+  expect patch.count(color => color.r > 110) >= 3 and patch.count(color => color.r < 50) >= 17
 }
 
 // Names a pixel by its hue, or gives "" if it's dark or dull.
@@ -108,4 +116,31 @@ fn shows_vent(tab: BrowserTab, x: F64, y: F64) -> Bool {
 
 fn shows_trickle(tab: BrowserTab, x: F64, y: F64) -> Bool {
   colors_along(tab, x - 0.2, y, 2).all(color => color.r > 200 and color.b > 230)
+}
+
+fn point_at_tile(tab: BrowserTab, x: F64, y: F64) { tab.point_at(css("canvas"), x * 5.0, y * 5.0) }
+
+fn press_tile(tab: BrowserTab, x: F64, y: F64, time: Duration = 100ms) {
+  point_at_tile(tab, x, y)
+  tab.pointer_down()
+  wait(time)
+  tab.pointer_up()
+}
+
+test "each tool changes the picture where it's used, and the changes outlast the GPU" {
+  set_time_limit(300s)
+  tab = open_spring()
+  press_tile(tab, 85.0, 50.0, time: 1s)
+  tab.click("Trickle")
+  press_tile(tab, 40.0, 50.0, time: 1s)
+  tab.click("Dig")
+  expect tab.texts(css(".hint")) == ["Drag across the shore to dig a bay, a channel or a new pool."]
+  press_tile(tab, 12.0, 50.0)
+  tab.click("Rock")
+  press_tile(tab, 55.0, 41.0)
+  tab.lose_gpu(missing_for: 1s)
+  watch(tab, 3s)
+  expect shows_vent(tab, 85.0, 50.0) and shows_trickle(tab, 40.0, 50.0)
+  expect colors_along(tab, 11.0, 50.0, 9).count(dug => dug.g > dug.r + 10) >= 7
+  expect colors_along(tab, 54.0, 41.0, 9).count(rock => 200 > rock.r > rock.b > 50) >= 7
 }

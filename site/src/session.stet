@@ -2,14 +2,13 @@
 import browser
 import gpu
 import graphics
+import ./controls
 import ./draw/lens { Lens }
 import ./draw/scene
-import ./rules/world { World, ticks_per_second }
-import ./viewport { Viewport }
+import ./game { Game }
 
 pub var has_gpu: Bool? = none
 var screen: HTMLCanvasElement? = none
-var viewport = Viewport()
 
 pub fn show_on(canvas: HTMLCanvasElement) { @screen = canvas }
 
@@ -29,32 +28,35 @@ task find_gpu {
 task play {
   run while @screen is some(canvas)
 
-  var world = World(:great, u32(Random.below(1_000_000)))
-  var last_frame = await Window.next_frame(), ticks_due = 0.0
+  var game = Game(:great), last_frame = await Window.next_frame()
   loop {
     now = await Window.next_frame()
 
     // A hidden tab gets no frames, so the gap is limited.
     seconds = min((now - last_frame) / 1000.0, 0.1)
     last_frame = now
-    @viewport.resize(F64(canvas.client_width), F64(canvas.client_height))
-    ticks_due += seconds * ticks_per_second
-    while ticks_due >= 1.0 {
-      world.step()
-      ticks_due -= 1.0
-    }
-
-    if @has_gpu == true { draw(canvas, world, ticks_due) }
+    if @has_gpu != true { continue }
+    controls.resize(F64(canvas.client_width), F64(canvas.client_height))
+    update(edit game, seconds)
+    draw(canvas, game)
   }
 }
 
-fn draw(canvas: HTMLCanvasElement, world: World, part_of_tick: F64) {
+fn update(edit game: Game, seconds: F64) {
+  for request in controls.take_requests() { game.handle(request) }
+  if controls.place_under_pointer() is some(at) { game.hold(at, seconds) }
+  game.advance(seconds)
+}
+
+fn draw(canvas: HTMLCanvasElement, game: Game) {
   graphics.resize_to_display(canvas, most_pixels: 2_600_000)
-  camera = @viewport.camera()
-  scene.draw(canvas, world, Lens {
+  camera = controls.viewport.camera()
+  lens = Lens {
     camera,
     pixel: camera.size.y / F32(max(canvas.height, 1)),
-    time: F32((F64(world.ticks) + part_of_tick) / ticks_per_second),
-    part_of_tick: F32(part_of_tick),
-  })
+    time: F32(game.seconds()),
+    part_of_tick: F32(game.part_of_tick),
+  }
+
+  scene.draw(canvas, game.world, lens)
 }

@@ -88,6 +88,13 @@ pub fn Cell.lift_off(edit self, edit mats: Mats) {
   @stage = :swimming
 }
 
+// Moving water carries a swimmer along, and doesn't turn it.
+pub fn Cell.drift(edit self, offset: Place, basin: Basin) {
+  claim @pilot == old @pilot
+
+  if basin.is_water(@at + offset) { (@at, @was_at) = (@at + offset, @was_at + offset) }
+}
+
 // Returns how much it ate.
 pub fn Cell.eat(edit self) -> Food {
   meal = min(most_food - @food, 2)

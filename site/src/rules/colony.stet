@@ -1,7 +1,7 @@
 // All of the pool's cells, and the ledger of their food.
 import ./cell { Cell }
 import ./luck { Luck }
-import ./map
+import ./map { Place }
 import ./mats { Mats }
 import ./pool { Pool }
 import ./species { Species }
@@ -31,9 +31,8 @@ fn has_turn(cell: Cell, tick: Size) -> Bool { cell.id % ticks_per_turn == tick %
 
 pub fn Colony.new(seed: u32) -> Colony { Colony { luck: Luck(seed) } }
 
-// A spore lands anywhere on the map, and wakes if it finds itself in water.
-pub fn Colony.drop_spore(edit self, species: Species, pool: Pool) {
-  at = map.place(@luck.fraction() * map.width, @luck.fraction() * map.height)
+// A spore wakes only if it lands in water.
+pub fn Colony.drop_spore(edit self, species: Species, at: Place, pool: Pool) {
   if @cells.size >= most_cells or not pool.basin.is_water(at) { return }
   spore = Cell(@next_id, species, at, Dice.throw(edit @luck).heading, pool.heat.at(at))
   @next_id += 1
@@ -46,6 +45,17 @@ pub fn Colony.swim(edit self, pool: Pool) {
     if cell.stage != :swimming { continue }
     dice = Dice.throw(edit @luck)
     cell.swim(pool.heat.at(cell.at), dice, pool.basin)
+  }
+}
+
+// Tears up the mats in a circle, and drags the water there along by `stride`.
+pub fn Colony.stir(edit self, center: Place, radius: F64, stride: Place, pool: Pool) {
+  @mats.scrape(center, radius)
+  for edit cell in @cells {
+    nearness = 1.0 - (cell.at - center).length() / radius
+    if nearness <= 0.0 { continue }
+    cell.lift_off(edit @mats)
+    cell.drift(stride * nearness.sqrt(), pool.basin)
   }
 }
 

@@ -69,3 +69,11 @@ fn Plot.tend(edit self, is_weathering: Bool) {
     if is_weathering { @crust -= min(@crust, 1) }
   }
 }
+
+// Wipes away the mats in a circle, and leaves their crust.
+pub fn Mats.scrape(edit self, center: Place, radius: F64) {
+  for index in plot_under(center - radius)..=plot_under(center + radius) {
+    at = map.place(F64(index % columns) + 0.5, F64(index / columns) + 0.5) / F64(plots_per_tile)
+    if (at - center).length() < radius { @plots[index].thickness = 0 }
+  }
+}

@@ -80,3 +80,22 @@ pub fn Pool.close(edit self, kind: Kind, at: Place) -> Source? {
   @influences.clear()
   @sources.remove(try @sources.find(nearest))
 }
+
+pub fn Pool.close_newest(edit self) {
+  _ = @sources.pop()
+  @influences.clear()
+}
+
+// It stays where it is if the place is on land.
+pub fn Pool.move_newest(edit self, to: Place) {
+  if @sources.is_empty() or not @basin.is_water(to) { return }
+  @sources[@sources.size - 1].at = to
+  @influences.clear()
+}
+
+pub fn Pool.widen_newest(edit self, amount: F64) {
+  if @sources.is_empty() { return }
+  edit newest = @sources[@sources.size - 1]
+  newest.radius = min(newest.radius + amount, largest_source)
+  @influences.clear()
+}

@@ -1,5 +1,8 @@
 // Everything that's simulated. It all lives on the CPU, so it outlasts the loss of a GPU.
+import math { tau }
 import ./colony { Colony }
+import ./luck { Luck }
+import ./map { Place, place }
 import ./pool { Pool }
 import ./species { Species }
 import ./springs { Spring }
@@ -13,16 +16,39 @@ const first_spores_of_each_species = 2000
 // it.
 const ticks_between_spores = 6
 
-pub type World { pub pool: Pool, pub readonly colony: Colony, pub readonly ticks: Size = 0 }
+// `wind` decides where spores land.
+pub type World {
+  pub pool: Pool,
+  pub readonly colony: Colony,
+  pub readonly ticks: Size = 0,
+  wind: Luck,
+}
 
 pub fn World.new(spring: Spring, seed: u32) -> World {
-  var world = World { pool: spring.pool(), colony: Colony(seed) }
+  var world = World { pool: spring.pool(), colony: Colony(seed), wind: Luck(~seed) }
   for _ in 0..first_spores_of_each_species { world.drop_spores() }
   world
 }
 
 fn World.drop_spores(edit self) {
-  for species in Species.all { @colony.drop_spore(species, @pool) }
+  for species in Species.all {
+    at = place(@wind.fraction() * map.width, @wind.fraction() * map.height)
+    @colony.drop_spore(species, at, @pool)
+  }
+}
+
+// Drops three spores of each species in a circle.
+pub fn World.sprinkle(edit self, center: Place, radius: F64) {
+  for species in Species.all {
+    for _ in 0..3 {
+      (angle, distance) = (@wind.fraction() * tau, @wind.fraction().sqrt() * radius)
+      @colony.drop_spore(species, center + place(angle.cos(), angle.sin()) * distance, @pool)
+    }
+  }
+}
+
+pub fn World.stir(edit self, center: Place, radius: F64, stride: Place) {
+  @colony.stir(center, radius, stride, @pool)
 }
 
 pub fn World.step(edit self) {

@@ -1,4 +1,3 @@
-import ./map { place }
 import ./mats
 
 fn World.run(edit self, seconds: Int) {
@@ -62,4 +61,22 @@ test "the hot rings starve when the vent closes, and come back when it opens" {
   world.pool.open(vent)
   world.run(60)
   expect world.count_settled(:jade) > 500
+}
+
+test "stirring tears up the mats under the hand, and carries their cells along unharmed" {
+  var world = World(:great, 4)
+  world.run(20)
+  (spot, before) = (place(28.0, 41.0), copy world.colony.cells)
+  world.stir(spot, 7.0, place(-4.0, 0.0))
+  expect world.colony.mats.plots[mats.plot_under(spot)].thickness == 0
+  expect world.has_one_cell_on_each_taken_plot()
+  var carried = 0
+  for index, cell in world.colony.cells {
+    was = before[index]
+    expect if (was.at - spot).length() < 7.0 { cell.stage == :swimming } else { cell == was }
+    expect cell.food == was.food and cell.pilot == was.pilot and world.pool.basin.is_water(cell.at)
+    if cell.at.x < was.at.x { carried += 1 }
+  }
+
+  expect carried > 200
 }

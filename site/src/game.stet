@@ -1,0 +1,42 @@
+// A world as it's being played: its clock, and the stroke that the viewer is making.
+import ./controls { Request }
+import ./rules/map { Place }
+import ./rules/springs { Spring }
+import ./rules/tools { Stroke }
+import ./rules/world { World, ticks_per_second }
+
+// `part_of_tick` is the time that has passed since the last tick, in ticks.
+pub type Game {
+  pub readonly world: World,
+  pub readonly part_of_tick: F64 = 0.0,
+  stroke: Stroke? = none,
+}
+
+pub fn Game.new(spring: Spring) -> Game {
+  Game { world: World(spring, u32(Random.below(1_000_000))) }
+}
+
+pub fn Game.handle(edit self, request: Request) {
+  match request {
+    :press(tool, at) => @stroke = Stroke.begin(tool, at, edit @world)
+    :release(at) => {
+      @hold(at, 0.0)
+      if @stroke.take() is some(stroke) { stroke.finish(edit @world) }
+    }
+    :cancel => if @stroke.take() is some(stroke) { stroke.cancel(edit @world) }
+  }
+}
+
+pub fn Game.hold(edit self, at: Place, seconds: F64) {
+  if edit @stroke is some(stroke) { stroke.hold(at, seconds, edit @world) }
+}
+
+pub fn Game.advance(edit self, seconds: F64) {
+  @part_of_tick += seconds * ticks_per_second
+  while @part_of_tick >= 1.0 {
+    @world.step()
+    @part_of_tick -= 1.0
+  }
+}
+
+pub fn Game.seconds(self) -> F64 { (F64(@world.ticks) + @part_of_tick) / ticks_per_second }

@@ -1,0 +1,56 @@
+import ./map { place }
+
+const great_vent = place(55.0, 41.0)
+const open_water = place(85.0, 50.0)
+
+fn drag(edit world: World, tool: Tool, from: Place, to: Place, seconds: F64 = 0.0) {
+  var stroke = Stroke.begin(tool, from, edit world)
+  stroke.hold(to, seconds, edit world)
+  stroke.finish(edit world)
+}
+
+test "a press opens a source, holding widens it, a drag moves it, and a tap closes it" {
+  (tool, kind) = each((Tool.vent, Kind.vent), (Tool.trickle, Kind.trickle))
+  var world = World(:great, 1)
+  before = world.pool.sources
+  drag(edit world, tool, open_water, open_water, seconds: 1.0)
+  expect world.pool.sources == before + [Source { kind, at: open_water, radius: 5.0 }]
+  nearby = place(80.0, 55.0)
+  drag(edit world, tool, open_water, nearby, seconds: 1.0)
+  expect world.pool.sources == before + [Source { kind, at: nearby, radius: 5.0 }]
+  drag(edit world, tool, nearby, nearby)
+  expect world.pool.sources == before
+}
+
+test "a source can't be dragged ashore" {
+  var world = World(:great, 1)
+  drag(edit world, :vent, great_vent, place(2.0, 2.0))
+  expect world.pool.sources.any(source => source.at == great_vent)
+}
+
+test "a canceled press neither opens a vent nor closes one" {
+  var world = World(:great, 1)
+  Stroke.begin(:vent, each(great_vent, open_water), edit world).cancel(edit world)
+  expect world.pool.sources.filter(source => source.kind == :vent).map(vent => vent.at)
+    == [great_vent]
+}
+
+test "a quick drag digs an unbroken channel, or builds an unbroken wall" {
+  var world = World(:great, 1)
+  drag(edit world, :dig, place(70.0, 12.0), place(120.0, 12.0))
+  drag(edit world, :rock, place(70.0, 50.0), place(120.0, 50.0))
+  for x in 70..=120 {
+    expect world.pool.basin.is_water(place(F64(x), 12.0))
+    expect not world.pool.basin.is_water(place(F64(x), 50.0))
+  }
+}
+
+test "seeding adds every species under the brush, and nothing on land" {
+  var world = World(:great, 1)
+  before = world.colony.cells.size
+  drag(edit world, :seed, place(5.0, 5.0), place(5.0, 5.0))
+  drag(edit world, :seed, open_water, open_water)
+  added = world.colony.cells[before..]
+  expect added.size == 21 and Set.of(added.map(cell => cell.species)).size == 7
+  expect added.all(cell => (cell.at - open_water).length() <= 4.0)
+}

@@ -1,0 +1,38 @@
+// The tools, and a line on how to use the chosen one.
+import icons { Icon }
+import ../controls
+import ../rules/tools { Tool }
+
+table hint(tool: Tool) -> Str {
+  :vent    => "Press to open a hot vent, and hold to widen it. Drag a vent to move it, or tap to close it."
+  :trickle => "Press to let in cold water, and hold for more. Drag a trickle to move it, or tap to stop it."
+  :dig     => "Drag across the shore to dig a bay, a channel or a new pool."
+  :rock    => "Drag through the water to build islands and walls."
+  :stir    => "Drag through the rings to tear them up, and watch the cells sort themselves out."
+  :seed    => "Drag to sprinkle spores of all seven species."
+}
+
+view ToolIcon(tool: Tool) {
+  match tool {
+    :vent => <Icon name={icons.flame}/>
+    :trickle => <Icon name={icons.droplets}/>
+    :dig => <Icon name={icons.shovel}/>
+    :rock => <Icon name={icons.mountain}/>
+    :stir => <Icon name={icons.tornado}/>
+    :seed => <Icon name={icons.sparkles}/>
+  }
+}
+
+pub view Toolbar() {
+  <div class="toolbar">
+    <p class="hint">{hint(controls.tool)}</p>
+    <div class="panel tools" role="group" aria-label="Tools">
+      for tool in Tool.all {
+        <button class="ghost" aria-pressed={tool == controls.tool} on.click={controls.choose(tool)}>
+          <ToolIcon tool={tool}/>
+          {tool.label}
+        </button>
+      }
+    </div>
+  </div>
+}
