@@ -39,8 +39,10 @@ canvas { position: fixed; inset: 0; width: 100%; height: 100%; touch-action: non
 .tools { display: flex; gap: 2px; padding: 5px; pointer-events: auto; }
 .tools button { border-radius: 10px; }
 
+.zoom { position: fixed; right: 6px; bottom: 6px; width: 140px; }
+
 @media (max-width: 760px) {
   .title h1 { font-size: 19px; }
-  .title p { display: none; }
+  .title p, .zoom { display: none; }
   .tools button { flex-direction: column; gap: 2px; width: 47px; height: 50px; padding: 0; font-size: 11px; }
 }

@@ -1,7 +1,10 @@
 // The page: the pool fills the window, and everything else floats over it.
 import browser
+import extra/gestures
+import extra/zoomable/buttons
 import ./controls
 import ./session
+import ./viewport { most_zoom }
 import ./views/toolbar { Toolbar }
 
 view Page() {
@@ -14,6 +17,7 @@ view Page() {
       </p>
     </header>
     <Toolbar/>
+    <ZoomButtons/>
     if session.has_gpu == false {
       <p class="panel notice" role="alert">"This page needs a browser that has WebGPU."</p>
     }
@@ -28,7 +32,21 @@ view Pool() {
     on.pointerdown={controls.press(event)}
     on.pointermove={controls.move(event)}
     on.pointerup={controls.release(event)}
-    on.pointercancel={controls.cancel()}
+    on.pointercancel={controls.cancel(event)}
+    on.wheel.prevent={controls.move_view(gestures.wheel(event, always_zooms: true))}
+    on.contextmenu={event.prevent_default()}
     on.pointerleave={controls.leave()}
   ></canvas>
+}
+
+view ZoomButtons() {
+  live scale = controls.viewport.zoom.scale
+
+  <div class="zoom">
+    <buttons.Buttons
+      can_zoom_in={@scale < most_zoom}
+      can_zoom_out={@scale > 1.0}
+      on.zoom={controls.zoom_by(value)}
+    />
+  </div>
 }

@@ -144,3 +144,19 @@ test "each tool changes the picture where it's used, and the changes outlast the
   expect colors_along(tab, 11.0, 50.0, 9).count(dug => dug.g > dug.r + 10) >= 7
   expect colors_along(tab, 54.0, 41.0, 9).count(rock => 200 > rock.r > rock.b > 50) >= 7
 }
+
+test "a pinch zooms in, and leaves no vent behind" {
+  set_time_limit(180s)
+  tab = open_spring()
+  wait(200ms)
+  tab.finger_down(css("canvas"), 375.0, 205.0, finger: 1)
+  wait(1s)
+  tab.finger_down(css("canvas"), 425.0, 205.0, finger: 2)
+  tab.finger_move(css("canvas"), 475.0, 205.0, finger: 2)
+  tab.finger_up(finger: 1)
+  tab.finger_up(finger: 2)
+  watch(tab, 100ms)
+
+  // The great vent was 20 tiles to the left of the still finger, and now looks twice as far.
+  expect shows_vent(tab, 35.0, 41.0) and not shows_vent(tab, 75.0, 41.0)
+}

@@ -1,4 +1,5 @@
 // What the viewer has chosen, and what they've asked for since the last frame.
+import extra/gestures { Motion, Pointers }
 import ./rules/map { Place, place }
 import ./rules/tools { Tool }
 import ./viewport { Viewport }
@@ -11,6 +12,8 @@ pub var viewport = Viewport()
 
 // Where the pointer is, in CSS pixels, while it's over the pool.
 pub var pointer: Place? = none
+var fingers = Pointers()
+var is_panning = false
 var requests: List<Request> = []
 
 pub fn choose(chosen: Tool) { @tool = chosen }
@@ -21,19 +24,35 @@ pub fn resize(width: F64, height: F64) { @viewport.resize(width, height) }
 
 pub fn place_under_pointer() -> Place? { @pointer.map(at => @viewport.place_at(at.x, at.y)) }
 
+// One finger or the main button uses the tool. A second finger or another button moves the view.
 pub fn press(event: PointerEvent) {
   @pointer = place(event.x, event.y)
-  if event.button == 0 {
-    @requests.push(:press(@tool, @viewport.place_at(event.x, event.y)))
-  }
+  @fingers.press(event)
+  @is_panning = event.button != 0 or @fingers.count() > 1
+  @requests.push(
+    if @is_panning { :cancel } else { :press(@tool, @viewport.place_at(event.x, event.y)) }
+  )
 }
 
-pub fn move(event: PointerEvent) { @pointer = place(event.x, event.y) }
+pub fn move(event: PointerEvent) {
+  @pointer = place(event.x, event.y)
+  if @fingers.move(event) is some(motion) and @is_panning { move_view(motion) }
+}
 
 pub fn release(event: PointerEvent) {
+  @fingers.lift(event)
   @requests.push(:release(@viewport.place_at(event.x, event.y)))
 }
 
-pub fn cancel() { @requests.push(:cancel) }
+pub fn cancel(event: PointerEvent) {
+  @fingers.cancel(event)
+  @requests.push(:cancel)
+}
 
 pub fn leave() { @pointer = none }
+
+pub fn move_view(motion: Motion) { @viewport.move(motion) }
+
+pub fn zoom_by(scale: F64) {
+  move_view(Motion { x: @viewport.window.x / 2.0, y: @viewport.window.y / 2.0, scale })
+}

@@ -1,11 +1,16 @@
 // Which part of the map the window shows.
 import shading { Camera2d }
+import extra/gestures { Motion }
+import extra/zoomable/zoom { Extent, Zoom }
 import ./rules/map { Place, place }
 
-const map_size = place(F64(map.width), F64(map.height))
+pub const most_zoom = 10.0
+
+// A narrow window shows this many columns, and gives up the land at the sides.
+const fewest_columns = 112.0
 
 // `window` is the canvas's size in CSS pixels.
-pub type Viewport { window: Place = place(1.0, 1.0) }
+pub type Viewport { pub readonly window: Place = place(1.0, 1.0), pub readonly zoom: Zoom = Zoom() }
 
 pub fn Viewport.new() -> Viewport { Viewport {} }
 
@@ -13,12 +18,39 @@ pub fn Viewport.resize(edit self, width: F64, height: F64) {
   @window = place(max(width, 1.0), max(height, 1.0))
 }
 
-fn Viewport.pixels_per_tile(self) -> F64 { min(@window.x / map_size.x, @window.y / map_size.y) }
+fn Viewport.unzoomed_tile(self) -> F64 { min(@window.x / fewest_columns, @window.y / map.height) }
+
+fn Viewport.across(self) -> Extent { Extent(@window.x, @unzoomed_tile() * map.width) }
+
+fn Viewport.down(self) -> Extent { Extent(@window.y, @unzoomed_tile() * map.height) }
+
+pub fn Viewport.pixels_per_tile(self) -> F64 { @unzoomed_tile() * @zoom.scale }
 
 pub fn Viewport.place_at(self, x: F64, y: F64) -> Place {
-  map_size / 2.0 + (place(x, y) - @window / 2.0) / @pixels_per_tile()
+  place(
+    zoom.point_at(x, @zoom.x, @zoom.scale, @across()) * map.width,
+    zoom.point_at(y, @zoom.y, @zoom.scale, @down()) * map.height,
+  )
 }
 
 pub fn Viewport.camera(self) -> Camera2d {
   Camera2d { top_left: @place_at(0.0, 0.0).to_f32(), size: (@window / @pixels_per_tile()).to_f32() }
+}
+
+pub fn Viewport.move(edit self, motion: Motion) {
+  (across, down) = (@across(), @down())
+  @zoom.follow(motion, across, down, most_zoom)
+}
+
+test "zooming keeps the place under the pointer, and the camera agrees with the pointer" {
+  (width, height) = each((640.0, 420.0), (1500.0, 700.0), (390.0, 800.0))
+  var viewport = Viewport()
+  viewport.resize(width, height)
+  (x, y) = (width * 0.45, height * 0.52)
+  before = viewport.place_at(x, y)
+  viewport.move(Motion { x, y, scale: 4.0 })
+  expect (viewport.place_at(x, y) - before).length() < 0.01
+  camera = viewport.camera()
+  seen = camera.top_left.to_f64() + camera.size.to_f64() * place(0.45, 0.52)
+  expect (seen - before).length() < 0.01
 }

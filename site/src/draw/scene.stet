@@ -38,7 +38,10 @@ pub fn draw(canvas: HTMLCanvasElement, world: World, lens: Lens) {
 
 fn steam_color(at: Vec2, layers: Layers, lens: Lens) -> Rgba {
   degrees = fields.reading(layers.heat, water.upwind(at, lens.time)).value
-  water.steam_color.with_alpha(water.steam(at, degrees, lens.time))
+
+  // A viewer who comes close is below most of the steam.
+  thinning = smoothstep(10, 70, lens.camera.size.y)
+  water.steam_color.with_alpha(water.steam(at, degrees, lens.time) * thinning)
 }
 
 fn ground_color(at: Vec2, layers: Layers, lens: Lens) -> Rgb {
