@@ -140,9 +140,10 @@ test "each tool changes the picture where it's used, and the changes outlast the
   press_tile(tab, 55.0, 41.0)
   tab.lose_gpu(missing_for: 1s)
   watch(tab, 3s)
+  expect not shows_vent(tab, 55.0, 41.0)
   expect shows_vent(tab, 85.0, 50.0) and shows_trickle(tab, 40.0, 50.0)
   expect colors_along(tab, 11.0, 50.0, 9).count(dug => dug.g > dug.r + 10) >= 7
-  expect colors_along(tab, 54.0, 41.0, 9).count(rock => 200 > rock.r > rock.b > 50) >= 7
+  expect colors_around(tab, 55.0, 41.0).all(rock => rock.r > rock.g > rock.b > 30)
 }
 
 test "a pinch zooms in, and leaves no vent behind" {

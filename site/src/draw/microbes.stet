@@ -1,11 +1,12 @@
 // Cells are specks from afar. Close up, each is a rod with flagella, which twist into one tail for
 // a run and fly apart in a tumble.
 import gpu
-import graphics { RenderPass }
+import graphics { RenderPass, Texture }
 import math { tau }
 import shading { Rgba, Vec2, direction, sin, smoothstep, vec2, white }
 import ../rules/cell { Cell }
 import ../rules/species { Species }
+import ./fields
 import ./lens { Lens }
 import ./palette { pigment }
 
@@ -36,7 +37,7 @@ pub fn Microbe.new(cell: Cell, lens: Lens, magnified: F32 = 1) -> Microbe {
 }
 
 // From afar a mat is drawn as a whole, and its cells fade in as the viewer comes closer.
-fn closeness(pixel_size: F32) -> F32 { smoothstep(0.045, 0.025, pixel_size) }
+pub fn closeness(pixel_size: F32) -> F32 { smoothstep(0.045, 0.025, pixel_size) }
 
 pub fn in_view(cells: [Cell], lens: Lens) -> List<Microbe> {
   (from, to) =
@@ -58,7 +59,7 @@ const corners = [vec2(0, 0), vec2(1, 0), vec2(0, 1), vec2(0, 1), vec2(1, 0), vec
 
 // This is one long list of triangles, since a software GPU takes seconds over the thousands of
 // instances that draw_quads would make.
-pub fn draw(edit pass: RenderPass, microbes: List<Microbe>, lens: Lens) {
+pub fn draw(edit pass: RenderPass, microbes: List<Microbe>, depths: Texture, lens: Lens) {
   sent = gpu.Buffer.of(microbes)
   pass.draw(
     :triangles,
@@ -67,6 +68,9 @@ pub fn draw(edit pass: RenderPass, microbes: List<Microbe>, lens: Lens) {
     :premultiplied,
     (vertex, _) => {
       microbe = try sent.items().get(vertex / 6)
+
+      // New rock hides the cells that it has covered.
+      if fields.reading(depths, vec2(microbe.x, microbe.y)).value < -0.2 { return none }
       uv = corners[vertex % 6]
       some((lens.camera.project(microbe.corner(uv)), Corner { uv, microbe }))
     },
@@ -91,7 +95,7 @@ fn Microbe.color_at(self, uv: Vec2, pixel_size: F32, time: F32) -> Rgba {
   color = pigment(@species).mix(white, 0.03 + smoothstep(0.9, 0, from_spine) * 0.25)
 
   if not @is_swimming {
-    return pigment(@species).opaque() * (body * closeness(pixel_size) * 0.6)
+    return pigment(@species).opaque() * (body * closeness(pixel_size) * 0.3)
   }
 
   // A dark halo keeps a swimmer visible over a mat of its own color.

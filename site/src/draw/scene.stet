@@ -30,7 +30,7 @@ pub fn draw(canvas: HTMLCanvasElement, world: World, lens: Lens) {
   frame.render_to_screen(black, (edit pass) => {
     pass.camera = lens.camera
     pass.fill(pixel => ground_color(pixel.position_2d(), layers, lens))
-    microbes.draw(edit pass, microbes.in_view(world.colony.cells, lens), lens)
+    microbes.draw(edit pass, microbes.in_view(world.colony.cells, lens), layers.depths, lens)
     sources.draw(edit pass, world.pool.sources, lens)
     pass.fill_with_alpha(:alpha, pixel => steam_color(pixel.position_2d(), layers, lens))
   })
@@ -63,5 +63,8 @@ fn ground_color(at: Vec2, layers: Layers, lens: Lens) -> Rgb {
 fn underwater_color(at: Vec2, depth: F32, layers: Layers, lens: Lens) -> Rgb {
   warmth = fields.reading(layers.heat, at)
   bed = water.floor_color(at, depth, warmth.value)
-  layers.carpet.over(bed, at, warmth) * (0.9 + water.caustics(at, lens.time) * 0.4)
+
+  // Close up, the floor is dimmer, so that single cells stand out against it.
+  light = 0.9 - microbes.closeness(lens.pixel) * 0.38 + water.caustics(at, lens.time) * 0.35
+  layers.carpet.over(bed, at, warmth) * light
 }

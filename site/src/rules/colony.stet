@@ -1,5 +1,5 @@
 // All of the pool's cells, and the ledger of their food.
-import ./cell { Cell }
+import ./cell { Cell, Stage }
 import ./luck { Luck }
 import ./map { Place }
 import ./mats { Mats }
@@ -8,6 +8,9 @@ import ./species { Species }
 import ./steering { Dice }
 
 pub const most_cells = 32_000
+
+// More swimmers than this are a crowd.
+const crowd_size = 4000.0
 
 // A cell swims at every tick, but settles, feeds and divides only on its turn, twice a second.
 const ticks_per_turn = 15
@@ -68,17 +71,26 @@ pub fn Colony.live(edit self, pool: Pool, tick: Size) {
 
 // Only a comfortable cell in a mat can eat. Any other lives on its store, for a minute or two.
 fn Colony.settle_and_feed(edit self, pool: Pool, tick: Size) {
+  crowding = F64(@cells.count(cell => cell.stage == :swimming)) / crowd_size
   for edit cell in @cells {
     if not has_turn(cell, tick) { continue }
-    is_comfortable =
-      pool.basin.is_water(cell.at) and cell.species.is_comfortable(pool.heat.at(cell.at))
+    is_wet = pool.basin.is_water(cell.at)
+    is_comfortable = is_wet and cell.species.is_comfortable(pool.heat.at(cell.at))
     cell.settle_or_leave(is_comfortable, @luck.fraction(), edit @mats)
     if cell.stage == :settled and is_comfortable {
       @gained += cell.eat()
-    } else if cell.stage == :buried or @luck.fraction() < 0.125 {
+    } else if @luck.fraction() < hunger(cell.stage, is_wet, is_comfortable, crowding) {
       @burned += cell.burn()
     }
   }
+}
+
+// The chance that a cell burns a crumb on its turn. Swimmers that jostle over a full mat tire
+// sooner in a crowd, which clears the water after a boom, and spares those that are still on their
+// way.
+fn hunger(stage: Stage, is_wet: Bool, is_comfortable: Bool, crowding: F64) -> F64 {
+  if stage == :buried or not is_wet { return 1.0 }
+  if is_comfortable and crowding > 1.0 { 0.125 * crowding * crowding } else { 0.125 }
 }
 
 fn Colony.divide(edit self, tick: Size) {

@@ -80,3 +80,12 @@ test "stirring tears up the mats under the hand, and carries their cells along u
 
   expect carried > 200
 }
+
+test "the water clears soon after a new vent has uprooted the rings" {
+  set_time_limit(120s)
+  var world = World(:great, 5)
+  world.run(25)
+  world.pool.open(pool.Source { kind: :vent, at: place(90.0, 45.0), radius: 5.0 })
+  world.run(45)
+  expect world.colony.cells.count(cell => cell.stage == :swimming) < 7000
+}
