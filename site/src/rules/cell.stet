@@ -17,6 +17,11 @@ pub const spore_food = 13
 pub const food_to_divide = 24
 pub const most_food = 31
 
+// A swimmer that has been this far from its favorite temperature is weary, and will squeeze into a
+// full mat. Otherwise those born in a ring would take nearly every plot, and a long journey would
+// seldom pay.
+const far_from_home = 25 * temperature.degree
+
 pub type Food = Int where 0 <= it <= most_food
 
 // A buried cell is an old one that sinter has grown over. It keeps its plot until its food runs
@@ -33,7 +38,8 @@ pub type Cell {
   pub readonly run_ticks: Size = 0,
   pub readonly food: Food = spore_food,
   pub readonly stage: Stage = :swimming,
-  pub readonly has_divided: Bool = false,
+  has_divided: Bool = false,
+  is_weary: Bool = false,
 }
 
 pub fn Cell.new(
@@ -56,8 +62,10 @@ pub fn Cell.swim(edit self, water: Temperature, dice: Dice, basin: Basin) {
       old @pilot.heading
     }
 
+  discomfort = @species.discomfort(water)
+  if discomfort > far_from_home { @is_weary = true }
   @was_at = @at
-  if @pilot.steer(@species.discomfort(water), dice) {
+  if @pilot.steer(discomfort, dice) {
     @run_ticks = 0
     return
   }
@@ -67,15 +75,15 @@ pub fn Cell.swim(edit self, water: Temperature, dice: Dice, basin: Basin) {
   if basin.is_water(ahead) { @at = ahead }
 }
 
-// A comfortable swimmer settles if the plot under it is free, and a settled cell whose water has
+// A comfortable swimmer settles if the plot under it has space, and a settled cell whose water has
 // turned bad soon lets go. `roll` is a random fraction.
 pub fn Cell.settle_or_leave(edit self, is_comfortable: Bool, roll: F64, edit mats: Mats) {
   claim if old @stage == :swimming and @stage != :swimming { is_comfortable }
   claim @food == old @food and @pilot == old @pilot
 
   match @stage {
-    :swimming => if is_comfortable and mats.occupy(@at, @species) {
-      (@stage, @was_at) = (:settled, @at)
+    :swimming => if is_comfortable and mats.occupy(@at, @species, squeezes: @is_weary) {
+      (@stage, @was_at, @is_weary) = (:settled, @at, false)
     }
     :settled if is_comfortable => if roll < 0.004 { @stage = :buried }
     :settled => if roll < 0.12 { @lift_off(edit mats) }

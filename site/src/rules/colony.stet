@@ -1,5 +1,5 @@
 // All of the pool's cells, and the ledger of their food.
-import ./cell { Cell, Stage }
+import ./cell { Cell, Food, Stage }
 import ./luck { Luck }
 import ./map { Place }
 import ./mats { Mats }
@@ -15,13 +15,17 @@ const crowd_size = 4000.0
 // A cell swims at every tick, but settles, feeds and divides only on its turn, twice a second.
 const ticks_per_turn = 15
 
+// How the food of the cell with this id was shared when it divided.
+pub data Split { id: Size, before: Food, kept: Food, given: Food }
+
 // `gained` is all the food that has been eaten or has come in spores, and `burned` is all that has
-// been used.
+// been used. `splits` are the latest tick's.
 pub type Colony {
   pub readonly cells: List<Cell> = [],
   pub readonly mats: Mats = Mats(),
   pub readonly gained: Int = 0,
   pub readonly burned: Int = 0,
+  pub readonly splits: List<Split> = [],
   next_id: Size = 0,
   luck: Luck,
 }
@@ -97,11 +101,15 @@ fn Colony.divide(edit self, tick: Size) {
   // The ledger isn't touched, so it can't cover up a loss.
   claim @cells.sum(food_of) == old @cells.sum(food_of)
 
+  @splits.clear()
   count = @cells.size
   for index in 0..count {
     if @cells.size >= most_cells { return }
     if not has_turn(@cells[index], tick) or not @cells[index].is_ready_to_divide(@mats) { continue }
-    daughter = @cells[index].divide(@next_id, Dice.throw(edit @luck).heading)
+    edit mother = @cells[index]
+    before = mother.food
+    daughter = mother.divide(@next_id, Dice.throw(edit @luck).heading)
+    @splits.push(Split { id: mother.id, before, kept: mother.food, given: daughter.food })
     @next_id += 1
     @cells.push(daughter)
   }

@@ -1,6 +1,6 @@
-// The pool's floor, in plots that each hold one settled cell. The mat that a cell lays down
-// outlasts it, and leaves a pale crust that lasts longer still, so the floor remembers where the
-// rings have been.
+// The pool's floor, in plots that each hold one settled cell, or two at a squeeze. The mat that a
+// cell lays down outlasts it, and leaves a pale crust that lasts longer still, so the floor
+// remembers where the rings have been.
 import ./map { Place }
 import ./species { Species }
 
@@ -11,12 +11,9 @@ pub const rows = map.height * plots_per_tile
 // Each plot is tended once in this many ticks.
 const ticks_per_round = 8
 
-pub data Plot {
-  species: Species = :azure,
-  is_taken: Bool = false,
-  thickness: u8 = 0,
-  crust: u8 = 0,
-}
+pub type Tenants = Int where 0 <= it <= 2
+
+pub data Plot { species: Species = :azure, tenants: Tenants = 0, thickness: u8 = 0, crust: u8 = 0 }
 
 pub type Mats { pub readonly plots: List<Plot> } where plots.size == columns * rows
 
@@ -29,16 +26,17 @@ pub fn plot_under(at: Place) -> Size {
   row * columns + column
 }
 
-// Returns false if another cell has the plot.
-pub fn Mats.occupy(edit self, at: Place, species: Species) -> Bool {
+// Returns false if there's no space on the plot.
+pub fn Mats.occupy(edit self, at: Place, species: Species, squeezes: Bool = false) -> Bool {
   edit plot = @plots[plot_under(at)]
-  if plot.is_taken { return false }
+  if plot.tenants >= (if squeezes { 2 } else { 1 }) { return false }
   if plot.species != species { plot.thickness /= 2 }
-  (plot.species, plot.is_taken) = (species, true)
+  plot.species = species
+  plot.tenants += 1
   true
 }
 
-pub fn Mats.vacate(edit self, at: Place) { @plots[plot_under(at)].is_taken = false }
+pub fn Mats.vacate(edit self, at: Place) { @plots[plot_under(at)].tenants -= 1 }
 
 // Whether most of the nine plots at this place are free.
 pub fn Mats.has_room(self, at: Place) -> Bool {
@@ -46,7 +44,7 @@ pub fn Mats.has_room(self, at: Place) -> Bool {
   var taken = 0
   for down in -1..=1 {
     for across in -1..=1 {
-      if @plots[middle + down * columns + across].is_taken { taken += 1 }
+      if @plots[middle + down * columns + across].tenants > 0 { taken += 1 }
     }
   }
 
@@ -61,7 +59,7 @@ pub fn Mats.step(edit self, tick: Size) {
 }
 
 fn Plot.tend(edit self, is_weathering: Bool) {
-  if @is_taken {
+  if @tenants > 0 {
     @thickness += min(255 - @thickness, 20)
     @crust += min(255 - @crust, 2)
   } else {

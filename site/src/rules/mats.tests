@@ -17,7 +17,7 @@ test "a plot holds one cell at a time" {
 test "a mat outlasts its cell, and its crust outlasts the mat" {
   var mats = Mats()
   expect mats.occupy(spot, :jade)
-  expect mats.after(40) == Plot { species: :jade, is_taken: true, thickness: 255, crust: 255 }
+  expect mats.after(40) == Plot { species: :jade, tenants: 1, thickness: 255, crust: 255 }
   mats.vacate(spot)
   expect mats.after(8).thickness == 165
   expect mats.after(16) is Plot { thickness: 0, crust: 220..=240, .. }
@@ -32,4 +32,11 @@ test "there's room until five of nine plots are taken" {
   }
 
   expect not mats.has_room(spot)
+}
+
+test "a second cell can squeeze in, but not a third" {
+  var mats = Mats()
+  for count in 1..=3 {
+    expect mats.occupy(spot, :jade, squeezes: true) == (count <= 2)
+  }
 }

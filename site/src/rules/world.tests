@@ -21,13 +21,13 @@ fn World.count_settled(self, species: Species) -> Int {
   @colony.cells.count(cell => cell.species == species and cell.stage == :settled)
 }
 
-fn World.has_one_cell_on_each_taken_plot(self) -> Bool {
-  homes =
-    @colony.cells.filter(cell => cell.stage != :swimming).map(cell => mats.plot_under(cell.at))
-  plots = @colony.mats.plots
-  Set.of(homes).size == homes.size
-    and homes.all(home => plots[home].is_taken)
-    and plots.count(plot => plot.is_taken) == homes.size
+fn World.plots_match_cells(self) -> Bool {
+  var tenants = List.filled(mats.columns * mats.rows, 0)
+  for cell in @colony.cells {
+    if cell.stage != :swimming { tenants[mats.plot_under(cell.at)] += 1 }
+  }
+
+  tenants == @colony.mats.plots.map(plot => Int(plot.tenants))
 }
 
 test "mats form in rings, from the hottest species outward, and last" {
@@ -36,7 +36,7 @@ test "mats form in rings, from the hottest species outward, and last" {
   for _ in 0..3 {
     world.run(50)
     expect Species.all.all(species => world.count_settled(species) > 300)
-    expect world.has_one_cell_on_each_taken_plot()
+    expect world.plots_match_cells()
     settled = world.colony.cells.filter(cell => cell.stage == :settled)
     radii = Species.all.map(species => {
       kin = settled.filter(cell => cell.species == species)
@@ -57,7 +57,7 @@ test "the hot rings starve when the vent closes, and come back when it opens" {
   world.run(180)
   expect world.count_settled(:jade) == 0
   expect world.colony.cells.count(cell => cell.species == :jade) < 250
-  expect world.has_one_cell_on_each_taken_plot()
+  expect world.plots_match_cells()
   world.pool.open(vent)
   world.run(60)
   expect world.count_settled(:jade) > 500
@@ -69,7 +69,7 @@ test "stirring tears up the mats under the hand, and carries their cells along u
   (spot, before) = (place(28.0, 41.0), copy world.colony.cells)
   world.stir(spot, 7.0, place(-4.0, 0.0))
   expect world.colony.mats.plots[mats.plot_under(spot)].thickness == 0
-  expect world.has_one_cell_on_each_taken_plot()
+  expect world.plots_match_cells()
   var carried = 0
   for index, cell in world.colony.cells {
     was = before[index]

@@ -1,0 +1,100 @@
+// The story of one cell. It only watches, so a cell that's followed behaves like any other.
+import ./cell { Cell }
+import ./colony { Split }
+import ./map { Place }
+import ./temperature { Temperature, degree }
+import ./world { World, ticks_per_second }
+
+const most_legs = 300
+const ticks_per_reading = 6
+pub const most_readings = 200
+
+// A straight piece of the trail, along which the cell's opinion didn't change.
+pub data Leg { from: Place, to: Place, is_improving: Bool, ends_in_tumble: Bool = false }
+
+pub data Tally { ticks: Size = 0, tumbles: Size = 0 }
+
+pub fn Tally.seconds_per_tumble(self) -> F64? {
+  if @tumbles == 0 { none } else { F64(@ticks) / F64(@tumbles) / ticks_per_second }
+}
+
+// `cell` and `water` are as they were last seen, and `readings` are the latest temperatures that
+// the cell has been in.
+pub type Journey {
+  pub readonly cell: Cell,
+  pub readonly water: Temperature,
+  pub readonly is_alive: Bool = true,
+  pub readonly legs: List<Leg> = [],
+  pub readonly readings: List<Temperature> = [],
+  pub readonly improving: Tally = Tally {},
+  pub readonly otherwise: Tally = Tally {},
+  pub readonly last_split: Split? = none,
+}
+
+fn Journey.new(cell: Cell, world: World) -> Journey {
+  Journey { cell, water: world.pool.heat.at(cell.at) }
+}
+
+fn swimmers(world: World) -> List<Cell> {
+  world.colony.cells.filter(cell => cell.stage == :swimming and world.pool.basin.is_water(cell.at))
+}
+
+pub fn of_nearest(world: World, at: Place) -> Journey? {
+  Journey(try swimmers(world).min_by(cell => (cell.at - at).length()), world)
+}
+
+// Picks a swimmer that's far from home, with a fair chance of getting there.
+pub fn of_wanderer(world: World, other_than: Size?) -> Journey? {
+  others = swimmers(world).filter(cell => other_than != cell.id)
+  Journey(try others.max_by(cell => promise(cell, world.pool.heat.at(cell.at))), world)
+}
+
+// Water that's near the ground's temperature has little slope to climb.
+fn promise(cell: Cell, water: Temperature) -> (Bool, Int) {
+  has_slope = min(water, cell.species.favorite * degree) > temperature.ground + 5 * degree
+  (has_slope, min(cell.food, 13) * 2 - (cell.species.discomfort(water) / degree - 34).abs())
+}
+
+// This is called after each of the world's steps.
+pub fn Journey.observe(edit self, world: World) {
+  seen = world.colony.cells.first_where(cell => cell.id == @cell.id) else {
+    @is_alive = false
+    return
+  }
+
+  if @cell.stage == :swimming { @record_swim(seen) }
+  @cell = seen
+  @water = world.pool.heat.at(seen.at)
+  if world.colony.splits.first_where(split => split.id == seen.id) is some(split) {
+    @last_split = split
+  }
+
+  if seen.stage == :swimming and world.ticks % ticks_per_reading == 0 { @readings.push(@water) }
+  if @readings.size > most_readings { _ = @readings.remove(0) }
+}
+
+fn Journey.record_swim(edit self, seen: Cell) {
+  leg = Leg {
+    from: @cell.at,
+    to: seen.at,
+    is_improving: seen.pilot.is_improving,
+    ends_in_tumble: seen.run_ticks == 0,
+  }
+
+  edit tally = if leg.is_improving { @improving } else { @otherwise }
+  tally.ticks += 1
+  if leg.ends_in_tumble { tally.tumbles += 1 }
+  @extend_trail(leg)
+}
+
+fn Journey.extend_trail(edit self, leg: Leg) {
+  if @legs.last() is some(last)
+      and not last.ends_in_tumble
+      and last.is_improving == leg.is_improving {
+    @legs[@legs.size - 1] = Leg { ..leg, from: last.from }
+  } else {
+    @legs.push(leg)
+  }
+
+  if @legs.size > most_legs { _ = @legs.remove(0) }
+}

@@ -1,0 +1,66 @@
+fn follow(edit journey: Journey, edit world: World, is_over: fn(Journey) -> Bool) {
+  for _ in 0..90 * ticks_per_second {
+    if is_over(journey) { return }
+    world.step()
+    journey.observe(world)
+  }
+
+  panic("the journey took too long")
+}
+
+test "a wanderer staggers home, settles and divides" {
+  set_time_limit(120s)
+  var world = World(:great, 1)
+  var journey = of_wanderer(world, none) else panic("the pool is empty")
+  start = journey.cell.at
+  expect journey.cell.species.discomfort(journey.water) > 30 * degree
+  follow(edit journey, edit world, seen => seen.last_split is not none)
+  expect journey.cell.stage == :settled and journey.cell.species.is_comfortable(journey.water)
+  split = journey.last_split else panic("it didn't divide")
+  expect split.kept == journey.cell.food and split.before == split.kept + split.given
+
+  // The trail is unbroken, and has a corner for each tumble.
+  legs = journey.legs
+  expect legs[0].from == start and legs[legs.size - 1].to == journey.cell.at
+  for index in 1..legs.size { expect legs[index].from == legs[index - 1].to }
+  expect legs.count(leg => leg.ends_in_tumble)
+    == journey.improving.tumbles + journey.otherwise.tumbles
+}
+
+// One cell can be lucky, so this follows forty.
+test "journeys show a tumble each second while things improve, and three or four otherwise" {
+  var world = World(:great, 1)
+  var journeys = swimmers(world)[..40].map(cell => Journey(cell, world))
+  for _ in 0..15 * ticks_per_second {
+    world.step()
+    for edit journey in journeys { journey.observe(world) }
+  }
+
+  expect 0.85 < pooled(journeys.map(journey => journey.improving)) < 1.3
+  expect 0.25 < pooled(journeys.map(journey => journey.otherwise)) < 0.33
+}
+
+fn pooled(tallies: [Tally]) -> F64 {
+  total = Tally {
+    ticks: tallies.sum(tally => tally.ticks),
+    tumbles: tallies.sum(tally => tally.tumbles),
+  }
+
+  total.seconds_per_tumble() else panic("nobody tumbled")
+}
+
+test "a cell that rock covers starves, and its journey ends" {
+  var world = World(:great, 1)
+  spot = map.place(80.0, 50.0)
+  var journey = of_nearest(world, spot) else panic("the pool is empty")
+  expect (journey.cell.at - spot).length() < 1.5
+  world.pool.fill(spot, 6.0)
+  follow(edit journey, edit world, seen => not seen.is_alive)
+  expect world.ticks <= 7 * ticks_per_second
+}
+
+test "a dry pool has nobody to follow" {
+  var world = World(:great, 1)
+  world.pool.fill(map.place(60.0, 40.0), 200.0)
+  expect of_wanderer(world, none) is none and of_nearest(world, map.place(60.0, 40.0)) is none
+}
