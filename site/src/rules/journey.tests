@@ -28,7 +28,7 @@ test "a wanderer staggers home, settles and divides" {
 }
 
 // One cell can be lucky, so this follows forty.
-test "journeys show a tumble each second while things improve, and three or four otherwise" {
+test "journeys show a tumble every 0.7 s while things improve, and every 0.27 s otherwise" {
   var world = World(:great, 1)
   var journeys = swimmers(world)[..40].map(cell => Journey(cell, world))
   for _ in 0..15 * ticks_per_second {
@@ -36,8 +36,8 @@ test "journeys show a tumble each second while things improve, and three or four
     for edit journey in journeys { journey.observe(world) }
   }
 
-  expect 0.85 < pooled(journeys.map(journey => journey.improving)) < 1.3
-  expect 0.25 < pooled(journeys.map(journey => journey.otherwise)) < 0.33
+  expect 0.6 < pooled(journeys.map(journey => journey.improving)) < 0.85
+  expect 0.23 < pooled(journeys.map(journey => journey.otherwise)) < 0.31
 }
 
 fn pooled(tallies: [Tally]) -> F64 {

@@ -4,8 +4,8 @@ import ./luck { Luck }
 import ./temperature { Discomfort }
 
 // The chances, out of 256, that a swimmer tumbles in one tick.
-const chance_if_improving = 8
-const chance_otherwise = 30
+const chance_if_improving = 12
+const chance_otherwise = 32
 
 // A direction, in 256ths of a turn.
 pub type Heading = u8
@@ -35,12 +35,12 @@ pub fn Pilot.steer(edit self, now: Discomfort, dice: Dice) -> Bool {
   // A run is dead straight, and a tumble takes whatever heading the dice gave.
   claim @heading == if result { dice.heading } else { old @heading }
 
-  // The past that it remembers is its own, and is recent: a quarter of it fades at every tick.
+  // The past that it remembers is its own, and is recent: half of it fades at every tick.
   claim min(now, old @memory) <= @memory <= max(now, old @memory)
-  claim (@memory - now).abs() * 4 <= (old @memory - now).abs() * 3
+  claim (@memory - now).abs() * 2 <= (old @memory - now).abs()
 
   @is_improving = now < @memory
-  @memory = now + (@memory - now) * 3 / 4
+  @memory = now + (@memory - now) / 2
   chance = if @is_improving { chance_if_improving } else { chance_otherwise }
   if dice.roll >= chance { return false }
   @heading = dice.heading

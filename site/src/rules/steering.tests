@@ -7,9 +7,9 @@ fn count_tumbles(change: Int) -> Int {
   count
 }
 
-test "runs are nearly four times as long while things improve" {
-  expect 720 < count_tumbles(-10) < 880
-  expect 2850 < count_tumbles(10) < 3150
+test "runs are nearly three times as long while things improve" {
+  expect 1100 < count_tumbles(-10) < 1300
+  expect 3050 < count_tumbles(10) < 3350
 }
 
 test "no change counts as no improvement" { expect count_tumbles(0) == count_tumbles(10) }
