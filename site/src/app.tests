@@ -161,3 +161,42 @@ test "a pinch zooms in, and leaves no vent behind" {
   // The great vent was 20 tiles to the left of the still finger, and now looks twice as far.
   expect shows_vent(tab, 35.0, 41.0) and not shows_vent(tab, 75.0, 41.0)
 }
+
+// 3,600 pixels, this far apart, from a square in the middle of the window.
+fn colors_in_middle(tab: BrowserTab, gap: Int) -> List<TestColor> {
+  List.filled_by(60 * 60, index => {
+    tab.color_at(
+      css("canvas"),
+      F64(320 + (index % 60 - 30) * gap),
+      F64(210 + (index / 60 - 30) * gap),
+    )
+  })
+}
+
+fn is_close(color: TestColor, r: Int, g: Int, b: Int) -> Bool {
+  (color.r - r).abs() + (color.g - g).abs() + (color.b - b).abs() < 12
+}
+
+fn is_bright_pigment(color: TestColor) -> Bool {
+  hue_of(color) != ""
+    and max(color.r, max(color.g, color.b)) > 210
+    and min(color.r, min(color.g, color.b)) < 140
+}
+
+test "the view follows a cell, which is drawn large at the end of a gold and blue trail" {
+  set_time_limit(400s)
+  tab = open_spring()
+  wait(200ms)
+
+  // The water at the vent is evenly hot, so a cell there is sure to wander before it finds the
+  // slope.
+  tab.click("Follow")
+  press_tile(tab, 55.0, 41.0)
+  watch(tab, 12s)
+  middle = colors_in_middle(tab, 4)
+  expect middle.count(color => is_close(color, 255, 233, 163)) >= 4
+  expect middle.count(color => is_close(color, 127, 156, 255)) >= 2
+
+  // Every other cell is dimmed.
+  expect colors_in_middle(tab, 1).count(color => is_bright_pigment(color)) >= 30
+}

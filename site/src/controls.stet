@@ -4,19 +4,48 @@ import ./rules/map { Place, place }
 import ./rules/tools { Tool }
 import ./viewport { Viewport }
 
+const following_zoom = 3.2
+
 // The world is too large to keep in a var, so handlers leave requests for the task that has it.
-pub type Request = press(Tool, Place) | release(Place) | cancel
+pub type Request = press(Tool, Place) | release(Place) | cancel | follow_wanderer | stop_following
 
 pub var tool = Tool.vent
 pub var viewport = Viewport()
 
 // Where the pointer is, in CSS pixels, while it's over the pool.
 pub var pointer: Place? = none
+
+// The view glides after a followed cell, until the viewer pans or zooms it themselves.
+var is_tracking = false
+var zoom_goal: F64? = none
 var fingers = Pointers()
 var is_panning = false
 var requests: List<Request> = []
 
-pub fn choose(chosen: Tool) { @tool = chosen }
+pub fn choose(chosen: Tool) {
+  @tool = chosen
+  if chosen == :follow { follow_wanderer() }
+}
+
+pub fn follow_wanderer() {
+  @requests.push(:follow_wanderer)
+  start_tracking()
+}
+
+fn start_tracking() {
+  (@is_tracking, @zoom_goal) = (true, some(max(@viewport.zoom.scale, following_zoom)))
+}
+
+pub fn stop_following() {
+  @requests.push(:stop_following)
+  (@is_tracking, @zoom_goal) = (false, some(1.0))
+}
+
+// The view holds still during a stroke, or the world would slide under the tool.
+pub fn glide_view(followed: Place?, seconds: F64) {
+  if @fingers.count() > 0 { return }
+  @viewport.glide(if @is_tracking { followed } else { none }, @zoom_goal, seconds)
+}
 
 pub fn take_requests() -> List<Request> { replace(edit @requests, []) }
 
@@ -29,6 +58,7 @@ pub fn press(event: PointerEvent) {
   @pointer = place(event.x, event.y)
   @fingers.press(event)
   @is_panning = event.button != 0 or @fingers.count() > 1
+  if @tool == :follow and not @is_panning { start_tracking() }
   @requests.push(
     if @is_panning { :cancel } else { :press(@tool, @viewport.place_at(event.x, event.y)) }
   )
@@ -51,7 +81,11 @@ pub fn cancel(event: PointerEvent) {
 
 pub fn leave() { @pointer = none }
 
-pub fn move_view(motion: Motion) { @viewport.move(motion) }
+pub fn move_view(motion: Motion) {
+  @viewport.move(motion)
+  @zoom_goal = none
+  if motion.dx != 0.0 or motion.dy != 0.0 { @is_tracking = false }
+}
 
 pub fn zoom_by(scale: F64) {
   move_view(Motion { x: @viewport.window.x / 2.0, y: @viewport.window.y / 2.0, scale })

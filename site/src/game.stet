@@ -1,5 +1,7 @@
-// A world as it's being played: its clock, and the stroke that the viewer is making.
+// A world as it's being played: its clock, the stroke that the viewer is making, and the cell that
+// they're following.
 import ./controls { Request }
+import ./rules/journey { Journey }
 import ./rules/map { Place }
 import ./rules/springs { Spring }
 import ./rules/tools { Stroke }
@@ -9,6 +11,7 @@ import ./rules/world { World, ticks_per_second }
 pub type Game {
   pub readonly world: World,
   pub readonly part_of_tick: F64 = 0.0,
+  pub readonly journey: Journey? = none,
   stroke: Stroke? = none,
 }
 
@@ -18,6 +21,9 @@ pub fn Game.new(spring: Spring) -> Game {
 
 pub fn Game.handle(edit self, request: Request) {
   match request {
+    :follow_wanderer => @journey = journey.of_wanderer(@world, @journey?.cell.id)
+    :stop_following => @journey = none
+    :press(:follow, at) => @journey = journey.of_nearest(@world, at)
     :press(tool, at) => @stroke = Stroke.begin(tool, at, edit @world)
     :release(at) => {
       @hold(at, 0.0)
@@ -35,6 +41,7 @@ pub fn Game.advance(edit self, seconds: F64) {
   @part_of_tick += seconds * ticks_per_second
   while @part_of_tick >= 1.0 {
     @world.step()
+    if edit @journey is some(followed) { followed.observe(@world) }
     @part_of_tick -= 1.0
   }
 }

@@ -46,6 +46,7 @@ fn update(edit game: Game, seconds: F64) {
   for request in controls.take_requests() { game.handle(request) }
   if controls.place_under_pointer() is some(at) { game.hold(at, seconds) }
   game.advance(seconds)
+  controls.glide_view(game.journey?.cell.at, seconds)
 }
 
 fn draw(canvas: HTMLCanvasElement, game: Game) {
@@ -58,5 +59,5 @@ fn draw(canvas: HTMLCanvasElement, game: Game) {
     part_of_tick: F32(game.part_of_tick),
   }
 
-  scene.draw(canvas, game.world, lens)
+  scene.draw(canvas, game.world, game.journey, lens)
 }

@@ -42,6 +42,22 @@ pub fn Viewport.move(edit self, motion: Motion) {
   @zoom.follow(motion, across, down, most_zoom)
 }
 
+// Eases toward a view. It lags a little, so that a tumbling cell doesn't shake the picture.
+pub fn Viewport.glide(edit self, center: Place?, scale: F64?, seconds: F64) {
+  progress = 1.0 - (-seconds * 1.6).exp()
+  middle = place(@zoom.x, @zoom.y)
+  goal = center.map(at => place(at.x / map.width, at.y / map.height)) else middle
+  eased = middle.mix(goal, progress)
+
+  // The last sliver is taken at once, or the zoom would never quite arrive.
+  gap = (scale else @zoom.scale) - @zoom.scale
+  @zoom = Zoom(
+    scale: @zoom.scale + gap * (if gap.abs() < 0.002 { 1.0 } else { progress }),
+    x: eased.x,
+    y: eased.y,
+  )
+}
+
 test "zooming keeps the place under the pointer, and the camera agrees with the pointer" {
   (width, height) = each((640.0, 420.0), (1500.0, 700.0), (390.0, 800.0))
   var viewport = Viewport()

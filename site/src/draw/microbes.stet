@@ -10,6 +10,9 @@ import ./fields
 import ./lens { Lens }
 import ./palette { pigment }
 
+// A resting cell is a settled one that's picked out from its mat.
+pub type Look = swimming | matted | resting
+
 // `splay` is 1 at a tumble, and falls to 0 as the next run gets going.
 pub data Microbe {
   x: F32,
@@ -19,21 +22,26 @@ pub data Microbe {
   splay: F32,
   phase: F32,
   species: Species,
-  is_swimming: Bool,
+  look: Look,
 }
 
-pub fn Microbe.new(cell: Cell, lens: Lens, magnified: F32 = 1) -> Microbe {
-  at = cell.was_at.mix(cell.at, F64(lens.part_of_tick))
+fn Microbe.new(cell: Cell, lens: Lens) -> Microbe {
+  at = cell.between_ticks(F64(lens.part_of_tick))
   Microbe {
     x: F32(at.x),
     y: F32(at.y),
     angle: F32(cell.pilot.heading) * tau / 256,
-    radius: (0.05 + min(lens.pixel, 0.12) * 0.5) * magnified,
+    radius: 0.05 + min(lens.pixel, 0.12) * 0.5,
     splay: max(1 - F32(cell.run_ticks) / 5, 0),
     phase: F32(cell.id % 64),
     species: cell.species,
-    is_swimming: cell.stage == :swimming,
+    look: if cell.stage == :swimming { :swimming } else { :matted },
   }
+}
+
+pub fn enlarged(cell: Cell, lens: Lens) -> Microbe {
+  look: Look = if cell.stage == :swimming { :swimming } else { :resting }
+  Microbe { ..Microbe(cell, lens), radius: lens.camera.size.y / 130, look }
 }
 
 // From afar a mat is drawn as a whole, and its cells fade in as the viewer comes closer.
@@ -94,13 +102,14 @@ fn Microbe.color_at(self, uv: Vec2, pixel_size: F32, time: F32) -> Rgba {
   body = smoothstep(1 + blur, 1 - blur, from_spine)
   color = pigment(@species).mix(white, 0.03 + smoothstep(0.9, 0, from_spine) * 0.25)
 
-  if not @is_swimming {
+  if @look == :matted {
     return pigment(@species).opaque() * (body * closeness(pixel_size) * 0.3)
   }
 
   // A dark halo keeps a swimmer visible over a mat of its own color.
   halo = shading.black.with_alpha(smoothstep(2.6, 0.8, from_spine) * 0.6)
-  halo.mix(color.opaque(), max(body, @flagella(at, blur, time)))
+  tail: F32 = if @look == :swimming { @flagella(at, blur, time) } else { 0 }
+  halo.mix(color.opaque(), max(body, tail))
 }
 
 fn Microbe.flagella(self, at: Vec2, blur: F32, time: F32) -> F32 {

@@ -1,22 +1,24 @@
 // Draws the world, from the ground up.
 import browser
-import graphics { Frame, Texture }
+import graphics { Frame, RenderPass, Texture }
 import shading { Rgb, Rgba, Vec2, black, smoothstep }
+import ../rules/journey { Journey }
 import ../rules/temperature
 import ../rules/world { World }
 import ./carpet { Carpet }
 import ./fields
 import ./land
 import ./lens { Lens }
-import ./microbes { Microbe }
+import ./microbes
 import ./patterns { clouds }
 import ./sources
+import ./trail
 import ./water
 
 // What the ground's shaders read.
 data Layers { depths: Texture, heat: Texture, carpet: Carpet }
 
-pub fn draw(canvas: HTMLCanvasElement, world: World, lens: Lens) {
+pub fn draw(canvas: HTMLCanvasElement, world: World, journey: Journey?, lens: Lens) {
   var frame = Frame.new(canvas)
   layers = Layers {
     depths: fields.upload(edit frame, world.pool.basin.depths.map(depth => F32(depth))),
@@ -33,7 +35,17 @@ pub fn draw(canvas: HTMLCanvasElement, world: World, lens: Lens) {
     microbes.draw(edit pass, microbes.in_view(world.colony.cells, lens), layers.depths, lens)
     sources.draw(edit pass, world.pool.sources, lens)
     pass.fill_with_alpha(:alpha, pixel => steam_color(pixel.position_2d(), layers, lens))
+    if journey is some(followed) { spotlight(edit pass, followed, layers, lens) }
   })
+}
+
+// Dims the crowd, and draws one cell and its trail over it.
+fn spotlight(edit pass: RenderPass, journey: Journey, layers: Layers, lens: Lens) {
+  pass.fill_with_alpha(:alpha, pixel => black.with_alpha(0.5 + (pixel.uv - 0.5).length() * 0.4))
+  trail.draw(edit pass, journey, lens)
+  if journey.is_alive {
+    microbes.draw(edit pass, [microbes.enlarged(journey.cell, lens)], layers.depths, lens)
+  }
 }
 
 fn steam_color(at: Vec2, layers: Layers, lens: Lens) -> Rgba {

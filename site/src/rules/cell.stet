@@ -145,3 +145,6 @@ pub fn Cell.divide(edit self, id: Size, heading: Heading) -> Cell {
     food: share,
   }
 }
+
+// Where to draw it, this fraction of the way through a tick.
+pub fn Cell.between_ticks(self, part: F64) -> Place { @was_at.mix(@at, part) }

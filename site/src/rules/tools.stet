@@ -11,6 +11,7 @@ pub table Tool | label: Str | reach: F64 {
   rock         | "Rock"     | 3.5
   stir         | "Stir"     | 7.0
   seed         | "Seed"     | 4.0
+  follow       | "Follow"   | 0.5
 }
 
 // How fast a new source widens while it's held, in tiles a second.

@@ -10,6 +10,7 @@ table hint(tool: Tool) -> Str {
   :rock    => "Drag through the water to build islands and walls."
   :stir    => "Drag through the rings to tear them up, and watch the cells sort themselves out."
   :seed    => "Drag to sprinkle spores of all seven species."
+  :follow  => "Tap any swimmer to follow it."
 }
 
 view ToolIcon(tool: Tool) {
@@ -20,6 +21,7 @@ view ToolIcon(tool: Tool) {
     :rock => <Icon name={icons.mountain}/>
     :stir => <Icon name={icons.tornado}/>
     :seed => <Icon name={icons.sparkles}/>
+    :follow => <Icon name={icons.microscope}/>
   }
 }
 
