@@ -22,9 +22,11 @@ canvas { position: fixed; inset: 0; width: 100%; height: 100%; touch-action: non
 .panel button[aria-pressed="true"] { color: var(--ink); background: var(--cream); }
 .notice { position: fixed; top: 45%; left: 50%; translate: -50%; padding: 1rem 1.5rem; }
 
-.title { position: fixed; top: var(--edge); left: 20px; pointer-events: none; text-shadow: 0 1px 6px #000; }
+.title { position: fixed; top: var(--edge); left: 20px; pointer-events: none; text-shadow: 0 1px 6px #000; transition: opacity .4s; }
 .title h1 { margin: 0; font-size: 25px; font-weight: 500; }
 .title p { width: 250px; margin: 4px 0 0; font-size: 13px; line-height: 1.4; }
+
+.title.faded { opacity: 0; }
 
 /* The tools */
 .toolbar {
@@ -41,8 +43,28 @@ canvas { position: fixed; inset: 0; width: 100%; height: 100%; touch-action: non
 
 .zoom { position: fixed; right: 6px; bottom: 6px; width: 140px; }
 
+/* The followed cell */
+.notebook { position: fixed; top: 72px; right: var(--edge); width: 300px; padding: 10px 16px 14px; font-size: 13px; }
+.notebook header { display: flex; align-items: center; margin-right: -8px; }
+.notebook h2 { flex: 1; margin: 0; font-size: 19px; font-weight: 500; }
+.notebook dl { display: grid; grid-template-columns: 1fr auto; gap: 3px 8px; margin: 10px 0 0; }
+.notebook dt { margin: 0; color: var(--faded); font: inherit; }
+.notebook dd { margin: 0; text-align: right; }
+.notebook dt[class]::before { content: ""; display: inline-block; width: 16px; height: 3px; margin-right: 7px; border-radius: 4px; vertical-align: middle; }
+.notebook dt.improving::before { background: #ffe9a3; }
+.notebook dt.otherwise::before { background: #7f9cff; }
+.notebook dt.tumbles::before { width: 8px; height: 8px; margin: 0 11px 0 4px; background: white; }
+.feeling { height: 2.8em; margin: 6px 0; font-size: 14px; line-height: 1.4; }
+.division { margin: 10px 0 0; padding-top: 8px; border-top: 1px solid #f3e9d61f; }
+.chart svg { display: block; width: 100%; height: 90px; border-radius: 6px; background: #0005; }
+.chart rect { fill: currentColor; opacity: .5; }
+.chart polyline { fill: none; stroke: var(--cream); stroke-width: 1.5px; stroke-linejoin: round; vector-effect: non-scaling-stroke; }
+
 @media (max-width: 760px) {
   .title h1 { font-size: 19px; }
   .title p, .zoom { display: none; }
+  .notebook { inset: 8px 8px auto; width: auto; }
+  .feeling { height: 1.4em; font-size: 13px; }
+  .chart svg { height: 44px; }
   .tools button { flex-direction: column; gap: 2px; width: 47px; height: 50px; padding: 0; font-size: 11px; }
 }

@@ -5,18 +5,20 @@ import extra/zoomable/buttons
 import ./controls
 import ./session
 import ./viewport { most_zoom }
+import ./views/notebook { Notebook }
 import ./views/toolbar { Toolbar }
 
 view Page() {
   <main class="dark">
     <Pool/>
-    <header class="title">
+    <header class="title" class.faded={controls.viewport.zoom.scale > 1.3}>
       <h1>"Rings Around the Spring"</h1>
       <p>
         "No microbe here knows which way is warmer. Each only notices whether things are getting better."
       </p>
     </header>
     <Toolbar/>
+    if session.followed is some(journey) { <Notebook seen={journey}/> }
     <ZoomButtons/>
     if session.has_gpu == false {
       <p class="panel notice" role="alert">"This page needs a browser that has WebGPU."</p>

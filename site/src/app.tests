@@ -1,4 +1,4 @@
-import test_tabs { BrowserTab, TestColor, css, open_blank_tab, open_tab, wait }
+import test_tabs { BrowserTab, TestColor, becomes_true, css, open_blank_tab, open_tab, wait }
 
 with test_tabs
 
@@ -199,4 +199,34 @@ test "the view follows a cell, which is drawn large at the end of a gold and blu
 
   // Every other cell is dimmed.
   expect colors_in_middle(tab, 1).count(color => is_bright_pigment(color)) >= 30
+}
+
+// A test's random numbers are always the same, and so is this journey.
+test "the notebook tells a cell's story, from far away to its division" {
+  set_time_limit(180s)
+  tab = open_spring()
+  tab.click("Follow")
+  wait(2s)
+  expect tab.texts(css(".notebook :is(h2, p, dt, dd)")).join(" | ")
+    == "Violet cell 75 | No better than a moment ago, so it will soon tumble."
+      + " | It likes 30 °C, and is in | 76.6 °C | Tumbles if improving | every 0.32 s"
+      + " | Tumbles otherwise | every 0.46 s | Tumbles so far | 5 | Food | 12 crumbs"
+  expect becomes_true(60s, () => tab.count(css(".division")) == 1)
+  expect tab.texts(css(".notebook p")) == [
+    "Home! It has settled into the mat.",
+    "It divided 24 crumbs: 12 stayed, and 12 swam off with its sister.",
+  ]
+  expect tab.texts(css(".notebook dd"))
+    == ["32.6 °C", "every 1.04 s", "every 0.27 s", "17", "12 crumbs"]
+
+  // On the chart, it has come down from the heat to the top of its band.
+  (line, band) = (tab.bounding_box(css(".chart polyline")), tab.bounding_box(css(".chart rect")))
+  expect line.height > 30.0 and (line.y + line.height - band.y).abs() < 2.0
+
+  tab.click("Another")
+  wait(300ms)
+  expect tab.count(css(".notebook")) == 1 and tab.count(css(".division")) == 0
+  tab.click("Stop following")
+  watch(tab, 6s)
+  expect tab.count(css(".notebook")) == 0 and shows_vent(tab, 55.0, 41.0)
 }

@@ -4,7 +4,7 @@ import ./rules/map { Place, place }
 import ./rules/tools { Tool }
 import ./viewport { Viewport }
 
-const following_zoom = 3.2
+const following_zoom = 2.8
 
 // The world is too large to keep in a var, so handlers leave requests for the task that has it.
 pub type Request = press(Tool, Place) | release(Place) | cancel | follow_wanderer | stop_following

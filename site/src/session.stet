@@ -6,8 +6,13 @@ import ./controls
 import ./draw/lens { Lens }
 import ./draw/scene
 import ./game { Game }
+import ./rules/journey { Journey }
+
+// Figures that changed on every frame would be too quick to read.
+const seconds_between_reports = 0.15
 
 pub var has_gpu: Bool? = none
+pub var followed: Journey? = none
 var screen: HTMLCanvasElement? = none
 
 pub fn show_on(canvas: HTMLCanvasElement) { @screen = canvas }
@@ -28,7 +33,7 @@ task find_gpu {
 task play {
   run while @screen is some(canvas)
 
-  var game = Game(:great), last_frame = await Window.next_frame()
+  var game = Game(:great), last_frame = await Window.next_frame(), until_report = 0.0
   loop {
     now = await Window.next_frame()
 
@@ -39,6 +44,11 @@ task play {
     controls.resize(F64(canvas.client_width), F64(canvas.client_height))
     update(edit game, seconds)
     draw(canvas, game)
+    until_report -= seconds
+    if until_report <= 0.0 {
+      report(game)
+      until_report = seconds_between_reports
+    }
   }
 }
 
@@ -61,3 +71,5 @@ fn draw(canvas: HTMLCanvasElement, game: Game) {
 
   scene.draw(canvas, game.world, game.journey, lens)
 }
+
+fn report(game: Game) { @followed = game.journey }

@@ -56,6 +56,9 @@ pub fn Viewport.glide(edit self, center: Place?, scale: F64?, seconds: F64) {
     x: eased.x,
     y: eased.y,
   )
+
+  // A motion of nothing brings the map back within the window's edges.
+  @move(Motion { x: 0.0, y: 0.0 })
 }
 
 test "zooming keeps the place under the pointer, and the camera agrees with the pointer" {

@@ -14,7 +14,9 @@ data Dash { from: Vec2, to: Vec2, is_improving: Bool, ends_in_tumble: Bool }
 
 pub fn draw(edit pass: RenderPass, journey: Journey, lens: Lens) {
   head = journey.cell.between_ticks(F64(lens.part_of_tick)).to_f32()
-  dashes = gpu.Buffer.of(dashes_of(journey, head))
+
+  // The newest is drawn first, so that no leg covers the dot that it starts from.
+  dashes = gpu.Buffer.of(dashes_of(journey, head).reversed())
   width = max(lens.camera.size.y / 520, lens.pixel * 1.3)
   pass.draw_quads(
     dashes,
