@@ -43,6 +43,19 @@ canvas { position: fixed; inset: 0; width: 100%; height: 100%; touch-action: non
 
 .zoom { position: fixed; right: 6px; bottom: 6px; width: 140px; }
 
+.brush { position: fixed; aspect-ratio: 1; translate: -50% -50%; border: 1px solid #fff9; border-radius: 50%; pointer-events: none; }
+.thermometer { position: absolute; bottom: calc(100% + 6px); left: 50%; translate: -50%; padding: 1px 8px; border-radius: 10px; background: #15141bdd; font-size: 12px; white-space: nowrap; }
+
+/* The key to the species */
+.legend { position: fixed; bottom: 12px; left: var(--edge); width: 184px; padding: 12px 14px; font-size: 13px; }
+.legend h2 { display: flex; justify-content: space-between; margin: 0 0 6px; color: var(--faded); font: 11px var(--font-sans); letter-spacing: 0; }
+.legend ul { display: grid; gap: 5px; margin: 0; padding: 0; }
+.legend li { display: grid; grid-template-columns: 52px auto 1fr; margin: 0; }
+.legend .count { color: var(--faded); text-align: right; }
+.legend .bar { grid-column: 1 / -1; min-width: 3px; height: 3px; border-radius: 2px; background: currentColor; }
+.legend p { margin: 10px 0 0; color: var(--faded); font-size: 12px; line-height: 1.35; }
+.legend strong { color: var(--cream); }
+
 /* The followed cell */
 .notebook { position: fixed; top: 72px; right: var(--edge); width: 300px; padding: 10px 16px 14px; font-size: 13px; }
 .notebook header { display: flex; align-items: center; margin-right: -8px; }
@@ -60,11 +73,20 @@ canvas { position: fixed; inset: 0; width: 100%; height: 100%; touch-action: non
 .chart rect { fill: currentColor; opacity: .5; }
 .chart polyline { fill: none; stroke: var(--cream); stroke-width: 1.5px; stroke-linejoin: round; vector-effect: non-scaling-stroke; }
 
+@media (max-width: 1000px) {
+  .legend { bottom: 104px; }
+}
+
 @media (max-width: 760px) {
   .title h1 { font-size: 19px; }
   .title p, .zoom { display: none; }
   .notebook { inset: 8px 8px auto; width: auto; }
   .feeling { height: 1.4em; font-size: 13px; }
   .chart svg { height: 44px; }
+  .legend { inset: auto 8px 130px; width: auto; padding: 6px 10px; font-size: 11px; text-align: center; pointer-events: none; }
+  .legend ul { display: flex; justify-content: space-between; }
+  .legend li { grid-template-columns: none; }
+  .legend :is(h2, .count, .bar) { display: none; }
+  .legend p { margin-top: 2px; font-size: 11px; }
   .tools button { flex-direction: column; gap: 2px; width: 47px; height: 50px; padding: 0; font-size: 11px; }
 }

@@ -5,18 +5,23 @@ import extra/zoomable/buttons
 import ./controls
 import ./session
 import ./viewport { most_zoom }
+import ./views/legend { Legend, Thermometer }
 import ./views/notebook { Notebook }
 import ./views/toolbar { Toolbar }
 
 view Page() {
   <main class="dark">
     <Pool/>
+    if controls.pointer is some(at) {
+      <Thermometer at={at} water={session.water_under_pointer}/>
+    }
     <header class="title" class.faded={controls.viewport.zoom.scale > 1.3}>
       <h1>"Rings Around the Spring"</h1>
       <p>
         "No microbe here knows which way is warmer. Each only notices whether things are getting better."
       </p>
     </header>
+    if session.counts is some(counts) { <Legend counts={counts}/> }
     <Toolbar/>
     if session.followed is some(journey) { <Notebook seen={journey}/> }
     <ZoomButtons/>

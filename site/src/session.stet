@@ -6,13 +6,17 @@ import ./controls
 import ./draw/lens { Lens }
 import ./draw/scene
 import ./game { Game }
+import ./rules/census { Census }
 import ./rules/journey { Journey }
+import ./rules/temperature { Temperature }
 
 // Figures that changed on every frame would be too quick to read.
 const seconds_between_reports = 0.15
 
 pub var has_gpu: Bool? = none
 pub var followed: Journey? = none
+pub var counts: Census? = none
+pub var water_under_pointer: Temperature? = none
 var screen: HTMLCanvasElement? = none
 
 pub fn show_on(canvas: HTMLCanvasElement) { @screen = canvas }
@@ -72,4 +76,12 @@ fn draw(canvas: HTMLCanvasElement, game: Game) {
   scene.draw(canvas, game.world, game.journey, lens)
 }
 
-fn report(game: Game) { @followed = game.journey }
+fn report(game: Game) {
+  @followed = game.journey
+  @counts = Census(game.world)
+  @water_under_pointer = if controls.place_under_pointer() is some(at) {
+    game.world.pool.water_at(at)
+  } else {
+    none
+  }
+}

@@ -2,7 +2,7 @@
 import ./basin { Basin }
 import ./heat { Heat, Influence }
 import ./map { Place }
-import ./temperature
+import ./temperature { Temperature }
 
 pub const most_sources = 16
 pub const smallest_source = 2.0
@@ -21,6 +21,11 @@ pub type Pool {
 }
 
 pub fn Pool.new() -> Pool { Pool {} }
+
+// It's none on land.
+pub fn Pool.water_at(self, at: Place) -> Temperature? {
+  if @basin.is_water(at) { @heat.at(at) } else { none }
+}
 
 pub fn Pool.step(edit self) {
   if @influences.is_empty() {
