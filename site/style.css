@@ -46,6 +46,11 @@ canvas { position: fixed; inset: 0; width: 100%; height: 100%; touch-action: non
 .brush { position: fixed; aspect-ratio: 1; translate: -50% -50%; border: 1px solid #fff9; border-radius: 50%; pointer-events: none; }
 .thermometer { position: absolute; bottom: calc(100% + 6px); left: 50%; translate: -50%; padding: 1px 8px; border-radius: 10px; background: #15141bdd; font-size: 12px; white-space: nowrap; }
 
+.settings { position: fixed; top: var(--edge); right: var(--edge); display: flex; align-items: center; gap: 2px; padding: 5px; }
+.settings select { width: auto; min-width: 0; margin-right: 4px; border-radius: 10px; }
+.settings button { flex: none; border-radius: 10px; }
+.settings label { flex: none; margin: 0 8px; }
+
 /* The key to the species */
 .legend { position: fixed; bottom: 12px; left: var(--edge); width: 184px; padding: 12px 14px; font-size: 13px; }
 .legend h2 { display: flex; justify-content: space-between; margin: 0 0 6px; color: var(--faded); font: 11px var(--font-sans); letter-spacing: 0; }
@@ -80,6 +85,8 @@ canvas { position: fixed; inset: 0; width: 100%; height: 100%; touch-action: non
 @media (max-width: 760px) {
   .title h1 { font-size: 19px; }
   .title p, .zoom { display: none; }
+  .settings { inset: 50px 8px auto; justify-content: space-between; gap: 0; }
+  .settings label { margin: 0 2px; font-size: 12px; }
   .notebook { inset: 8px 8px auto; width: auto; }
   .feeling { height: 1.4em; font-size: 13px; }
   .chart svg { height: 44px; }

@@ -2,11 +2,13 @@
 import browser
 import extra/gestures
 import extra/zoomable/buttons
+import widgets/tooltips { Tooltips }
 import ./controls
 import ./session
 import ./viewport { most_zoom }
 import ./views/legend { Legend, Thermometer }
 import ./views/notebook { Notebook }
+import ./views/settings { Settings }
 import ./views/toolbar { Toolbar }
 
 view Page() {
@@ -23,8 +25,10 @@ view Page() {
     </header>
     if session.counts is some(counts) { <Legend counts={counts}/> }
     <Toolbar/>
+    <Settings/>
     if session.followed is some(journey) { <Notebook seen={journey}/> }
     <ZoomButtons/>
+    <Tooltips/>
     if session.has_gpu == false {
       <p class="panel notice" role="alert">"This page needs a browser that has WebGPU."</p>
     }

@@ -260,3 +260,23 @@ test "the thermometer reads the water under the pointer, and nothing on land" {
   expect readings[..2] == ["96.0 °C", "4.0 °C"]
   expect readings.size == 3 and readings[2].ends_with("°C suits Lemon")
 }
+
+test "the world can be paused, hurried, robbed of its memory and started over" {
+  set_time_limit(300s)
+  tab = open_spring()
+  tab.click("Fast forward")
+  wait(8s)
+  tab.click("Pause")
+  wait(300ms)
+  (legend, with_memory) = (tab.texts(css(".legend p")), percent_comfortable(tab))
+  expect with_memory > 30
+  tab.click("Memory")
+  wait(2s)
+  expect tab.texts(css(".legend p")) == legend
+  tab.click("Pause")
+  wait(8s)
+  expect percent_comfortable(tab) < with_memory - 8
+  tab.type("Spring", "Still pond")
+  wait(500ms)
+  expect percent_comfortable(tab) == 0
+}

@@ -1,15 +1,28 @@
 // What the viewer has chosen, and what they've asked for since the last frame.
 import extra/gestures { Motion, Pointers }
 import ./rules/map { Place, place }
+import ./rules/springs { Spring }
 import ./rules/tools { Tool }
 import ./viewport { Viewport }
 
+const fast_speed = 3.0
 const following_zoom = 2.8
 
 // The world is too large to keep in a var, so handlers leave requests for the task that has it.
-pub type Request = press(Tool, Place) | release(Place) | cancel | follow_wanderer | stop_following
+pub type Request =
+  | press(Tool, Place)
+  | release(Place)
+  | cancel
+  | follow_wanderer
+  | stop_following
+  | start_over(Spring)
 
 pub var tool = Tool.vent
+pub var spring = Spring.great
+pub var has_memory = true
+pub var is_paused = false
+pub var is_fast = false
+pub live speed = if @is_paused { 0.0 } else if @is_fast { fast_speed } else { 1.0 }
 pub var viewport = Viewport()
 
 // Where the pointer is, in CSS pixels, while it's over the pool.
@@ -21,6 +34,18 @@ var zoom_goal: F64? = none
 var fingers = Pointers()
 var is_panning = false
 var requests: List<Request> = []
+
+pub fn toggle_memory() { @has_memory = not @has_memory }
+
+pub fn toggle_pause() { @is_paused = not @is_paused }
+
+pub fn toggle_fast() { @is_fast = not @is_fast }
+
+pub fn start_over(chosen: Spring) {
+  @spring = chosen
+  stop_following()
+  @requests.push(:start_over(chosen))
+}
 
 pub fn choose(chosen: Tool) {
   @tool = chosen

@@ -21,6 +21,7 @@ pub fn Game.new(spring: Spring) -> Game {
 
 pub fn Game.handle(edit self, request: Request) {
   match request {
+    :start_over(spring) => self = Game(spring)
     :follow_wanderer => @journey = journey.of_wanderer(@world, @journey?.cell.id)
     :stop_following => @journey = none
     :press(:follow, at) => @journey = journey.of_nearest(@world, at)
@@ -37,7 +38,8 @@ pub fn Game.hold(edit self, at: Place, seconds: F64) {
   if edit @stroke is some(stroke) { stroke.hold(at, seconds, edit @world) }
 }
 
-pub fn Game.advance(edit self, seconds: F64) {
+pub fn Game.advance(edit self, seconds: F64, has_memory: Bool) {
+  @world.has_memory = has_memory
   @part_of_tick += seconds * ticks_per_second
   while @part_of_tick >= 1.0 {
     @world.step()

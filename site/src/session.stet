@@ -59,7 +59,7 @@ task play {
 fn update(edit game: Game, seconds: F64) {
   for request in controls.take_requests() { game.handle(request) }
   if controls.place_under_pointer() is some(at) { game.hold(at, seconds) }
-  game.advance(seconds)
+  game.advance(seconds * controls.speed, controls.has_memory)
   controls.glide_view(game.journey?.cell.at, seconds)
 }
 

@@ -75,6 +75,8 @@ pub fn Cell.swim(edit self, water: Temperature, dice: Dice, basin: Basin) {
   if basin.is_water(ahead) { @at = ahead }
 }
 
+pub fn Cell.forget(edit self, water: Temperature) { @pilot.forget(@species.discomfort(water)) }
+
 // A comfortable swimmer settles if the plot under it has space, and a settled cell whose water has
 // turned bad soon lets go. `roll` is a random fraction.
 pub fn Cell.settle_or_leave(edit self, is_comfortable: Bool, roll: F64, edit mats: Mats) {

@@ -47,11 +47,13 @@ pub fn Colony.drop_spore(edit self, species: Species, at: Place, pool: Pool) {
   @cells.push(spore)
 }
 
-pub fn Colony.swim(edit self, pool: Pool) {
+pub fn Colony.swim(edit self, pool: Pool, has_memory: Bool) {
   for edit cell in @cells {
     if cell.stage != :swimming { continue }
     dice = Dice.throw(edit @luck)
-    cell.swim(pool.heat.at(cell.at), dice, pool.basin)
+    water = pool.heat.at(cell.at)
+    if not has_memory { cell.forget(water) }
+    cell.swim(water, dice, pool.basin)
   }
 }
 

@@ -16,9 +16,10 @@ const first_spores_of_each_species = 2000
 // it.
 const ticks_between_spores = 6
 
-// `wind` decides where spores land.
+// Without `has_memory`, swimmers forget their past at every tick. `wind` decides where spores land.
 pub type World {
   pub pool: Pool,
+  pub has_memory: Bool = true,
   pub readonly colony: Colony,
   pub readonly ticks: Size = 0,
   wind: Luck,
@@ -54,7 +55,7 @@ pub fn World.stir(edit self, center: Place, radius: F64, stride: Place) {
 pub fn World.step(edit self) {
   @ticks += 1
   @pool.step()
-  @colony.swim(@pool)
+  @colony.swim(@pool, @has_memory)
   @colony.live(@pool, @ticks)
   if @ticks % ticks_between_spores == 0 { @drop_spores() }
 }

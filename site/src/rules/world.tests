@@ -89,3 +89,26 @@ test "the water clears soon after a new vent has uprooted the rings" {
   world.run(45)
   expect world.colony.cells.count(cell => cell.stage == :swimming) < 7000
 }
+
+test "with no memory, far fewer swimmers find their way home" {
+  var clever = World(:great, 6), forgetful = World(:great, 6)
+  forgetful.has_memory = false
+  founders = clever.colony.cells.size
+  clever.run(20)
+  forgetful.run(20)
+  expect 2 * clever.colony.cells.count(cell => cell.id < founders and cell.stage != :swimming)
+    > 3 * forgetful.colony.cells.count(cell => cell.id < founders and cell.stage != :swimming)
+}
+
+test "every spring but the still pond grows all the warm rings" {
+  spring = each(Spring.twins, Spring.flower, Spring.moat, Spring.still)
+  var world = World(spring, 7)
+  world.run(15)
+  for species in Species.all.filter(species => species != :frost) {
+    expect if spring == :still {
+      world.count_settled(species) == 0
+    } else {
+      world.count_settled(species) > 100
+    }
+  }
+}

@@ -1,0 +1,38 @@
+// The choice of spring, the clock, and the switch for the swimmers' memory.
+import icons { Icon }
+import ../controls
+import ../rules/springs { Spring }
+
+pub view Settings() {
+  <div class="panel settings">
+    <select aria-label="Spring" value={controls.spring} on.change={controls.start_over(value)}>
+      for spring in Spring.all { <option value={spring.name}>{spring.label}</option> }
+    </select>
+    <IconButton label="Start over" on.click={controls.start_over(controls.spring)}>
+      <Icon name={icons.rotate_ccw}/>
+    </IconButton>
+    <IconButton label="Pause" aria-pressed={controls.is_paused} on.click={controls.toggle_pause()}>
+      <Icon name={icons.pause}/>
+    </IconButton>
+    <IconButton
+      label="Fast forward"
+      aria-pressed={controls.is_fast}
+      on.click={controls.toggle_fast()}
+    >
+      <Icon name={icons.fast_forward}/>
+    </IconButton>
+    <label data-tip="With no memory, swimmers can't tell whether things are improving.">
+      <input
+        type="checkbox"
+        role="switch"
+        checked={controls.has_memory}
+        on.change={controls.toggle_memory()}
+      />
+      "Memory"
+    </label>
+  </div>
+}
+
+view IconButton(label: Str, children: view(), ...button) {
+  <button class="ghost icon" aria-label={label} data-tip={label} ...>children()</button>
+}
