@@ -78,6 +78,12 @@ canvas { position: fixed; inset: 0; width: 100%; height: 100%; touch-action: non
 .chart rect { fill: currentColor; opacity: .5; }
 .chart polyline { fill: none; stroke: var(--cream); stroke-width: 1.5px; stroke-linejoin: round; vector-effect: non-scaling-stroke; }
 
+.guide { width: min(600px, 100vw - 24px); max-width: none; }
+.guide h2 { font: 500 24px var(--font-heading); outline: none; }
+.guide p { color: inherit; }
+.guide h3 { font-size: 17px; }
+.guide dl.shortcuts { display: grid; grid-template-columns: 1fr 1fr; gap: 0 32px; }
+
 @media (max-width: 1000px) {
   .legend { bottom: 104px; }
 }

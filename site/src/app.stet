@@ -3,16 +3,18 @@ import browser
 import extra/gestures
 import extra/zoomable/buttons
 import widgets/tooltips { Tooltips }
+import ./commands
 import ./controls
 import ./session
 import ./viewport { most_zoom }
+import ./views/guide { Guide }
 import ./views/legend { Legend, Thermometer }
 import ./views/notebook { Notebook }
 import ./views/settings { Settings }
 import ./views/toolbar { Toolbar }
 
 view Page() {
-  <main class="dark">
+  <main class="dark" on.keydown={commands.press(event)}>
     <Pool/>
     if controls.pointer is some(at) {
       <Thermometer at={at} water={session.water_under_pointer}/>
@@ -29,6 +31,7 @@ view Page() {
     if session.followed is some(journey) { <Notebook seen={journey}/> }
     <ZoomButtons/>
     <Tooltips/>
+    if controls.shows_guide { <Guide on.close={controls.toggle_guide()}/> }
     if session.has_gpu == false {
       <p class="panel notice" role="alert">"This page needs a browser that has WebGPU."</p>
     }

@@ -280,3 +280,25 @@ test "the world can be paused, hurried, robbed of its memory and started over" {
   wait(500ms)
   expect percent_comfortable(tab) == 0
 }
+
+test "the keys choose tools, and open the guide" {
+  tab = open_tab("/")
+  tab.press("r")
+  expect tab.texts(css(".tools [aria-pressed=true]")) == ["Rock"]
+  tab.press("m")
+  expect not tab.is_checked("Memory")
+  expect tab.is_disabled("Zoom out")
+  tab.press("+")
+  expect not tab.is_disabled("Zoom out")
+  tab.press("?")
+  expect tab.is_visible("Things to try")
+  tab.click("Back to the spring")
+  expect not tab.is_visible("Things to try")
+}
+
+test "the controls fit a phone" {
+  tab = open_tab("/")
+  tab.resize(370, 700)
+  box = tab.bounding_box(css(each(".tools", ".settings")))
+  expect box.x >= 0.0 and box.x + box.width <= 370.0 and box.y + box.height <= 700.0
+}

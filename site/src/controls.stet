@@ -22,6 +22,7 @@ pub var spring = Spring.great
 pub var has_memory = true
 pub var is_paused = false
 pub var is_fast = false
+pub var shows_guide = false
 pub live speed = if @is_paused { 0.0 } else if @is_fast { fast_speed } else { 1.0 }
 pub var viewport = Viewport()
 
@@ -40,6 +41,8 @@ pub fn toggle_memory() { @has_memory = not @has_memory }
 pub fn toggle_pause() { @is_paused = not @is_paused }
 
 pub fn toggle_fast() { @is_fast = not @is_fast }
+
+pub fn toggle_guide() { @shows_guide = not @shows_guide }
 
 pub fn start_over(chosen: Spring) {
   @spring = chosen

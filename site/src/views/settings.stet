@@ -30,6 +30,9 @@ pub view Settings() {
       />
       "Memory"
     </label>
+    <IconButton label="How it works" on.click={controls.toggle_guide()}>
+      <Icon name={icons.book_open}/>
+    </IconButton>
   </div>
 }
 
