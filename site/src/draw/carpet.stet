@@ -62,8 +62,10 @@ pub fn Carpet.over(self, bed: Rgb, at: Vec2, warmth: Reading) -> Rgb {
 
   // Fine ridges follow the lines of equal temperature, like the bands in an agate.
   ridges = sin(warmth.value * 3.4 + fibers * 4) * 0.09
+
+  // The wide rings in the lukewarm shallows are dimmer, which leads the eye to the sources.
   light = mat.a * (fibers * 0.85 + felt * 0.35 + ridges)
-    * (0.55 + smoothstep(-6, 30, (warmth.value - 29).abs()) * 0.75)
+    * (0.78 + smoothstep(-6, 30, (warmth.value - 29).abs()) * 0.52)
   (bed * (1 - old_rings.a) + old_rings.rgb()).mix(
     shade(mat.rgb() / max(mat.a, 0.001), light),
     smoothstep(0.06, 0.45, mat.a),
