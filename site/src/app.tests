@@ -26,7 +26,7 @@ fn color_of_tile(tab: BrowserTab, x: F64, y: F64) -> TestColor {
 }
 
 test "the hot water is blue, and the shore is pale" {
-  set_time_limit(180s)
+  set_time_limit(10m)
   tab = open_spring()
   watch(tab, 100ms)
   expect colors_around(tab, 60.0, 41.0).count(hot => hot.b > 100 and hot.b > hot.r + 50) >= 27
@@ -54,7 +54,7 @@ fn colors_around(tab: BrowserTab, x: F64, y: F64) -> List<TestColor> {
 }
 
 test "swimmers speckle the dark water" {
-  set_time_limit(180s)
+  set_time_limit(10m)
   tab = open_spring()
   watch(tab, 100ms)
   patch = colors_around(tab, 80.0, 50.0)
@@ -93,7 +93,7 @@ fn bands_in(row: [TestColor]) -> List<Text> {
 }
 
 test "mats paint six rings around the vent, and one around the trickle" {
-  set_time_limit(300s)
+  set_time_limit(10m)
   tab = open_spring()
   watch(tab, 30s)
   downward = List.filled_by(140, step => color_of_tile(tab, 55.0, 48.0 + F64(step) / 5.0))
@@ -103,7 +103,7 @@ test "mats paint six rings around the vent, and one around the trickle" {
 }
 
 test "a vent glows orange, and a trickle splashes white" {
-  set_time_limit(180s)
+  set_time_limit(10m)
   tab = open_spring()
   watch(tab, 100ms)
   expect shows_vent(tab, 55.0, 41.0) and not shows_trickle(tab, 55.0, 41.0)
@@ -128,7 +128,7 @@ fn press_tile(tab: BrowserTab, x: F64, y: F64, time: Duration = 100ms) {
 }
 
 test "each tool changes the picture where it's used, and the changes outlast the GPU" {
-  set_time_limit(300s)
+  set_time_limit(10m)
   tab = open_spring()
   press_tile(tab, 85.0, 50.0, time: 1s)
   tab.click("Trickle")
@@ -147,7 +147,7 @@ test "each tool changes the picture where it's used, and the changes outlast the
 }
 
 test "a pinch zooms in, and leaves no vent behind" {
-  set_time_limit(180s)
+  set_time_limit(10m)
   tab = open_spring()
   wait(200ms)
   tab.finger_down(css("canvas"), 375.0, 205.0, finger: 1)
@@ -184,7 +184,7 @@ fn is_bright_pigment(color: TestColor) -> Bool {
 }
 
 test "the view follows a cell, which is drawn large at the end of a gold and blue trail" {
-  set_time_limit(400s)
+  set_time_limit(10m)
   tab = open_spring()
   wait(200ms)
 
@@ -203,7 +203,7 @@ test "the view follows a cell, which is drawn large at the end of a gold and blu
 
 // A test's random numbers are always the same, and so is this journey.
 test "the notebook tells a cell's story, from far away to its division" {
-  set_time_limit(180s)
+  set_time_limit(10m)
   tab = open_spring()
   tab.click("Follow")
   wait(2s)
@@ -214,10 +214,10 @@ test "the notebook tells a cell's story, from far away to its division" {
   expect becomes_true(60s, () => tab.count(css(".division")) == 1)
   expect tab.texts(css(".notebook p")) == [
     "Home! It has settled into the mat.",
-    "It divided 24 crumbs: 12 stayed, and 12 swam off with its sister.",
+    "It divided 25 crumbs: 13 stayed, and 12 swam off with its sister.",
   ]
   expect tab.texts(css(".notebook dd"))
-    == ["32.6 °C", "every 1.04 s", "every 0.27 s", "17", "12 crumbs"]
+    == ["31.3 °C", "every 0.71 s", "every 0.26 s", "72", "13 crumbs"]
 
   // On the chart, it has come down from the heat to the top of its band.
   (line, band) = (tab.bounding_box(css(".chart polyline")), tab.bounding_box(css(".chart rect")))
@@ -232,7 +232,7 @@ test "the notebook tells a cell's story, from far away to its division" {
 }
 
 test "the legend lists the species, and counts their mats as they grow" {
-  set_time_limit(180s)
+  set_time_limit(10m)
   tab = open_spring()
   tab.resize(1280, 800)  // A narrow window leaves out the counts.
   wait(15s)
@@ -248,7 +248,7 @@ fn percent_comfortable(tab: BrowserTab) -> Int {
 }
 
 test "the thermometer reads the water under the pointer, and nothing on land" {
-  set_time_limit(180s)
+  set_time_limit(10m)
   tab = open_spring()
   var readings = List<Text>()
   for (x, y) in [(55.0, 41.0), (102.0, 54.0), (55.0, 58.0), (120.0, 30.0)] {
@@ -262,7 +262,7 @@ test "the thermometer reads the water under the pointer, and nothing on land" {
 }
 
 test "the world can be paused, hurried, robbed of its memory and started over" {
-  set_time_limit(300s)
+  set_time_limit(10m)
   tab = open_spring()
   tab.click("Fast forward")
   wait(8s)

@@ -22,9 +22,13 @@ pub const most_food = 31
 // seldom pay.
 const far_from_home = 25 * temperature.degree
 
+// These are for each of a settled cell's turns.
+const chance_of_burial = 0.004
+const chance_of_letting_go = 0.12
+
 pub type Food = Int where 0 <= it <= most_food
 
-// A buried cell is an old one that sinter has grown over. It keeps its plot until its food runs
+// A buried cell is one that sinter has grown over. It keeps its plot until its food runs
 // out.
 pub type Stage = swimming | settled | buried
 
@@ -62,6 +66,8 @@ pub fn Cell.swim(edit self, water: Temperature, dice: Dice, basin: Basin) {
       old @pilot.heading
     }
 
+  claim identical(@at, old @at) or identical(@at, old @at + strokes[old @pilot.heading])
+
   discomfort = @species.discomfort(water)
   if discomfort > far_from_home { @is_weary = true }
   @was_at = @at
@@ -75,7 +81,11 @@ pub fn Cell.swim(edit self, water: Temperature, dice: Dice, basin: Basin) {
   if basin.is_water(ahead) { @at = ahead }
 }
 
-pub fn Cell.forget(edit self, water: Temperature) { @pilot.forget(@species.discomfort(water)) }
+pub fn Cell.forget(edit self, water: Temperature) {
+  claim @pilot.heading == old @pilot.heading
+
+  @pilot.forget(@species.discomfort(water))
+}
 
 // A comfortable swimmer settles if the plot under it has space, and a settled cell whose water has
 // turned bad soon lets go. `roll` is a random fraction.
@@ -87,8 +97,8 @@ pub fn Cell.settle_or_leave(edit self, is_comfortable: Bool, roll: F64, edit mat
     :swimming => if is_comfortable and mats.occupy(@at, @species, squeezes: @is_weary) {
       (@stage, @was_at, @is_weary) = (:settled, @at, false)
     }
-    :settled if is_comfortable => if roll < 0.004 { @stage = :buried }
-    :settled => if roll < 0.12 { @lift_off(edit mats) }
+    :settled if is_comfortable => if roll < chance_of_burial { @stage = :buried }
+    :settled => if roll < chance_of_letting_go { @lift_off(edit mats) }
     :buried => {}
   }
 }

@@ -80,8 +80,11 @@ fn Colony.settle_and_feed(edit self, pool: Pool, tick: Size) {
   crowding = F64(@cells.count(cell => cell.stage == :swimming)) / crowd_size
   for edit cell in @cells {
     if not has_turn(cell, tick) { continue }
-    is_wet = pool.basin.is_water(cell.at)
-    is_comfortable = is_wet and cell.species.is_comfortable(pool.heat.at(cell.at))
+    (is_wet, water) = (pool.basin.is_water(cell.at), pool.heat.at(cell.at))
+    is_comfortable = is_wet and cell.species.is_comfortable(water)
+
+    // A cell in a mat keeps its memory fresh, for when it or its daughter swims off.
+    if cell.stage != :swimming { cell.forget(water) }
     cell.settle_or_leave(is_comfortable, @luck.fraction(), edit @mats)
     if cell.stage == :settled and is_comfortable {
       @gained += cell.eat()

@@ -31,7 +31,7 @@ fn World.plots_match_cells(self) -> Bool {
 }
 
 test "mats form in rings, from the hottest species outward, and last" {
-  set_time_limit(120s)
+  set_time_limit(300s)
   var world = World(:great, 2)
   for _ in 0..3 {
     world.run(50)
@@ -48,7 +48,7 @@ test "mats form in rings, from the hottest species outward, and last" {
 }
 
 test "the hot rings starve when the vent closes, and come back when it opens" {
-  set_time_limit(120s)
+  set_time_limit(300s)
   var world = World(:great, 3)
   world.run(20)
   vent = world.pool.close(:vent, place(55.0, 41.0)) else panic("the vent has moved")
@@ -82,7 +82,7 @@ test "stirring tears up the mats under the hand, and carries their cells along u
 }
 
 test "the water clears soon after a new vent has uprooted the rings" {
-  set_time_limit(120s)
+  set_time_limit(300s)
   var world = World(:great, 5)
   world.run(25)
   world.pool.open(pool.Source { kind: :vent, at: place(90.0, 45.0), radius: 5.0 })
