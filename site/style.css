@@ -93,7 +93,7 @@ canvas { position: fixed; inset: 0; width: 100%; height: 100%; touch-action: non
   .title p, .zoom { display: none; }
   .settings { inset: 50px 8px auto; justify-content: space-between; gap: 0; }
   .settings label { margin: 0 2px; font-size: 12px; }
-  .notebook { inset: 8px 8px auto; width: auto; }
+  .notebook { inset: 8px 8px auto; z-index: 1; width: auto; background: var(--ink); }
   .feeling { height: 1.4em; font-size: 13px; }
   .chart svg { height: 44px; }
   .legend { inset: auto 8px 130px; width: auto; padding: 6px 10px; font-size: 11px; text-align: center; pointer-events: none; }

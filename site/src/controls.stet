@@ -6,7 +6,6 @@ import ./rules/tools { Tool }
 import ./viewport { Viewport }
 
 const fast_speed = 3.0
-const following_zoom = 2.8
 
 // The world is too large to keep in a var, so handlers leave requests for the task that has it.
 pub type Request =
@@ -61,7 +60,7 @@ pub fn follow_wanderer() {
 }
 
 fn start_tracking() {
-  (@is_tracking, @zoom_goal) = (true, some(max(@viewport.zoom.scale, following_zoom)))
+  (@is_tracking, @zoom_goal) = (true, some(@viewport.close_up()))
 }
 
 pub fn stop_following() {

@@ -10,7 +10,10 @@ pub const most_zoom = 10.0
 const fewest_columns = 112.0
 
 // `window` is the canvas's size in CSS pixels.
-pub type Viewport { pub readonly window: Place = place(1.0, 1.0), pub readonly zoom: Zoom = Zoom() }
+pub type Viewport {
+  pub readonly window: Place = place(1280.0, 840.0),
+  pub readonly zoom: Zoom = Zoom(),
+}
 
 pub fn Viewport.new() -> Viewport { Viewport {} }
 
@@ -25,6 +28,11 @@ fn Viewport.across(self) -> Extent { Extent(@window.x, @unzoomed_tile() * map.wi
 fn Viewport.down(self) -> Extent { Extent(@window.y, @unzoomed_tile() * map.height) }
 
 pub fn Viewport.pixels_per_tile(self) -> F64 { @unzoomed_tile() * @zoom.scale }
+
+// A zoom at which one cell is easy to see, even on a phone. It never zooms out.
+pub fn Viewport.close_up(self) -> F64 {
+  max(@zoom.scale, (14.0 / @unzoomed_tile()).clamp(2.8, most_zoom))
+}
 
 pub fn Viewport.place_at(self, x: F64, y: F64) -> Place {
   place(
@@ -57,8 +65,9 @@ pub fn Viewport.glide(edit self, center: Place?, scale: F64?, seconds: F64) {
     y: eased.y,
   )
 
-  // A motion of nothing brings the map back within the window's edges.
-  @move(Motion { x: 0.0, y: 0.0 })
+  // A motion of nothing brings the map back to the window's edges. A followed cell may go beyond
+  // them.
+  if center is none { @move(Motion { x: 0.0, y: 0.0 }) }
 }
 
 test "zooming keeps the place under the pointer, and the camera agrees with the pointer" {
@@ -72,4 +81,13 @@ test "zooming keeps the place under the pointer, and the camera agrees with the 
   camera = viewport.camera()
   seen = camera.top_left.to_f64() + camera.size.to_f64() * place(0.45, 0.52)
   expect (seen - before).length() < 0.01
+}
+
+test "gliding centers a place near the edge, and then returns to the whole map" {
+  var viewport = Viewport()
+  viewport.resize(390.0, 800.0)
+  viewport.glide(place(50.0, 8.0), 4.0, 60.0)
+  expect (viewport.place_at(195.0, 400.0) - place(50.0, 8.0)).length() < 0.01
+  viewport.glide(none, 1.0, 60.0)
+  expect viewport.zoom.scale == 1.0 and viewport.place_at(195.0, 400.0).y == 42.0
 }
