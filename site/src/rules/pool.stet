@@ -66,10 +66,13 @@ pub fn Pool.fill(edit self, at: Place, radius: F64) {
   @influences.clear()
 }
 
+// A source opens far enough from the map's edge to have water around it.
+pub fn site_for(at: Place) -> Place { map.keep_inside(at, 6.0) }
+
 // A source that opens on land washes out a hollow for itself. If there are too many, the oldest
 // dries up.
 pub fn Pool.open(edit self, source: Source) {
-  at = map.keep_inside(source.at, 6.0)
+  at = site_for(source.at)
   if not @basin.is_water(at) { @basin.dig(at, source.radius + 6.0) }
   if @sources.size >= most_sources { _ = @sources.remove(0) }
   @sources.push(Source { ..source, at })

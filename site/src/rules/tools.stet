@@ -35,7 +35,9 @@ pub fn Stroke.begin(tool: Tool, at: Place, edit world: World) -> Stroke {
 }
 
 fn grip_source(kind: Kind, at: Place, edit world: World) -> Grip {
-  found = world.pool.close(kind, at)
+  // The land beyond the map is only scenery.
+  if map.margin(at) < 0.0 { return :brush }
+  found = world.pool.close(kind, at) else world.pool.close(kind, pool.site_for(at))
   world.pool.open(found else Source { kind, at })
   if found is none { :new_source } else { :old_source }
 }

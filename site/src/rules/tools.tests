@@ -54,3 +54,11 @@ test "seeding adds every species under the brush, and nothing on land" {
   expect added.size == 21 and Set.of(added.map(cell => cell.species)).size == 7
   expect added.all(cell => (cell.at - open_water).length() <= 4.0)
 }
+
+test "taps at the map's edge don't pile up vents, and those beyond it open none" {
+  var world = World(:still, 1)
+  for (x, count) in [(-9.0, 0), (1.0, 1), (1.0, 0)] {
+    drag(edit world, :vent, place(x, 40.0), place(x, 40.0))
+    expect world.pool.sources.size == count
+  }
+}

@@ -1,4 +1,5 @@
 import ./mats
+import ./tools { Stroke, Tool }
 
 fn World.run(edit self, seconds: Int) {
   for _ in 0..seconds * ticks_per_second { @step() }
@@ -110,5 +111,19 @@ test "every spring but the still pond grows all the warm rings" {
     } else {
       world.count_settled(species) > 100
     }
+  }
+}
+
+test "the plots and the sources stay in order, however the tools are used" {
+  set_time_limit(300s)
+  var world = World(:great, 9), hand = Luck(9)
+  for turn in 0..84 {
+    from = place(hand.fraction() * 150.0 - 11.0, hand.fraction() * 100.0 - 8.0)
+    var stroke = Stroke.begin(Tool.all[turn % Tool.all.size], from, edit world)
+    for _ in 0..8 { world.step() }
+    stroke.hold(from + (place(hand.fraction(), hand.fraction()) - 0.5) * 60.0, 0.3, edit world)
+    stroke.finish(edit world)
+    expect world.plots_match_cells()
+    expect world.pool.sources.all(source => world.pool.basin.is_water(source.at))
   }
 }
