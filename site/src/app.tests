@@ -1,29 +1,11 @@
-import test_tabs { BrowserTab, TestColor, becomes_true, css, open_blank_tab, open_tab, wait }
+import test_tabs { becomes_true, css, open_tab, wait }
+import ./looking {
+  bands_in, color_of_tile, colors_along, colors_around, colors_in_middle, is_bright_pigment,
+  is_close, open_spring, percent_comfortable, point_at_tile, press_tile, shows_trickle, shows_vent,
+  watch,
+}
 
 with test_tabs
-
-// The window has the map's shape, at five pixels to a tile.
-fn open_spring() -> BrowserTab {
-  tab = open_blank_tab()
-  tab.add_gpu()
-  tab.resize(640, 420)
-  tab.set_frame_rate(10)
-  tab.visit("/")
-  tab.set_gpu_drawing(false)
-  tab
-}
-
-// A test's GPU is slow, so only the last two frames are drawn.
-fn watch(tab: BrowserTab, time: Duration) {
-  wait(time)
-  tab.set_gpu_drawing(true)
-  wait(200ms)
-  tab.set_gpu_drawing(false)
-}
-
-fn color_of_tile(tab: BrowserTab, x: F64, y: F64) -> TestColor {
-  tab.color_at(css("canvas"), x * 5.0, y * 5.0)
-}
 
 test "the hot water is blue, and the shore is pale" {
   set_time_limit(10m)
@@ -40,56 +22,12 @@ test "a browser with no GPU is told so" {
   expect tab.is_visible("This page needs a browser that has WebGPU.")
 }
 
-// The colors of a row of neighboring pixels, starting at a tile.
-fn colors_along(tab: BrowserTab, x: F64, y: F64, count: Size) -> List<TestColor> {
-  List.filled_by(count, index => color_of_tile(tab, x + F64(index) / 5.0, y))
-}
-
-// 49 pixels in a square three tiles wide. They're too far apart for one swimmer to cover many.
-fn colors_around(tab: BrowserTab, x: F64, y: F64) -> List<TestColor> {
-  List.filled_by(
-    49,
-    index => color_of_tile(tab, x + F64(index % 7 - 3) / 2.0, y + F64(index / 7 - 3) / 2.0),
-  )
-}
-
 test "swimmers speckle the dark water" {
   set_time_limit(10m)
   tab = open_spring()
   watch(tab, 100ms)
   patch = colors_around(tab, 80.0, 50.0)
   expect patch.count(color => color.r > 110) >= 3 and patch.count(color => color.r < 50) >= 17
-}
-
-// Names a pixel by its hue, or gives "" if it's dark or dull.
-fn hue_of(color: TestColor) -> Text {
-  (r, g, b) = (F64(color.r), F64(color.g), F64(color.b))
-  (most, least) = (max(r, max(g, b)), min(r, min(g, b)))
-  if most < 95.0 or most - least < 45.0 { return "" }
-  angle = (1.732 * (g - b)).atan2(2.0 * r - g - b) * 57.3
-  match angle.to_int_clamped(-180, 180).floor_mod(360) {
-    0..=12 | 350..=359 => "coral"
-    20..=38 => "amber"
-    44..=62 => "lemon"
-    135..=168 => "jade"
-    195..=212 => "azure"
-    280..=305 => "violet"
-    else => ""
-  }
-}
-
-// The bands that a row of pixels crosses. A band has five pixels out of six, which is too wide for
-// a swimmer.
-fn bands_in(row: [TestColor]) -> List<Text> {
-  hues = row.map(hue_of)
-  var bands = List<Text>()
-  for index in 0..hues.size - 5 {
-    hue = hues[index]
-    is_wide = hues[index..index + 6].count(other => other == hue) >= 5
-    if hue != "" and is_wide and not bands.has(hue) { bands.push(hue) }
-  }
-
-  bands
 }
 
 test "mats paint six rings around the vent, and one around the trickle" {
@@ -108,23 +46,6 @@ test "a vent glows orange, and a trickle splashes white" {
   watch(tab, 100ms)
   expect shows_vent(tab, 55.0, 41.0) and not shows_trickle(tab, 55.0, 41.0)
   expect shows_trickle(tab, 102.0, 54.0) and not shows_vent(tab, 102.0, 54.0)
-}
-
-fn shows_vent(tab: BrowserTab, x: F64, y: F64) -> Bool {
-  colors_along(tab, x - 0.2, y, 2).all(color => color.r > 220 and color.r > color.b + 30)
-}
-
-fn shows_trickle(tab: BrowserTab, x: F64, y: F64) -> Bool {
-  colors_along(tab, x - 0.2, y, 2).all(color => color.r > 200 and color.b > 230)
-}
-
-fn point_at_tile(tab: BrowserTab, x: F64, y: F64) { tab.point_at(css("canvas"), x * 5.0, y * 5.0) }
-
-fn press_tile(tab: BrowserTab, x: F64, y: F64, time: Duration = 100ms) {
-  point_at_tile(tab, x, y)
-  tab.pointer_down()
-  wait(time)
-  tab.pointer_up()
 }
 
 test "each tool changes the picture where it's used, and the changes outlast the GPU" {
@@ -160,27 +81,6 @@ test "a pinch zooms in, and leaves no vent behind" {
 
   // The great vent was 20 tiles to the left of the still finger, and now looks twice as far.
   expect shows_vent(tab, 35.0, 41.0) and not shows_vent(tab, 75.0, 41.0)
-}
-
-// 3,600 pixels, this far apart, from a square in the middle of the window.
-fn colors_in_middle(tab: BrowserTab, gap: Int) -> List<TestColor> {
-  List.filled_by(60 * 60, index => {
-    tab.color_at(
-      css("canvas"),
-      F64(320 + (index % 60 - 30) * gap),
-      F64(210 + (index / 60 - 30) * gap),
-    )
-  })
-}
-
-fn is_close(color: TestColor, r: Int, g: Int, b: Int) -> Bool {
-  (color.r - r).abs() + (color.g - g).abs() + (color.b - b).abs() < 12
-}
-
-fn is_bright_pigment(color: TestColor) -> Bool {
-  hue_of(color) != ""
-    and max(color.r, max(color.g, color.b)) > 210
-    and min(color.r, min(color.g, color.b)) < 140
 }
 
 test "the view follows a cell, which is drawn large at the end of a gold and blue trail" {
@@ -241,10 +141,6 @@ test "the legend lists the species, and counts their mats as they grow" {
   counts = tab.texts(css(".legend .count")).filter_map(text => text.replace(",", "").to_int())
   expect counts.size == 7 and counts.all(count => 100 < count < 3000)
   expect 25 < percent_comfortable(tab) < 70
-}
-
-fn percent_comfortable(tab: BrowserTab) -> Int {
-  tab.texts(css(".legend strong"))[0].replace("%", "").to_int() else panic("it isn't a number")
 }
 
 test "the thermometer reads the water under the pointer, and nothing on land" {

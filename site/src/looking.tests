@@ -1,0 +1,113 @@
+// Helpers that open the page in a tab with a GPU, and look at what it shows.
+import test_tabs { BrowserTab, TestColor, css, open_blank_tab, wait }
+
+// The window has the map's shape, at five pixels to a tile.
+pub fn open_spring() -> BrowserTab {
+  tab = open_blank_tab()
+  tab.add_gpu()
+  tab.resize(640, 420)
+  tab.set_frame_rate(10)
+  tab.visit("/")
+  tab.set_gpu_drawing(false)
+  tab
+}
+
+// A test's GPU is slow, so only the last two frames are drawn.
+pub fn watch(tab: BrowserTab, time: Duration) {
+  wait(time)
+  tab.set_gpu_drawing(true)
+  wait(200ms)
+  tab.set_gpu_drawing(false)
+}
+
+pub fn color_of_tile(tab: BrowserTab, x: F64, y: F64) -> TestColor {
+  tab.color_at(css("canvas"), x * 5.0, y * 5.0)
+}
+
+// The colors of a row of neighboring pixels, starting at a tile.
+pub fn colors_along(tab: BrowserTab, x: F64, y: F64, count: Size) -> List<TestColor> {
+  List.filled_by(count, index => color_of_tile(tab, x + F64(index) / 5.0, y))
+}
+
+// 49 pixels in a square three tiles wide. They're too far apart for one swimmer to cover many.
+pub fn colors_around(tab: BrowserTab, x: F64, y: F64) -> List<TestColor> {
+  List.filled_by(
+    49,
+    index => color_of_tile(tab, x + F64(index % 7 - 3) / 2.0, y + F64(index / 7 - 3) / 2.0),
+  )
+}
+
+// Names a pixel by its hue, or gives "" if it's dark or dull.
+pub fn hue_of(color: TestColor) -> Text {
+  (r, g, b) = (F64(color.r), F64(color.g), F64(color.b))
+  (most, least) = (max(r, max(g, b)), min(r, min(g, b)))
+  if most < 95.0 or most - least < 45.0 { return "" }
+  angle = (1.732 * (g - b)).atan2(2.0 * r - g - b) * 57.3
+  match angle.to_int_clamped(-180, 180).floor_mod(360) {
+    0..=12 | 350..=359 => "coral"
+    20..=38 => "amber"
+    44..=62 => "lemon"
+    135..=168 => "jade"
+    195..=212 => "azure"
+    280..=305 => "violet"
+    else => ""
+  }
+}
+
+// The bands that a row of pixels crosses. A band has five pixels out of six, which is too wide for
+// a swimmer.
+pub fn bands_in(row: [TestColor]) -> List<Text> {
+  hues = row.map(hue_of)
+  var bands = List<Text>()
+  for index in 0..hues.size - 5 {
+    hue = hues[index]
+    is_wide = hues[index..index + 6].count(other => other == hue) >= 5
+    if hue != "" and is_wide and not bands.has(hue) { bands.push(hue) }
+  }
+
+  bands
+}
+
+pub fn shows_vent(tab: BrowserTab, x: F64, y: F64) -> Bool {
+  colors_along(tab, x - 0.2, y, 2).all(color => color.r > 220 and color.r > color.b + 30)
+}
+
+pub fn shows_trickle(tab: BrowserTab, x: F64, y: F64) -> Bool {
+  colors_along(tab, x - 0.2, y, 2).all(color => color.r > 200 and color.b > 230)
+}
+
+pub fn point_at_tile(tab: BrowserTab, x: F64, y: F64) {
+  tab.point_at(css("canvas"), x * 5.0, y * 5.0)
+}
+
+pub fn press_tile(tab: BrowserTab, x: F64, y: F64, time: Duration = 100ms) {
+  point_at_tile(tab, x, y)
+  tab.pointer_down()
+  wait(time)
+  tab.pointer_up()
+}
+
+// 3,600 pixels, this far apart, from a square in the middle of the window.
+pub fn colors_in_middle(tab: BrowserTab, gap: Int) -> List<TestColor> {
+  List.filled_by(60 * 60, index => {
+    tab.color_at(
+      css("canvas"),
+      F64(320 + (index % 60 - 30) * gap),
+      F64(210 + (index / 60 - 30) * gap),
+    )
+  })
+}
+
+pub fn is_close(color: TestColor, r: Int, g: Int, b: Int) -> Bool {
+  (color.r - r).abs() + (color.g - g).abs() + (color.b - b).abs() < 12
+}
+
+pub fn is_bright_pigment(color: TestColor) -> Bool {
+  hue_of(color) != ""
+    and max(color.r, max(color.g, color.b)) > 210
+    and min(color.r, min(color.g, color.b)) < 140
+}
+
+pub fn percent_comfortable(tab: BrowserTab) -> Int {
+  tab.texts(css(".legend strong"))[0].replace("%", "").to_int() else panic("it isn't a number")
+}
