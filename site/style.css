@@ -58,7 +58,7 @@ canvas { position: fixed; inset: 0; width: 100%; height: 100%; touch-action: non
 .legend li { display: grid; grid-template-columns: 52px auto 1fr; margin: 0; }
 .legend .count { color: var(--faded); text-align: right; }
 .legend .bar { grid-column: 1 / -1; min-width: 3px; height: 3px; border-radius: 2px; background: currentColor; }
-.legend p { margin: 10px 0 0; color: var(--faded); font-size: 12px; line-height: 1.35; }
+.legend p { min-height: 3lh; margin: 10px 0 0; color: var(--faded); font-size: 12px; line-height: 1.35; }
 .legend strong { color: var(--cream); }
 
 /* The followed cell */
@@ -100,6 +100,6 @@ canvas { position: fixed; inset: 0; width: 100%; height: 100%; touch-action: non
   .legend ul { display: flex; justify-content: space-between; }
   .legend li { grid-template-columns: none; }
   .legend :is(h2, .count, .bar) { display: none; }
-  .legend p { margin-top: 2px; font-size: 11px; }
+  .legend p { min-height: 0; margin-top: 2px; font-size: 11px; }
   .tools button { flex-direction: column; gap: 2px; width: 47px; height: 50px; padding: 0; font-size: 11px; }
 }
