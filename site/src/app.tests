@@ -1,8 +1,8 @@
 import test_tabs { becomes_true, css, open_tab, wait }
 import ./looking {
   bands_in, color_of_tile, colors_along, colors_around, colors_in_middle, is_bright_pigment,
-  is_close, open_spring, percent_comfortable, point_at_tile, press_tile, shows_trickle, shows_vent,
-  watch,
+  is_close, is_gray, hue_of, open_spring, percent_comfortable, point_at_tile, press_tile,
+  shows_trickle, shows_vent, watch,
 }
 
 with test_tabs
@@ -38,6 +38,21 @@ test "mats paint six rings around the vent, and one around the trickle" {
   expect bands_in(downward) == ["azure", "jade", "lemon", "amber", "coral", "violet"]
   expect colors_along(tab, 106.0, 54.0, 20).count(frost => frost.g > 130 and frost.b > frost.r)
     >= 10
+}
+
+test "stirring scrapes a mat away, and bares its pale crust" {
+  set_time_limit(10m)
+  tab = open_spring()
+  watch(tab, 45s)
+  expect colors_around(tab, 24.5, 41.0).count(color => hue_of(color) == "violet") >= 30
+  tab.click("Pause")
+  tab.click("Stir")
+  point_at_tile(tab, 24.5, 41.0)
+  tab.pointer_down()
+  point_at_tile(tab, 50.0, 41.0)
+  tab.pointer_up()
+  watch(tab, 100ms)
+  expect colors_around(tab, 24.5, 41.0).count(color => is_gray(color) and color.r > 65) >= 25
 }
 
 test "a vent glows orange, and a trickle splashes white" {
@@ -94,8 +109,9 @@ test "the view follows a cell, which is drawn large at the end of a gold and blu
   press_tile(tab, 55.0, 41.0)
   watch(tab, 12s)
   middle = colors_in_middle(tab, 4)
-  expect middle.count(color => is_close(color, 255, 233, 163)) >= 4
-  expect middle.count(color => is_close(color, 127, 156, 255)) >= 2
+  gold = middle.count(color => is_close(color, 255, 233, 163))
+  blue = middle.count(color => is_close(color, 127, 156, 255))
+  expect gold >= 4 and blue >= 2 and gold > blue
 
   // Every other cell is dimmed.
   expect colors_in_middle(tab, 1).count(color => is_bright_pigment(color)) >= 30

@@ -111,3 +111,7 @@ pub fn is_bright_pigment(color: TestColor) -> Bool {
 pub fn percent_comfortable(tab: BrowserTab) -> Int {
   tab.texts(css(".legend strong"))[0].replace("%", "").to_int() else panic("it isn't a number")
 }
+
+pub fn is_gray(color: TestColor) -> Bool {
+  (color.r - color.g).abs() < 30 and (color.g - color.b).abs() < 30
+}
