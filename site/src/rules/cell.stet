@@ -104,6 +104,8 @@ pub fn Cell.settle_or_leave(edit self, is_comfortable: Bool, roll: F64, edit mat
 }
 
 pub fn Cell.lift_off(edit self, edit mats: Mats) {
+  claim @pilot == old @pilot
+
   if @stage != :swimming { mats.vacate(@at) }
   @stage = :swimming
 }
