@@ -59,14 +59,15 @@ pub fn Cell.new(
 // One tick of swimming. The shore doesn't turn a cell, but only stops it, until it notices that
 // nothing is improving and tumbles away.
 pub fn Cell.swim(edit self, water: Temperature, dice: Dice, basin: Basin) {
-  claim @pilot.heading
-    == if steering.tumbles(old @pilot, @species.discomfort(water), dice) {
-      dice.heading
-    } else {
-      old @pilot.heading
-    }
+  spec felt = old @species.discomfort(water)
+  spec tumbles = steering.tumbles(old @pilot, felt, dice)
+  claim @pilot == steering.steered(old @pilot, felt, dice)
+  claim @pilot.heading == if tumbles { dice.heading } else { old @pilot.heading }
+  claim (@run_ticks == 0) == tumbles
 
-  claim identical(@at, old @at) or identical(@at, old @at + strokes[old @pilot.heading])
+  // Only a tumble or the shore costs it a stroke, so its speed can't do the steering.
+  spec next = old @at + strokes[old @pilot.heading]
+  claim identical(@at, if tumbles or not basin.is_water(next) { old @at } else { next })
 
   discomfort = @species.discomfort(water)
   if discomfort > far_from_home { @is_weary = true }

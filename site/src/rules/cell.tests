@@ -23,6 +23,31 @@ test "a run is straight, and the shore stops it without turning it" {
   expect basin.is_water(swimmer.at) and not basin.is_water(swimmer.at + place(0.1, 0.0))
 }
 
+fn open_water() -> Basin {
+  var basin = Basin()
+  basin.dig(middle, 10.0)
+  basin
+}
+
+test "a run covers a tenth of a tile at every tick, whether things get better, worse or neither" {
+  (start, change) = (each(30, 60, 80) * degree, each(-1, 0, 1) * degree / 10)
+  var swimmer = Cell(1, :lemon, middle, 0, start)
+  basin = open_water()
+  for tick in 1..=40 {
+    swimmer.swim(start + change * tick, Dice { roll: 255, heading: 99 }, basin)
+    expect (swimmer.at - middle - place(0.1 * F64(tick), 0.0)).length() < 1e-9
+  }
+}
+
+test "the 256 headings have strokes of one length, evenly spaced around the circle" {
+  for heading, stroke in strokes {
+    expect (stroke.length() - 0.1).abs() < 1e-12
+    expect (stroke.rotate(strokes[1] * 10.0) - strokes[(heading + 1) % 256]).length() < 1e-12
+  }
+
+  expect (strokes[1] - place(0.09997, 0.00245)).length() < 1e-5
+}
+
 test "a cell settles in good water, and frees its plot when it leaves bad" {
   var mats = Mats(), first = spore(), second = spore()
   first.settle_or_leave(true, 0.5, edit mats)

@@ -59,6 +59,12 @@ pub spec fn tumbles(pilot: Pilot, now: Discomfort, dice: Dice) -> Bool {
   trial.steer(now, dice)
 }
 
+pub spec fn steered(pilot: Pilot, now: Discomfort, dice: Dice) -> Pilot {
+  var trial = pilot
+  _ = trial.steer(now, dice)
+  trial
+}
+
 // Take any two swimmers with the same luck, however near to home each is, and whichever way it
 // faces.
 pub proof fn only_the_comparison_matters(
