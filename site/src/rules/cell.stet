@@ -82,8 +82,23 @@ pub fn Cell.swim(edit self, water: Temperature, dice: Dice, basin: Basin) {
   if basin.is_water(ahead) { @at = ahead }
 }
 
+// This cell after a tick of swimming.
+pub spec fn Cell.swum(
+  self,
+  water: Temperature,
+  dice: Dice,
+  basin: Basin,
+  has_memory: Bool,
+) -> Cell {
+  var trial = self
+  if not has_memory { trial.forget(water) }
+  trial.swim(water, dice, basin)
+  trial
+}
+
 pub fn Cell.forget(edit self, water: Temperature) {
-  claim @pilot.heading == old @pilot.heading
+  claim @pilot.heading == old @pilot.heading and @pilot.memory == @species.discomfort(water)
+  claim identical(self, Cell { ..old self, pilot: @pilot })
 
   @pilot.forget(@species.discomfort(water))
 }

@@ -34,6 +34,8 @@ pub type Colony {
 
 fn food_of(cell: Cell) -> Int { cell.food }
 
+spec fn is_swimming(cell: Cell) -> Bool { cell.stage == :swimming }
+
 fn has_turn(cell: Cell, tick: Size) -> Bool { cell.id % ticks_per_turn == tick % ticks_per_turn }
 
 pub fn Colony.new(seed: u32) -> Colony { Colony { luck: Luck(seed) } }
@@ -47,14 +49,52 @@ pub fn Colony.drop_spore(edit self, species: Species, at: Place, pool: Pool) {
   @cells.push(spore)
 }
 
+// What a tick of swimming makes of a cell. Each swimmer in turn gets the next throw of the dice,
+// untouched, and the water just where it is.
+spec fn Colony.after_swim(self, index: Int, pool: Pool, has_memory: Bool) -> Cell {
+  require 0 <= index < @cells.size
+
+  cell = @cells[index]
+  if not is_swimming(cell) { return cell }
+  dice = steering.next_dice(@luck.after(@cells[..index].count(is_swimming)))
+  cell.swum(pool.heat.at(cell.at), dice, pool.basin, has_memory)
+}
+
 pub fn Colony.swim(edit self, pool: Pool, has_memory: Bool) {
-  for edit cell in @cells {
+  claim @cells.size == old @cells.size
+  claim every index, cell in @cells { identical(cell, old @after_swim(index, pool, has_memory)) }
+
+  for done, edit cell in @cells {
+    invariant @luck == old @luck.after(old @cells[..done].count(is_swimming))
+    invariant every index in 0..done {
+      identical(@cells[index], old @after_swim(index, pool, has_memory))
+    }
+
+    prove identical(cell, old @cells[done])
     if cell.stage != :swimming { continue }
     dice = Dice.throw(edit @luck)
+    prove dice == steering.next_dice(old @luck.after(old @cells[..done].count(is_swimming)))
     water = pool.heat.at(cell.at)
     if not has_memory { cell.forget(water) }
     cell.swim(water, dice, pool.basin)
+    prove identical(cell, (old @cells[done]).swum(water, dice, pool.basin, has_memory))
+    prove identical(cell, old @after_swim(done, pool, has_memory))
   }
+}
+
+// Move the vents and the shore as you like. Unless that changes whether a swimmer feels better than
+// it remembers, it ends the tick facing the same way.
+pub proof fn the_pool_never_aims(colony: Colony, index: Size, one: Pool, other: Pool) {
+  require index < colony.cells.size
+
+  cell = colony.cells[index]
+
+  require cell.run_ticks < 1 << 56  // Its count of ticks can't overflow.
+  require (cell.species.discomfort(one.heat.at(cell.at)) < cell.pilot.memory)
+    == (cell.species.discomfort(other.heat.at(cell.at)) < cell.pilot.memory)
+
+  claim colony.after_swim(index, one, true).pilot.heading
+    == colony.after_swim(index, other, true).pilot.heading
 }
 
 // Tears up the mats in a circle, and drags the water there along by `stride`.

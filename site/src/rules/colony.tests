@@ -1,5 +1,6 @@
 import ./map { place }
 import ./pool { Source }
+import ./temperature { degree }
 
 fn pool_with_vent_at(x: F64) -> Pool {
   var made = Pool()
@@ -33,6 +34,53 @@ test "a tumble gives the same heading, whichever side the vent is on" {
   }
 
   expect compared > 1000
+}
+
+test "a swimmer feels the water where it is, and not where it's going" {
+  pool = pool_with_vent_at(45.0)
+  var colony = row_of_spores(pool)
+  for _ in 0..20 {
+    before = copy colony.cells
+    colony.swim(pool, true)
+    for index, was in before {
+      felt = (pool.heat.at(was.at) - 60 * degree).abs()
+      pilot = colony.cells[index].pilot
+      expect pilot.is_improving == (felt < was.pilot.memory)
+      expect (2 * pilot.memory - felt - was.pilot.memory).abs() <= 1
+    }
+  }
+}
+
+test "swimmers tumble as often at home as away, and whichever way they face" {
+  pool = pool_with_vent_at(45.0)
+  var colony = row_of_spores(pool), groups = Map<(Bool, Bool, u8), List<Bool>>()
+  for _ in 0..1500 {
+    before = copy colony.cells
+    colony.swim(pool, true)
+    for index, was in before {
+      cell = colony.cells[index]
+      is_home = was.species.is_comfortable(pool.heat.at(was.at))
+      group = (cell.pilot.is_improving, is_home, was.pilot.heading / 64)
+      groups.get_or_insert(group, []).push(cell.run_ticks == 0)
+    }
+  }
+
+  expect groups.size == 16
+  for group, ticks in groups {
+    // Chance alone seldom takes a count four square roots from what's expected.
+    expected = F64(ticks.size) * (if group.0 { 12.0 } else { 32.0 }) / 256.0
+    expect expected > 400.0
+    expect (F64(ticks.count(tumbled => tumbled)) - expected).abs() < 4.0 * expected.sqrt()
+  }
+}
+
+test "with no memory, nothing ever seems to improve" {
+  pool = pool_with_vent_at(45.0)
+  var colony = row_of_spores(pool)
+  for _ in 0..20 {
+    colony.swim(pool, false)
+    expect colony.cells.all(cell => not cell.pilot.is_improving)
+  }
 }
 
 test "a settled cell remembers the water as it lately was, and not as it was when it settled" {

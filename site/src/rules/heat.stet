@@ -60,3 +60,15 @@ fn Influence.applied_to(self, water: Temperature) -> Temperature {
 
   water + (@target - water) * @pull / full_pull
 }
+
+test "the water at a place is a blend of the tiles around that very place" {
+  // It's 1,000 warmer for each column, and 10 for each row.
+  heat = Heat {
+    tiles: List.filled_by(map.tile_count, tile => {
+      temperature.ground + tile % map.width * 1000 + tile / map.width * 10
+    }),
+  }
+
+  (x, y, warmth) = each((10.5, 20.5, 10_200), (10.6, 20.5, 10_300), (10.5, 20.4, 10_199))
+  expect heat.at(map.place(x, y)) == temperature.ground + warmth
+}

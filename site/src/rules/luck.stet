@@ -11,5 +11,13 @@ pub fn Luck.bits(edit self) -> u32 {
   twice ^ (twice >> 14)
 }
 
+// The generator once it has given this many numbers.
+pub spec fn Luck.after(self, draws: Int) -> Luck {
+  if draws <= 0 { return self }
+  var later = @after(draws - 1)
+  _ = later.bits()
+  later
+}
+
 // A number that's at least 0 and less than 1.
 pub fn Luck.fraction(edit self) -> F64 { F64(@bits()) / 4_294_967_296.0 }

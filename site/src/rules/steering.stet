@@ -18,6 +18,12 @@ pub fn Dice.throw(edit luck: Luck) -> Dice {
   Dice { roll: u8.wrap(bits), heading: u8.wrap(bits >> 8) }
 }
 
+// The dice that this luck gives next.
+pub spec fn next_dice(luck: Luck) -> Dice {
+  var trial = luck
+  Dice.throw(edit trial)
+}
+
 // `memory` is an average of the last few ticks' discomfort.
 pub type Pilot {
   pub readonly heading: Heading,
@@ -30,14 +36,15 @@ pub fn Pilot.new(heading: Heading, now: Discomfort) -> Pilot { Pilot { heading, 
 // Senses the water, and returns whether the swimmer tumbles.
 pub fn Pilot.steer(edit self, now: Discomfort, dice: Dice) -> Bool {
   claim @is_improving == (now < old @memory)
-  claim result == (dice.roll < if @is_improving { chance_if_improving } else { chance_otherwise })
+  claim result == (dice.roll < if @is_improving { 12 } else { 32 })
 
   // A run is dead straight, and a tumble takes whatever heading the dice gave.
   claim @heading == if result { dice.heading } else { old @heading }
 
-  // The past that it remembers is its own, and is recent: half of it fades at every tick.
+  // The past that it remembers is its own, and is recent: half of it fades at every tick. It never
+  // fades faster either, or a swimmer could be made forgetful in some water and not in other.
   claim min(now, old @memory) <= @memory <= max(now, old @memory)
-  claim (@memory - now).abs() * 2 <= (old @memory - now).abs()
+  claim (@memory - now).abs() == (old @memory - now).abs() / 2
 
   @is_improving = now < @memory
   @memory = now + (@memory - now) / 2

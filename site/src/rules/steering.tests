@@ -26,3 +26,25 @@ test "new headings are spread evenly, whether things are improving or not" {
   share = eighths.sum() / 8
   expect eighths.all(count => (count - share).abs() < share / 8)
 }
+
+// Chance alone seldom takes a count five square roots from its share.
+fn are_even(counts: [Int]) -> Bool {
+  share = counts.sum() / counts.size
+  counts.all(count => (count - share).pow(2) < 25 * share)
+}
+
+test "the dice are fair, and a heading depends on neither its roll nor the heading before it" {
+  var luck = Luck(each(0, 1, 999_999)), last = Dice.throw(edit luck)
+  var rolls = [0; 256], headings = [0; 256], by_roll = [0; 256], by_last = [0; 256]
+  for _ in 0..256_000 {
+    dice = Dice.throw(edit luck)
+    rolls[dice.roll] += 1
+    headings[dice.heading] += 1
+    by_roll[dice.roll / 16 * 16 + dice.heading / 16] += 1
+    by_last[last.heading / 16 * 16 + dice.heading / 16] += 1
+    last = dice
+  }
+
+  expect are_even(rolls) and are_even(headings)
+  expect are_even(by_roll) and are_even(by_last)
+}
