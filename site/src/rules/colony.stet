@@ -42,6 +42,24 @@ pub fn Colony.new(seed: u32) -> Colony { Colony { luck: Luck(seed) } }
 
 // A spore wakes only if it lands in water.
 pub fn Colony.drop_spore(edit self, species: Species, at: Place, pool: Pool) {
+  spec wakes = old @cells.size < 32_000 and pool.basin.is_water(at)
+  claim if not wakes { identical(self, old self) }
+  claim if wakes {
+    @cells.size == old @cells.size + 1 and identical(@cells[..old @cells.size], old @cells)
+  }
+
+  // It faces the way that a fresh throw of the dice gave.
+  claim if wakes {
+    woken = @cells[old @cells.size]
+    woken.pilot.heading == steering.next_dice(old @luck).heading and @luck == old @luck.after(1)
+  }
+
+  // Its past starts where it landed.
+  claim if wakes {
+    woken = @cells[old @cells.size]
+    identical(woken.at, at) and woken.pilot.memory == species.discomfort(pool.heat.at(at))
+  }
+
   if @cells.size >= most_cells or not pool.basin.is_water(at) { return }
   spore = Cell(@next_id, species, at, Dice.throw(edit @luck).heading, pool.heat.at(at))
   @next_id += 1
@@ -146,9 +164,21 @@ fn Colony.divide(edit self, tick: Size) {
   // The ledger isn't touched, so it can't cover up a loss.
   claim @cells.sum(food_of) == old @cells.sum(food_of)
 
+  // Each daughter that swims off faces the way that her own throw of the dice gave.
+  claim @luck == (old @luck).after(@cells.size - old @cells.size)
+  claim every born in old @cells.size..@cells.size {
+    @cells[born].pilot.heading
+      == steering.next_dice((old @luck).after(born - old @cells.size)).heading
+  }
+
   @splits.clear()
   count = @cells.size
   for index in 0..count {
+    invariant @cells.size >= count and @luck == (old @luck).after(@cells.size - count)
+    invariant every born in count..@cells.size {
+      @cells[born].pilot.heading == steering.next_dice((old @luck).after(born - count)).heading
+    }
+
     if @cells.size >= most_cells { return }
     if not has_turn(@cells[index], tick) or not @cells[index].is_ready_to_divide(@mats) { continue }
     edit mother = @cells[index]

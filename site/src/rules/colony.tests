@@ -95,3 +95,49 @@ test "a settled cell remembers the water as it lately was, and not as it was whe
     expect colony.cells[was.id].pilot.memory != was.pilot.memory
   }
 }
+
+const middle = place(64.0, 42.0)
+
+// A round pond with a trickle in its middle.
+fn cool_pond() -> Pool {
+  var made = Pool()
+  made.dig(middle, 35.0)
+  made.open(Source { kind: :trickle, at: middle, radius: 6.0 })
+  for _ in 0..200 { made.step() }
+  made
+}
+
+// The middle of each plot whose water suits Frost. They make a wide ring around the trickle.
+fn good_plots(pool: Pool) -> List<Place> {
+  List
+    .filled_by(mats.columns * mats.rows, plot => {
+      place(F64(plot % mats.columns) + 0.5, F64(plot / mats.columns) + 0.5) / 2.0
+    })
+    .filter(at => Species.frost.is_comfortable(pool.heat.at(at)))
+}
+
+// Gives every cell this many turns. Nobody swims.
+fn Colony.take_turns(edit self, count: Size, pool: Pool) {
+  for tick in 0..count * ticks_per_turn { @live(pool, tick) }
+}
+
+test "spores and daughters set off every way alike, on each side of the pool" {
+  pool = cool_pond()
+  var colony = Colony(1)
+  for at in good_plots(pool) { colony.drop_spore(:frost, at, pool) }
+  spores = copy colony.cells
+  colony.take_turns(6, pool)
+  for born in [spores, colony.cells.filter(cell => cell.id >= spores.size)] {
+    var counts = [0; 16]
+    for cell in born {
+      side = (if cell.at.x < middle.x { 0 } else { 1 }) + (if cell.at.y < middle.y { 0 } else { 2 })
+      counts[side * 4 + Int(cell.pilot.heading / 64)] += 1
+    }
+
+    for quarters in counts.chunks(4) {
+      share = quarters.sum() / 4
+      expect share > 60
+      expect quarters.all(count => (count - share).pow(2) < 16 * share)
+    }
+  }
+}
