@@ -149,7 +149,23 @@ pub fn Cell.burn(edit self) -> Food {
 
 // Every cell that settles and feeds divides once. It goes on doing so only while it has room.
 pub fn Cell.is_ready_to_divide(self, mats: Mats) -> Bool {
+  claim result == (@stage == :settled and @food >= 24 and (if @has_divided { mats.has_room(@at) }))
+
   @stage == :settled and @food >= food_to_divide and (not @has_divided or mats.has_room(@at))
+}
+
+// The daughter that stays is as her mother was but for her food, and the other sets off from the
+// same place with the same past.
+pub spec fn Cell.is_split_into(self, stays: Cell, leaves: Cell) -> Bool {
+  stays.food + leaves.food == @food
+    and 0 <= stays.food - leaves.food <= 1
+    and identical(stays, Cell { ..self, food: stays.food, has_divided: true })
+    and leaves.species == @species
+    and leaves.stage == :swimming
+    and identical(leaves.at, @at)
+    and leaves.pilot.memory == @pilot.memory
+    and not leaves.has_divided
+    and not leaves.is_weary
 }
 
 // This cell becomes one daughter, and stays where it is. The other is returned, and swims away.
@@ -162,6 +178,7 @@ pub fn Cell.divide(edit self, id: Size, heading: Heading) -> Cell {
   claim @food >= 12 and result.food >= 12
   claim @species == old @species and result.species == @species
   claim result.pilot.heading == heading
+  claim (old self).is_split_into(self, result)
 
   share = @food / 2
   @food -= share

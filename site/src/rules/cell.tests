@@ -57,3 +57,16 @@ test "a cell settles in good water, and frees its plot when it leaves bad" {
   second.settle_or_leave(true, 0.5, edit mats)
   expect first.stage == :swimming and second.stage == :settled
 }
+
+test "a settled cell divides at 24 crumbs, and again only if there's room around it" {
+  var crowded = Mats(), mother = Cell { ..spore(), food: 24, stage: :settled }
+  for plot in 0..5 {
+    expect crowded.occupy(middle + place(F64(plot % 3 - 1), F64(plot / 3 - 1)) * 0.5, :lemon)
+  }
+
+  expect mother.is_ready_to_divide(crowded)
+  expect not Cell { ..mother, food: 23 }.is_ready_to_divide(Mats())
+  _ = mother.divide(2, 0)
+  for _ in 0..6 { _ = mother.eat() }
+  expect mother.is_ready_to_divide(Mats()) and not mother.is_ready_to_divide(crowded)
+}

@@ -30,7 +30,8 @@ pub type Colony {
   luck: Luck,
 }
   claim @cells.sum(food_of) == @gained - @burned
-  claim @cells.size <= most_cells
+  claim @cells.size <= 32_000
+  claim every split in @splits { split.kept + split.given == split.before }
 
 fn food_of(cell: Cell) -> Int { cell.food }
 
@@ -160,9 +161,34 @@ fn hunger(stage: Stage, is_wet: Bool, is_comfortable: Bool, crowding: F64) -> F6
   if is_comfortable and crowding > 1.0 { 0.125 * crowding * crowding } else { 0.125 }
 }
 
+spec fn is_due(cell: Cell, tick: Size, mats: Mats) -> Bool {
+  has_turn(cell, tick) and cell.is_ready_to_divide(mats)
+}
+
+// How many cells there would be if all that are due, of the first `count`, were to divide.
+spec fn Colony.size_after(self, count: Int, tick: Size) -> Int {
+  require 0 <= count <= @cells.size
+
+  @cells.size + @cells[..count].count(cell => is_due(cell, tick, @mats))
+}
+
+// Whether `cells` has what a round of divisions should leave of this colony's cell. One that finds
+// the colony full waits, and keeps all of its food.
+spec fn Colony.is_divided_in(self, cells: [Cell], index: Int, tick: Size) -> Bool {
+  require 0 <= index < @cells.size <= cells.size
+
+  (was, sister) = (@cells[index], @size_after(index, tick))
+  if not is_due(was, tick, @mats) or sister >= 32_000 { return identical(cells[index], was) }
+  sister < cells.size and was.is_split_into(cells[index], cells[sister])
+}
+
 fn Colony.divide(edit self, tick: Size) {
   // The ledger isn't touched, so it can't cover up a loss.
   claim @cells.sum(food_of) == old @cells.sum(food_of)
+
+  // Every cell that's due divides, until the colony is full.
+  claim @cells.size == min(old @size_after(@cells.size, tick), 32_000)
+  claim every index in 0..old @cells.size { (old self).is_divided_in(@cells, index, tick) }
 
   // Each daughter that swims off faces the way that her own throw of the dice gave.
   claim @luck == (old @luck).after(@cells.size - old @cells.size)
@@ -175,6 +201,9 @@ fn Colony.divide(edit self, tick: Size) {
   count = @cells.size
   for index in 0..count {
     invariant @cells.size >= count and @luck == (old @luck).after(@cells.size - count)
+    invariant @cells.size == old @size_after(index, tick)
+    invariant every done in 0..index { (old self).is_divided_in(@cells, done, tick) }
+    invariant every later in index..count { identical(@cells[later], old @cells[later]) }
     invariant every born in count..@cells.size {
       @cells[born].pilot.heading == steering.next_dice((old @luck).after(born - count)).heading
     }

@@ -141,3 +141,46 @@ test "spores and daughters set off every way alike, on each side of the pool" {
     }
   }
 }
+
+test "at 32,000 cells a division waits with its food whole, until a death makes room" {
+  set_time_limit(120s)
+  var pool = cool_pond(), colony = Colony(1)
+  homes = good_plots(pool)
+
+  // Cells 0 and 15 have their turns at the same tick. The rest are too cold to settle.
+  for id in 0..31_999 {
+    if id == 0 or id == 15 {
+      colony.drop_spore(:frost, homes[id], pool)
+    } else {
+      colony.drop_spore(:azure, middle, pool)
+    }
+  }
+
+  // Six meals take 13 crumbs to 25, and there's room for just one daughter.
+  colony.take_turns(5, pool)
+  colony.live(pool, 0)
+  expect colony.splits == [Split { id: 0, before: 25, kept: 13, given: 12 }]
+  expect colony.cells.size == 32_000
+  expect [0, 15, 31_999].map(index => colony.cells[index].food) == [13, 25, 12]
+
+  // A spore is turned away, and brings no food.
+  gained = colony.gained
+  colony.drop_spore(:frost, homes[1], pool)
+  expect colony.cells.size == 32_000 and colony.gained == gained
+
+  // The cell that waits eats until it's full, and then no more is recorded as eaten.
+  colony.take_turns(4, pool)
+  expect colony.cells.size == 32_000 and colony.cells[15].food == 31
+  expect colony.gained == gained + (21 - 13) + (31 - 25)
+
+  // Rock starves the crowd.
+  pool.fill(middle, 3.0)
+  var splits = List<Split>()
+  for tick in 0..14 * ticks_per_turn {
+    colony.live(pool, tick)
+    splits += colony.splits
+  }
+
+  expect splits.first_where(split => split.id == 15)
+    == Split { id: 15, before: 31, kept: 16, given: 15 }
+}
