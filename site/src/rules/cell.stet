@@ -53,6 +53,8 @@ pub fn Cell.new(
   heading: Heading,
   water: Temperature,
 ) -> Cell {
+  claim not result.is_weary
+
   Cell { id, species, at, was_at: at, pilot: Pilot(heading, species.discomfort(water)) }
 }
 
@@ -69,6 +71,10 @@ pub fn Cell.swim(edit self, water: Temperature, dice: Dice, basin: Basin) {
   spec next = old @at + strokes[old @pilot.heading]
   claim identical(@at, if tumbles or not basin.is_water(next) { old @at } else { next })
 
+  // Only water that's over 25 degrees from its favorite wearies it.
+  claim @is_weary == (old @is_weary or felt > 25 * temperature.degree)
+  claim (@species, @stage, @food, @has_divided) == old (@species, @stage, @food, @has_divided)
+
   discomfort = @species.discomfort(water)
   if discomfort > far_from_home { @is_weary = true }
   @was_at = @at
@@ -82,14 +88,8 @@ pub fn Cell.swim(edit self, water: Temperature, dice: Dice, basin: Basin) {
   if basin.is_water(ahead) { @at = ahead }
 }
 
-// This cell after a tick of swimming.
-pub spec fn Cell.swum(
-  self,
-  water: Temperature,
-  dice: Dice,
-  basin: Basin,
-  has_memory: Bool,
-) -> Cell {
+// This cell after a tick of swimming, for claims to compare with.
+pub fn Cell.swum(self, water: Temperature, dice: Dice, basin: Basin, has_memory: Bool) -> Cell {
   var trial = self
   if not has_memory { trial.forget(water) }
   trial.swim(water, dice, basin)
@@ -107,7 +107,17 @@ pub fn Cell.forget(edit self, water: Temperature) {
 // turned bad soon lets go. `roll` is a random fraction.
 pub fn Cell.settle_or_leave(edit self, is_comfortable: Bool, roll: F64, edit mats: Mats) {
   claim if old @stage == :swimming and @stage != :swimming { is_comfortable }
-  claim @food == old @food and @pilot == old @pilot
+  claim identical(self, Cell { ..old self, stage: @stage, was_at: @was_at, is_weary: @is_weary })
+
+  // Only a weary swimmer joins another cell on its plot.
+  spec tenants = old mats.tenants_at(@at)
+  claim if old @stage == :swimming {
+    has_space = tenants == 0 or (tenants == 1 and old @is_weary)
+    if is_comfortable and has_space { @stage == :settled } else { identical(self, old self) }
+  }
+
+  // One journey earns one squeeze.
+  claim @is_weary == (old @is_weary and not (old @stage == :swimming and @stage == :settled))
 
   match @stage {
     :swimming => if is_comfortable and mats.occupy(@at, @species, squeezes: @is_weary) {
@@ -120,7 +130,7 @@ pub fn Cell.settle_or_leave(edit self, is_comfortable: Bool, roll: F64, edit mat
 }
 
 pub fn Cell.lift_off(edit self, edit mats: Mats) {
-  claim @pilot == old @pilot
+  claim identical(self, Cell { ..old self, stage: :swimming })
 
   if @stage != :swimming { mats.vacate(@at) }
   @stage = :swimming
@@ -128,7 +138,8 @@ pub fn Cell.lift_off(edit self, edit mats: Mats) {
 
 // Moving water carries a swimmer along, and doesn't turn it.
 pub fn Cell.drift(edit self, offset: Place, basin: Basin) {
-  claim @pilot == old @pilot
+  claim identical(self, Cell { ..old self, at: @at, was_at: @was_at })
+  claim identical(@at, if basin.is_water(old @at + offset) { old @at + offset } else { old @at })
 
   if basin.is_water(@at + offset) { (@at, @was_at) = (@at + offset, @was_at + offset) }
 }

@@ -70,3 +70,35 @@ test "a settled cell divides at 24 crumbs, and again only if there's room around
   for _ in 0..6 { _ = mother.eat() }
   expect mother.is_ready_to_divide(Mats()) and not mother.is_ready_to_divide(crowded)
 }
+
+// Lemon's favorite is 60 degrees. The roll makes it tumble, so it stays over its plot.
+fn after_feeling(water: Temperature) -> Cell {
+  var swimmer = spore()
+  for now in [water, 60 * degree] { swimmer.swim(now, Dice { roll: 0, heading: 0 }, Basin()) }
+  swimmer
+}
+
+test "only a swimmer that has been over 25 degrees from home squeezes in, and only as a second" {
+  (water, has_come_far) = each(
+    (60 * degree, false),
+    (35 * degree, false),
+    (85 * degree, false),
+    (35 * degree - 1, true),
+    (85 * degree + 1, true),
+  )
+  var mats = Mats(), cells = [spore(), after_feeling(water), after_feeling(water)]
+  for edit cell in cells { cell.settle_or_leave(true, 0.5, edit mats) }
+  expect cells.map(cell => cell.stage == :settled) == [true, has_come_far, false]
+}
+
+test "a journey earns one squeeze, and a daughter doesn't inherit it" {
+  var mats = Mats(), traveler = Cell { ..after_feeling(20 * degree), food: 24 }
+  traveler.settle_or_leave(true, 0.5, edit mats)
+  var daughter = traveler.divide(2, 0)
+  daughter.settle_or_leave(true, 0.5, edit mats)
+  expect traveler.stage == :settled and daughter.stage == :swimming
+  traveler.lift_off(edit mats)
+  daughter.settle_or_leave(true, 0.5, edit mats)
+  traveler.settle_or_leave(true, 0.5, edit mats)
+  expect traveler.stage == :swimming and daughter.stage == :settled
+}

@@ -26,8 +26,20 @@ pub fn plot_under(at: Place) -> Size {
   row * columns + column
 }
 
+pub spec fn Mats.tenants_at(self, at: Place) -> Int { @plots[plot_under(at)].tenants }
+
+// The plot at this place has `change` more tenants than it had, and every other has as many.
+pub spec fn Mats.differs_by(self, was: Mats, at: Place, change: Int) -> Bool {
+  every index, plot in @plots {
+    plot.tenants == was.plots[index].tenants + (if index == plot_under(at) { change } else { 0 })
+  }
+}
+
 // Returns false if there's no space on the plot.
 pub fn Mats.occupy(edit self, at: Place, species: Species, squeezes: Bool = false) -> Bool {
+  claim result == (old @tenants_at(at) == 0 or (squeezes and old @tenants_at(at) == 1))
+  claim @differs_by(old self, at, if result { 1 } else { 0 })
+
   edit plot = @plots[plot_under(at)]
   if plot.tenants >= (if squeezes { 2 } else { 1 }) { return false }
   if plot.species != species { plot.thickness /= 2 }
