@@ -103,9 +103,16 @@ pub fn Cell.forget(edit self, water: Temperature) {
   @pilot.forget(@species.discomfort(water))
 }
 
+// How many tenants it adds to the plot under it.
+pub spec fn Cell.tenancy(self) -> Int {
+  if @stage == :swimming { 0 } else { 1 }
+}
+
 // A comfortable swimmer settles if the plot under it has space, and a settled cell whose water has
 // turned bad soon lets go. `roll` is a random fraction.
 pub fn Cell.settle_or_leave(edit self, is_comfortable: Bool, roll: F64, edit mats: Mats) {
+  proved require mats.tenants_at(@at) >= @tenancy()
+  claim mats.differs_by(old mats, @at, @tenancy() - old @tenancy())
   claim if old @stage == :swimming and @stage != :swimming { is_comfortable }
   claim identical(self, Cell { ..old self, stage: @stage, was_at: @was_at, is_weary: @is_weary })
 
@@ -119,6 +126,14 @@ pub fn Cell.settle_or_leave(edit self, is_comfortable: Bool, roll: F64, edit mat
   // One journey earns one squeeze.
   claim @is_weary == (old @is_weary and not (old @stage == :swimming and @stage == :settled))
 
+  // Sinter only buries a cell that's at home, and then it never lets go.
+  claim if old @stage == :settled {
+    (@stage == :buried) == (is_comfortable and roll < 0.004)
+      and (@stage == :swimming) == (not is_comfortable and roll < chance_of_letting_go)
+  }
+
+  claim if old @stage == :buried { @stage == :buried }
+
   match @stage {
     :swimming => if is_comfortable and mats.occupy(@at, @species, squeezes: @is_weary) {
       (@stage, @was_at, @is_weary) = (:settled, @at, false)
@@ -130,6 +145,8 @@ pub fn Cell.settle_or_leave(edit self, is_comfortable: Bool, roll: F64, edit mat
 }
 
 pub fn Cell.lift_off(edit self, edit mats: Mats) {
+  proved require mats.tenants_at(@at) >= @tenancy()
+  claim mats.differs_by(old mats, @at, -old @tenancy())
   claim identical(self, Cell { ..old self, stage: :swimming })
 
   if @stage != :swimming { mats.vacate(@at) }

@@ -102,3 +102,16 @@ test "a journey earns one squeeze, and a daughter doesn't inherit it" {
   traveler.settle_or_leave(true, 0.5, edit mats)
   expect traveler.stage == :swimming and daughter.stage == :settled
 }
+
+test "sinter buries a comfortable cell on 4 turns in 1,000, and bad water doesn't free it" {
+  var mats = Mats(), cell = spore()
+  for roll in [0.0, 0.004] {
+    cell.settle_or_leave(true, roll, edit mats)
+    expect cell.stage == :settled
+  }
+
+  for (is_comfortable, roll) in [(true, 0.0039), (true, 0.5), (false, 0.0)] {
+    cell.settle_or_leave(is_comfortable, roll, edit mats)
+    expect cell.stage == :buried and not mats.occupy(middle, :lemon)
+  }
+}

@@ -32,10 +32,18 @@ pub type Colony {
   claim @cells.sum(food_of) == @gained - @burned
   claim @cells.size <= 32_000
   claim every split in @splits { split.kept + split.given == split.before }
+  // No plot is held by a cell that has died or swum off, and no cell in a mat goes uncounted.
+  claim every index, plot in @mats.plots {
+    plot.tenants == @cells.count(cell => lives_on(cell, index))
+  }
 
 fn food_of(cell: Cell) -> Int { cell.food }
 
 spec fn is_swimming(cell: Cell) -> Bool { cell.stage == :swimming }
+
+spec fn lives_on(cell: Cell, plot: Int) -> Bool {
+  not is_swimming(cell) and mats.plot_under(cell.at) == plot
+}
 
 fn has_turn(cell: Cell, tick: Size) -> Bool { cell.id % ticks_per_turn == tick % ticks_per_turn }
 
@@ -222,7 +230,13 @@ fn Colony.divide(edit self, tick: Size) {
 fn Colony.clear_the_dead(edit self) {
   claim @cells.sum(food_of) == old @cells.sum(food_of)
 
-  for cell in @cells {
+  for done, cell in @cells {
+    invariant every index, plot in @mats.plots {
+      plot.tenants
+        == @cells[..done].filter(other => other.food > 0).count(other => lives_on(other, index))
+          + @cells[done..].count(other => lives_on(other, index))
+    }
+
     if cell.food == 0 and cell.stage != :swimming { @mats.vacate(cell.at) }
   }
 

@@ -184,3 +184,53 @@ test "at 32,000 cells a division waits with its food whole, until a death makes 
   expect splits.first_where(split => split.id == 15)
     == Split { id: 15, before: 31, kept: 16, given: 15 }
 }
+
+// Cell 0 has just been buried at `home`.
+fn just_buried(home: Place, pool: Pool) -> Colony {
+  var colony = Colony(1)
+  colony.drop_spore(:frost, home, pool)
+  for _ in 0..5000 {
+    colony.live(pool, 0)
+    if colony.cells[0].stage == :buried { return colony }
+  }
+
+  panic("it was never buried")
+}
+
+test "a buried cell burns a crumb a turn, and frees its plot only when it has starved" {
+  pool = cool_pond()
+  home = good_plots(pool)[0]
+  var colony = just_buried(home, pool)
+  colony.drop_spore(:frost, home, pool)
+  store = colony.cells[0].food
+  expect store >= 12
+  for left in reverse 1..=store {
+    expect (colony.cells[0].id, colony.cells[0].food) == (0, left)
+    expect colony.cells[1..].all(cell => cell.stage == :swimming)
+    colony.take_turns(1, pool)
+  }
+
+  expect colony.cells.all(cell => cell.id != 0)
+  colony.take_turns(1, pool)
+  expect colony.cells.count(cell => cell.stage == :settled) == 1
+}
+
+test "stirring frees a buried cell, and its plot" {
+  pool = cool_pond()
+  home = good_plots(pool)[0]
+  var colony = just_buried(home, pool)
+  colony.stir(home, 7.0, place(1.0, 0.0), pool)
+  expect colony.cells[0].stage == :swimming and colony.cells[0].at == home + place(1.0, 0.0)
+  expect colony.mats.plots.all(plot => plot.tenants == 0)
+}
+
+// A life that averages two minutes, and may end at any turn, outlasts them 37 times in 100.
+test "sinter buries a settled cell after two minutes on average" {
+  pool = cool_pond()
+  var colony = Colony(1)
+  for at in good_plots(pool)[..1000] { colony.drop_spore(:frost, at, pool) }
+  colony.take_turns(1, pool)
+  expect colony.cells.count(cell => cell.stage == :settled) == 1000
+  for tick in 0..120 * 30 { colony.live(pool, tick) }
+  expect 320 < colony.cells.count(cell => cell.id < 1000 and cell.stage == :settled) < 440
+}

@@ -48,7 +48,12 @@ pub fn Mats.occupy(edit self, at: Place, species: Species, squeezes: Bool = fals
   true
 }
 
-pub fn Mats.vacate(edit self, at: Place) { @plots[plot_under(at)].tenants -= 1 }
+pub fn Mats.vacate(edit self, at: Place) {
+  proved require @tenants_at(at) > 0
+  claim @differs_by(old self, at, -1)
+
+  @plots[plot_under(at)].tenants -= 1
+}
 
 // Whether most of the nine plots at this place are free.
 pub fn Mats.has_room(self, at: Place) -> Bool {
@@ -64,6 +69,8 @@ pub fn Mats.has_room(self, at: Place) -> Bool {
 }
 
 pub fn Mats.step(edit self, tick: Size) {
+  claim every index, plot in @plots { plot.tenants == old @plots[index].tenants }
+
   is_weathering = tick / ticks_per_round % 4 == 0
   for index in tick % ticks_per_round..@plots.size by ticks_per_round {
     @plots[index].tend(is_weathering)
@@ -82,6 +89,8 @@ fn Plot.tend(edit self, is_weathering: Bool) {
 
 // Wipes away the mats in a circle, and leaves their crust.
 pub fn Mats.scrape(edit self, center: Place, radius: F64) {
+  claim every index, plot in @plots { plot.tenants == old @plots[index].tenants }
+
   for index in plot_under(center - radius)..=plot_under(center + radius) {
     at = map.place(F64(index % columns) + 0.5, F64(index / columns) + 0.5) / F64(plots_per_tile)
     if (at - center).length() < radius { @plots[index].thickness = 0 }
