@@ -142,8 +142,40 @@ pub fn Colony.live(edit self, pool: Pool, tick: Size) {
   @mats.step(tick)
 }
 
+spec fn is_at_home(cell: Cell, pool: Pool) -> Bool {
+  pool.basin.is_water(cell.at) and cell.species.is_comfortable(pool.heat.at(cell.at))
+}
+
+// What one turn may do to a cell's store. The ledger alone would let any loss pass as burned.
+spec fn is_fed_fairly(was: Cell, cell: Cell, pool: Pool) -> Bool {
+  if cell.stage == :settled and is_at_home(was, pool) { return cell.food == min(was.food + 2, 31) }
+  was.food - 1 <= cell.food <= was.food
+}
+
 // Only a comfortable cell in a mat can eat. Any other lives on its store, for a minute or two.
 fn Colony.settle_and_feed(edit self, pool: Pool, tick: Size) {
+  claim @cells.size == old @cells.size
+  claim every index, was in old @cells {
+    if has_turn(was, tick) {
+      is_fed_fairly(was, @cells[index], pool)
+    } else {
+      identical(@cells[index], was)
+    }
+  }
+
+  // A swimmer settles only in water that suits it.
+  claim every index, was in old @cells {
+    if is_swimming(was) and not is_swimming(@cells[index]) { is_at_home(was, pool) }
+  }
+
+  // No cell is moved or turned, and no swimmer's memory is touched.
+  claim every index, was in old @cells {
+    cell = @cells[index]
+    identical(cell.at, was.at)
+      and cell.pilot.heading == was.pilot.heading
+      and (if is_swimming(was) { cell.pilot == was.pilot })
+  }
+
   crowding = F64(@cells.count(cell => cell.stage == :swimming)) / crowd_size
   for edit cell in @cells {
     if not has_turn(cell, tick) { continue }
@@ -228,6 +260,7 @@ fn Colony.divide(edit self, tick: Size) {
 }
 
 fn Colony.clear_the_dead(edit self) {
+  claim identical(@cells, old @cells.filter(cell => cell.food > 0))
   claim @cells.sum(food_of) == old @cells.sum(food_of)
 
   for done, cell in @cells {

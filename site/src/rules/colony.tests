@@ -234,3 +234,22 @@ test "sinter buries a settled cell after two minutes on average" {
   for tick in 0..120 * 30 { colony.live(pool, tick) }
   expect 320 < colony.cells.count(cell => cell.id < 1000 and cell.stage == :settled) < 440
 }
+
+// How many crumbs each swimmer burns in 16 turns, on average. They're all at one place.
+fn swimmers_burn(count: Size, species: Species, at: Place, pool: Pool) -> F64 {
+  var colony = Colony(1)
+  for _ in 0..count { colony.drop_spore(species, at, pool) }
+  colony.take_turns(16, pool)
+  F64(colony.burned) / F64(count)
+}
+
+test "a swimmer burns a crumb in eight turns, unless it's in a crowd over a full mat" {
+  pool = cool_pond()
+  (count, species, crumbs) = each(
+    (4000, Species.azure, 2.0),
+    (8000, Species.azure, 2.0),
+    (4000, Species.frost, 2.0),
+    (8000, Species.frost, 8.0),
+  )
+  expect (swimmers_burn(count, species, good_plots(pool)[0], pool) - crumbs).abs() < 0.1
+}

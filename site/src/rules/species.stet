@@ -21,6 +21,8 @@ pub fn Species.discomfort(self, water: Temperature) -> Discomfort {
 }
 
 pub fn Species.is_comfortable(self, water: Temperature) -> Bool {
+  claim result == ((@favorite - 3) * degree <= water <= (@favorite + 3) * degree)
+
   @discomfort(water) <= tolerance * degree
 }
 
