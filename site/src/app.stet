@@ -5,6 +5,11 @@ import extra/zoomable/buttons
 import widgets/tooltips { Tooltips }
 import ./commands
 import ./controls
+import ./rules/cell { Cell }
+import ./rules/colony { Colony }
+import ./rules/luck { Luck }
+import ./rules/steering { Pilot }
+import ./rules/world { World }
 import ./session
 import ./viewport { most_zoom }
 import ./views/guide { Guide }
@@ -12,6 +17,19 @@ import ./views/legend { Legend, Thermometer }
 import ./views/notebook { Notebook }
 import ./views/settings { Settings }
 import ./views/toolbar { Toolbar }
+
+// These few functions claim what they do to a cell's heading, memory, place and food. No tool or
+// other code may go around them.
+claim never uses Pilot.new except [Colony.drop_spore, Colony.divide]
+claim never uses Pilot.steer except [Colony.swim]
+claim never uses Pilot.forget except [Colony.swim, Colony.settle_and_feed]
+claim never uses Cell.drift except [Colony.stir]
+claim never uses Cell.eat except [Colony.settle_and_feed]
+claim never uses Cell.burn except [Colony.settle_and_feed]
+
+// Cells swim only as the clock ticks, and the dice are seeded once.
+claim never uses Colony.swim except [World.step]
+claim never uses Luck.new except [World.new]
 
 view Page() {
   <main class="dark" on.keydown={commands.press(event)}>

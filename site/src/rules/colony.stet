@@ -90,6 +90,7 @@ spec fn Colony.after_swim(self, index: Int, pool: Pool, has_memory: Bool) -> Cel
 pub fn Colony.swim(edit self, pool: Pool, has_memory: Bool) {
   claim @cells.size == old @cells.size
   claim every index, cell in @cells { identical(cell, old @after_swim(index, pool, has_memory)) }
+  claim @luck == old @luck.after(old @cells.count(is_swimming))
 
   for done, edit cell in @cells {
     invariant @luck == old @luck.after(old @cells[..done].count(is_swimming))
@@ -126,6 +127,11 @@ pub proof fn the_pool_never_aims(colony: Colony, index: Size, one: Pool, other: 
 
 // Tears up the mats in a circle, and drags the water there along by `stride`.
 pub fn Colony.stir(edit self, center: Place, radius: F64, stride: Place, pool: Pool) {
+  claim @cells.size == old @cells.size
+  claim every index, was in old @cells {
+    @cells[index].pilot == was.pilot and @cells[index].food == was.food
+  }
+
   @mats.scrape(center, radius)
   for edit cell in @cells {
     nearness = 1.0 - (cell.at - center).length() / radius

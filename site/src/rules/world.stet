@@ -1,5 +1,6 @@
 // Everything that's simulated. It all lives on the CPU, so it outlasts the loss of a GPU.
 import math { tau }
+import ./cell { Cell }
 import ./colony { Colony }
 import ./luck { Luck }
 import ./map { Place, place }
@@ -53,6 +54,14 @@ pub fn World.stir(edit self, center: Place, radius: F64, stride: Place) {
 }
 
 pub fn World.step(edit self) {
+  // The cells swim once, in the pool that the viewer sees, and no current carries them.
+  claim Colony.swim.calls.size == 1
+  claim every Colony.swim(_, water, has_memory) returned _ {
+    identical(water, @pool) and has_memory == old @has_memory
+  }
+
+  claim never uses Cell.drift
+
   @ticks += 1
   @pool.step()
   @colony.swim(@pool, @has_memory)
