@@ -32,6 +32,11 @@ pub type Colony {
   claim @cells.sum(food_of) == @gained - @burned
   claim @cells.size <= 32_000
   claim every split in @splits { split.kept + split.given == split.before }
+  // No two cells share an id, so a journey can't pass from one to another.
+  claim every cell in @cells { cell.id < @next_id }
+  claim every later in 0..@cells.size {
+    every earlier in 0..later { @cells[earlier].id < @cells[later].id }
+  }
   // No plot is held by a cell that has died or swum off, and no cell in a mat goes uncounted.
   claim every index, plot in @mats.plots {
     plot.tenants == @cells.count(cell => lives_on(cell, index))
