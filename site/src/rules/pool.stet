@@ -79,6 +79,17 @@ pub fn Pool.open(edit self, source: Source) {
   @influences.clear()
 }
 
+// The source that opening another would dry up.
+pub fn Pool.next_to_dry(self) -> Source? {
+  if @sources.size >= most_sources { @sources[0] } else { none }
+}
+
+// Closes the newest source, and brings back any that it dried up.
+pub fn Pool.undo_open(edit self, dried: Source?) {
+  @close_newest()
+  if dried is some(source) { @sources.insert(0, source) }
+}
+
 // Closes the nearest source of this kind whose mouth is at this place, and returns it.
 pub fn Pool.close(edit self, kind: Kind, at: Place) -> Source? {
   within_reach = @sources.filter(

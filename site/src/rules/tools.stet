@@ -17,8 +17,8 @@ pub table Tool | label: Str | reach: F64 {
 // How fast a new source widens while it's held, in tiles a second.
 const widening = 3.0
 
-// A source that's in the hand is always the pool's newest.
-type Grip = brush | new_source | old_source
+// A source that's in the hand is always the pool's newest. A new one may have dried up another.
+type Grip = brush | new_source(dried: Source?) | old_source
 
 // One press of the pointer, from going down to coming up.
 pub type Stroke { tool: Tool, grip: Grip, start: Place, at: Place, has_moved: Bool = false }
@@ -38,8 +38,9 @@ fn grip_source(kind: Kind, at: Place, edit world: World) -> Grip {
   // The land beyond the map is only scenery.
   if map.margin(at) < 0.0 { return :brush }
   found = world.pool.close(kind, at) else world.pool.close(kind, pool.site_for(at))
+  dried = world.pool.next_to_dry()
   world.pool.open(found else Source { kind, at })
-  if found is none { :new_source } else { :old_source }
+  if found is none { :new_source(dried) } else { :old_source }
 }
 
 // This is called on each frame while the pointer is down.
@@ -49,7 +50,7 @@ pub fn Stroke.hold(edit self, to: Place, seconds: F64, edit world: World) {
     @sweep(to, edit world)
   } else if @has_moved {
     world.pool.move_newest(to)
-  } else if @grip == :new_source {
+  } else if @grip is :new_source(_) {
     world.pool.widen_newest(seconds * widening)
   }
 
@@ -82,5 +83,5 @@ pub fn Stroke.finish(self, edit world: World) {
 
 // The first finger of a pinch shouldn't leave a source behind, or close one.
 pub fn Stroke.cancel(self, edit world: World) {
-  if @grip == :new_source { world.pool.close_newest() }
+  if @grip is :new_source(dried) { world.pool.undo_open(dried) }
 }

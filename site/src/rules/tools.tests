@@ -35,6 +35,32 @@ test "a canceled press neither opens a vent nor closes one" {
     == [great_vent]
 }
 
+// A pond with 16 vents in a row, from x = 30 to x = 105.
+fn row_of_vents() -> World {
+  var world = World(:still, 1)
+  for x in 30..=105 by 5 {
+    drag(edit world, :vent, place(F64(x), 41.0), place(F64(x), 41.0))
+  }
+
+  world
+}
+
+test "a seventeenth source dries up the one that was touched longest ago" {
+  var world = row_of_vents()
+  drag(edit world, :vent, place(30.0, 41.0), place(32.0, 45.0))
+  drag(edit world, :trickle, place(61.0, 55.0), place(61.0, 55.0))
+  expect world.pool.sources.map(source => source.at.x)
+    == List.filled_by(14, index => 40.0 + 5.0 * F64(index)) + [32.0, 61.0]
+}
+
+test "a canceled press dries up no source, even when there are 16" {
+  var world = row_of_vents()
+  before = copy world.pool.sources
+  expect before.size == 16
+  Stroke.begin(each(Tool.vent, Tool.trickle), place(61.0, 55.0), edit world).cancel(edit world)
+  expect world.pool.sources == before
+}
+
 test "a quick drag digs an unbroken channel, or builds an unbroken wall" {
   var world = World(:great, 1)
   drag(edit world, :dig, place(70.0, 12.0), place(120.0, 12.0))
