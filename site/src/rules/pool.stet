@@ -19,6 +19,8 @@ pub type Pool {
   pub readonly sources: List<Source> = [],
   influences: List<Influence> = [],
 }
+  claim @sources.size <= 16
+  claim @influences.is_empty() or @influences == influences_of(@basin, @sources)
 
 pub fn Pool.new() -> Pool { Pool {} }
 
@@ -28,19 +30,20 @@ pub fn Pool.water_at(self, at: Place) -> Temperature? {
 }
 
 pub fn Pool.step(edit self) {
-  if @influences.is_empty() {
-    @influences = List.filled_by(map.tile_count, tile => @influence_on(tile))
-  }
-
+  if @influences.is_empty() { @influences = influences_of(@basin, @sources) }
   for _ in 0..2 { @heat.spread(@influences) }
 }
 
+fn influences_of(basin: Basin, sources: [Source]) -> List<Influence> {
+  List.filled_by(map.tile_count, tile => influence_on(tile, basin, sources))
+}
+
 // Rock draws heat away much faster than the air does, so the rings take the shape of the shore.
-fn Pool.influence_on(self, tile: Size) -> Influence {
+fn influence_on(tile: Size, basin: Basin, sources: [Source]) -> Influence {
   at = map.center_of(tile)
-  rockiness = (-@basin.depths[tile] / 3.0).clamp(0.0, 1.0)
+  rockiness = (-basin.depths[tile] / 3.0).clamp(0.0, 1.0)
   var pull = 0.00005 + rockiness * rockiness * 0.08, weighted = pull * F64(temperature.ground)
-  for source in @sources {
+  for source in sources {
     nearness = max(1.0 - (at - source.at).length() / (source.radius + 2.0), 0.0)
     strength = nearness * nearness * 2.0
     pull += strength

@@ -55,3 +55,14 @@ test "sources are always in water and never too many, wherever they're opened" {
     expect pool.sources.all(source => pool.basin.is_water(source.at))
   }
 }
+
+test "a vent pulls its tiles toward 96 degrees, a trickle toward 4, and rock toward 22" {
+  (kind, degrees) = each((Kind.vent, 96), (Kind.trickle, 4))
+  var pool = round_pool(kind)
+  pool.step()
+  row = pool.influences[42 * map.width..]
+  (mouth, water, rock) = (row[64], row[80], row[110])
+  expect (mouth.target - degrees * degree).abs() < degree / 100 and mouth.pull == heat.full_pull
+  expect water.target == 22 * degree and rock.target == 22 * degree
+  expect 0 < water.pull * 1000 < rock.pull
+}
