@@ -146,7 +146,16 @@ pub fn Colony.stir(edit self, center: Place, radius: F64, stride: Place, pool: P
   }
 }
 
+spec fn is_unmoved(was: Cell, cell: Cell) -> Bool {
+  cell.id == was.id and identical(cell.at, was.at) and cell.pilot.heading == was.pilot.heading
+}
+
 pub fn Colony.live(edit self, pool: Pool, tick: Size) {
+  // Any cell with more than its last crumb lives on, where it was and facing the same way.
+  claim every was in old @cells {
+    was.food <= 1 or any cell in @cells { is_unmoved(was, cell) }
+  }
+
   @settle_and_feed(pool, tick)
   @divide(tick)
   @clear_the_dead()
@@ -182,9 +191,7 @@ fn Colony.settle_and_feed(edit self, pool: Pool, tick: Size) {
   // No cell is moved or turned, and no swimmer's memory is touched.
   claim every index, was in old @cells {
     cell = @cells[index]
-    identical(cell.at, was.at)
-      and cell.pilot.heading == was.pilot.heading
-      and (if is_swimming(was) { cell.pilot == was.pilot })
+    is_unmoved(was, cell) and (if is_swimming(was) { cell.pilot == was.pilot })
   }
 
   crowding = F64(@cells.count(cell => cell.stage == :swimming)) / crowd_size
