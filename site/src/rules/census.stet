@@ -41,3 +41,14 @@ test "every cell is counted once, under its own species" {
       == cells.count(cell => cell.species == species and cell.stage != :swimming)
   }
 }
+
+test "the share that's comfortable is of the swimmers alone, and is 0 if there are none" {
+  var world = World(:great, 1)
+  for _ in 0..150 { world.step() }
+  swimmers = world.colony.cells.filter(cell => cell.stage == :swimming)
+  at_home = swimmers.count(cell => cell.species.is_comfortable(world.pool.heat.at(cell.at)))
+  expect 0 < at_home < swimmers.size < world.colony.cells.size
+  expect Census(world).comfortable_swimmers == at_home
+  expect Census { swimmers: 8, comfortable_swimmers: 3 }.percent_comfortable() == 37
+  expect Census {}.percent_comfortable() == 0
+}

@@ -27,6 +27,27 @@ test "a wanderer staggers home, settles and divides" {
     == journey.improving.tumbles + journey.otherwise.tumbles
 }
 
+test "each stroke goes on the trail with the opinion that the cell had, and keeps it" {
+  var world = World(:great, 1)
+  var journey = of_wanderer(world, none) else panic("the pool is empty")
+  var strokes = List<Leg>()
+  for _ in 0..5 * ticks_per_second {
+    world.step()
+    journey.observe(world)
+    cell = journey.cell
+    strokes.push(Leg { from: cell.was_at, to: cell.at, is_improving: cell.pilot.is_improving })
+  }
+
+  for is_improving in [true, false] {
+    expect distance(strokes, is_improving) > 1.0
+    expect (distance(journey.legs, is_improving) - distance(strokes, is_improving)).abs() < 1e-9
+  }
+}
+
+fn distance(legs: [Leg], is_improving: Bool) -> F64 {
+  legs.filter(leg => leg.is_improving == is_improving).sum(leg => (leg.to - leg.from).length())
+}
+
 // One cell can be lucky, so this follows forty.
 test "journeys show a tumble every 0.7 s while things improve, and every 0.27 s otherwise" {
   var world = World(:great, 1)

@@ -22,6 +22,12 @@ test "a press opens a source, holding widens it, a drag moves it, and a tap clos
   expect world.pool.sources == before
 }
 
+test "holding widens a new source to 9 tiles at most" {
+  var world = World(:still, 1)
+  drag(edit world, :vent, open_water, open_water, seconds: 60.0)
+  expect world.pool.sources.map(source => source.radius) == [9.0]
+}
+
 test "a source can't be dragged ashore" {
   var world = World(:great, 1)
   drag(edit world, :vent, great_vent, place(2.0, 2.0))
