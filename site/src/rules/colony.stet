@@ -98,19 +98,15 @@ pub fn Colony.swim(edit self, pool: Pool, has_memory: Bool) {
   claim @luck == old @luck.after(old @cells.count(is_swimming))
 
   for done, edit cell in @cells {
+    // Each swimmer so far has used one throw.
     invariant @luck == old @luck.after(old @cells[..done].count(is_swimming))
-    invariant every index in 0..done {
-      identical(@cells[index], old @after_swim(index, pool, has_memory))
-    }
 
     prove identical(cell, old @cells[done])
     if cell.stage != :swimming { continue }
     dice = Dice.throw(edit @luck)
-    prove dice == steering.next_dice(old @luck.after(old @cells[..done].count(is_swimming)))
     water = pool.heat.at(cell.at)
     if not has_memory { cell.forget(water) }
     cell.swim(water, dice, pool.basin)
-    prove identical(cell, (old @cells[done]).swum(water, dice, pool.basin, has_memory))
     prove identical(cell, old @after_swim(done, pool, has_memory))
   }
 }
@@ -258,13 +254,11 @@ fn Colony.divide(edit self, tick: Size) {
   @splits.clear()
   count = @cells.size
   for index in 0..count {
-    invariant @cells.size >= count and @luck == (old @luck).after(@cells.size - count)
     invariant @cells.size == old @size_after(index, tick)
+
+    // The cells before this one have divided if they were due, and the rest are untouched.
     invariant every done in 0..index { (old self).is_divided_in(@cells, done, tick) }
     invariant every later in index..count { identical(@cells[later], old @cells[later]) }
-    invariant every born in count..@cells.size {
-      @cells[born].pilot.heading == steering.next_dice((old @luck).after(born - count)).heading
-    }
 
     if @cells.size >= most_cells { return }
     if not has_turn(@cells[index], tick) or not @cells[index].is_ready_to_divide(@mats) { continue }
@@ -282,6 +276,7 @@ fn Colony.clear_the_dead(edit self) {
   claim @cells.sum(food_of) == old @cells.sum(food_of)
 
   for done, cell in @cells {
+    // A plot counts the survivors so far, and all the cells that are still to come.
     invariant every index, plot in @mats.plots {
       plot.tenants
         == @cells[..done].filter(other => other.food > 0).count(other => lives_on(other, index))
