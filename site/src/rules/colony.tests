@@ -253,3 +253,8 @@ test "a swimmer burns a crumb in eight turns, unless it's in a crowd over a full
   )
   expect (swimmers_burn(count, species, good_plots(pool)[0], pool) - crumbs).abs() < 0.1
 }
+
+test "every cell has two turns a second" {
+  cell = Cell(each(0..31), :lemon, middle, 0, 60 * degree)
+  expect List.filled_by(30, tick => has_turn(cell, 1000 + tick)).count(is_turn => is_turn) == 2
+}

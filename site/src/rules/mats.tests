@@ -40,3 +40,8 @@ test "a second cell can squeeze in, but not a third" {
     expect mats.occupy(spot, :jade, squeezes: true) == (count <= 2)
   }
 }
+
+test "a plot is half a tile each way, and is the one under the place" {
+  (x, y, column, row) = each((30.0, 20.0, 60, 40), (30.49, 20.5, 60, 41), (30.5, 20.49, 61, 40))
+  expect plot_under(map.place(x, y)) == row * 256 + column
+}
