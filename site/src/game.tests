@@ -1,4 +1,6 @@
+import ./rules/luck { Luck }
 import ./rules/map { place }
+import ./rules/tools { Tool }
 
 const great_vent = place(55.0, 41.0)
 
@@ -29,4 +31,42 @@ test "a pinch on land leaves no hollow behind" {
   game.handle(:press(:vent, place(12.0, 12.0)))
   game.handle(:cancel)
   expect not game.world.pool.basin.is_water(place(12.0, 12.0))
+}
+
+// Half of the time it's on a source. Otherwise it's in the water, on land or beyond the map.
+fn anywhere(game: Game, edit hand: Luck) -> Place {
+  sources = game.world.pool.sources
+  if hand.fraction() < 0.5 and not sources.is_empty() {
+    return sources[Int(hand.bits()) % sources.size].at
+  }
+
+  place(hand.fraction() * 150.0 - 11.0, hand.fraction() * 100.0 - 8.0)
+}
+
+test "a press that's canceled leaves everything as it was, whatever the tool and the place" {
+  set_time_limit(120s)
+  var game = following_a_wanderer(), hand = Luck(1)
+  for round in 0..30 {
+    for tool in Tool.all {
+      (was, at) = (copy game, anywhere(game, edit hand))
+      game.handle(:press(tool, at))
+      game.hold(at, hand.fraction())
+      game.handle(:cancel)
+      changes = [
+        ("shore", game.world.pool.basin != was.world.pool.basin),
+        ("sources", game.world.pool.sources != was.world.pool.sources),
+        ("cells", game.world.colony != was.world.colony),
+        ("journey", game.journey != was.journey),
+      ]
+      expect changes.filter(change => change.1).map(change => "{tool.name}: {change.0}") == []
+    }
+
+    // The sources build up to 16.
+    spot = place(20.0 + F64(round) * 3.0, if round % 2 == 0 { 25.0 } else { 60.0 })
+    game.handle(:press(if round % 3 == 0 { :trickle } else { :vent }, spot))
+    game.handle(:release(spot))
+    game.advance(0.2, true)
+  }
+
+  expect game.world.pool.sources.size == 16
 }
