@@ -85,7 +85,6 @@ pub fn press(event: PointerEvent) {
   @pointer = place(event.x, event.y)
   @fingers.press(event)
   @is_panning = event.button != 0 or @fingers.count() > 1
-  if @tool == :follow and not @is_panning { start_tracking() }
   @requests.push(
     if @is_panning { :cancel } else { :press(@tool, @viewport.place_at(event.x, event.y)) }
   )
@@ -98,6 +97,7 @@ pub fn move(event: PointerEvent) {
 
 pub fn release(event: PointerEvent) {
   @fingers.lift(event)
+  if @tool == :follow and not @is_panning { start_tracking() }
   @requests.push(:release(@viewport.place_at(event.x, event.y)))
 }
 

@@ -7,12 +7,15 @@ import ./rules/springs { Spring }
 import ./rules/tools { Stroke }
 import ./rules/world { World, ticks_per_second }
 
-// `part_of_tick` is the time that has passed since the last tick, in ticks.
+// `part_of_tick` is the time that has passed since the last tick, in ticks. `picked` is the id of
+// the swimmer that the Follow tool has come down on. It isn't followed until the press ends, since
+// that may turn out to be a pinch.
 pub type Game {
   pub readonly world: World,
   pub readonly part_of_tick: F64 = 0.0,
   pub readonly journey: Journey? = none,
   stroke: Stroke? = none,
+  picked: Size? = none,
 }
 
 pub fn Game.new(spring: Spring) -> Game {
@@ -24,13 +27,17 @@ pub fn Game.handle(edit self, request: Request) {
     :start_over(spring) => self = Game(spring)
     :follow_wanderer => @journey = journey.of_wanderer(@world, @journey?.cell.id)
     :stop_following => @journey = none
-    :press(:follow, at) => @journey = journey.of_nearest(@world, at)
+    :press(:follow, at) => @picked = journey.nearest_swimmer(@world, at)
     :press(tool, at) => @stroke = Stroke.begin(tool, at, edit @world)
     :release(at) => {
       @hold(at, 0.0)
       if @stroke.take() is some(stroke) { stroke.finish(edit @world) }
+      if @picked.take() is some(id) { @journey = journey.of_cell(@world, id) }
     }
-    :cancel => if @stroke.take() is some(stroke) { stroke.cancel(edit @world) }
+    :cancel => {
+      if @stroke.take() is some(stroke) { stroke.cancel(edit @world) }
+      @picked = none
+    }
   }
 }
 

@@ -23,7 +23,18 @@ test "a pinch doesn't lose the cell that's being followed" {
   before = game.journey?.cell.id
   game.handle(:press(:follow, great_vent))
   game.handle(:cancel)
+  game.handle(:release(great_vent))
   expect before is not none and game.journey?.cell.id == before
+}
+
+test "a tap follows the swimmer that it came down on, though it has swum on since" {
+  var game = following_a_wanderer()
+  aimed_at = game.world.colony.cells.first_where(cell => cell.stage == :swimming)
+    else panic("nobody is swimming")
+  game.handle(:press(:follow, aimed_at.at))
+  game.advance(1.0, true)
+  game.handle(:release(aimed_at.at))
+  expect game.journey?.cell.id == aimed_at.id
 }
 
 test "a pinch on land leaves no hollow behind" {

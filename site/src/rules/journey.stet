@@ -39,8 +39,14 @@ fn swimmers(world: World) -> List<Cell> {
   world.colony.cells.filter(cell => cell.stage == :swimming and world.pool.basin.is_water(cell.at))
 }
 
-pub fn of_nearest(world: World, at: Place) -> Journey? {
-  Journey(try swimmers(world).min_by(cell => (cell.at - at).length()), world)
+// Returns its id.
+pub fn nearest_swimmer(world: World, at: Place) -> Size? {
+  swimmers(world).min_by(cell => (cell.at - at).length())?.id
+}
+
+// It's none if the cell has died.
+pub fn of_cell(world: World, id: Size) -> Journey? {
+  Journey(try world.colony.cells.first_where(cell => cell.id == id), world)
 }
 
 // Picks a swimmer that's far from home, with a fair chance of getting there.

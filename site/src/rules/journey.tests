@@ -73,7 +73,8 @@ fn pooled(tallies: [Tally]) -> F64 {
 test "a cell that rock covers starves, and its journey ends" {
   var world = World(:great, 1)
   spot = map.place(80.0, 50.0)
-  var journey = of_nearest(world, spot) else panic("the pool is empty")
+  id = nearest_swimmer(world, spot) else panic("the pool is empty")
+  var journey = of_cell(world, id) else panic("it has died")
   expect (journey.cell.at - spot).length() < 1.5
   world.pool.fill(spot, 6.0)
   follow(edit journey, edit world, seen => not seen.is_alive)
@@ -83,5 +84,5 @@ test "a cell that rock covers starves, and its journey ends" {
 test "a dry pool has nobody to follow" {
   var world = World(:great, 1)
   world.pool.fill(map.place(60.0, 40.0), 200.0)
-  expect of_wanderer(world, none) is none and of_nearest(world, map.place(60.0, 40.0)) is none
+  expect of_wanderer(world, none) is none and nearest_swimmer(world, map.place(60.0, 40.0)) is none
 }

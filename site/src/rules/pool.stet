@@ -82,15 +82,15 @@ pub fn Pool.open(edit self, source: Source) {
   @influences.clear()
 }
 
-// The source that opening another would dry up.
-pub fn Pool.next_to_dry(self) -> Source? {
-  if @sources.size >= most_sources { @sources[0] } else { none }
-}
+// The shore and the sources at some moment, to go back to.
+pub type Layout { basin: Basin, sources: List<Source> }
+  claim @sources.size <= 16
 
-// Closes the newest source, and brings back any that it dried up.
-pub fn Pool.undo_open(edit self, dried: Source?) {
-  @close_newest()
-  if dried is some(source) { @sources.insert(0, source) }
+pub fn Pool.layout(self) -> Layout { Layout { basin: @basin, sources: @sources } }
+
+pub fn Pool.restore(edit self, layout: Layout) {
+  (@basin, @sources) = (layout.basin, layout.sources)
+  @influences.clear()
 }
 
 // Closes the nearest source of this kind whose mouth is at this place, and returns it.

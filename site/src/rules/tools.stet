@@ -1,6 +1,6 @@
 // What the viewer's hand does to the world.
 import ./map { Place }
-import ./pool { Kind, Source }
+import ./pool { Kind, Layout, Source }
 import ./world { World }
 
 // `reach` is the radius of a tool's brush, in tiles.
@@ -17,44 +17,48 @@ pub table Tool | label: Str | reach: F64 {
 // How fast a new source widens while it's held, in tiles a second.
 const widening = 3.0
 
-// A source that's in the hand is always the pool's newest. A new one may have dried up another.
-type Grip = brush | new_source(dried: Source?) | old_source
+// A source that's in the hand is always the pool's newest.
+type Grip = brush | new_source | old_source
 
-// One press of the pointer, from going down to coming up.
-pub type Stroke { tool: Tool, grip: Grip, start: Place, at: Place, has_moved: Bool = false }
+// One press of the pointer, from going down to coming up. Any press may turn out to be the first
+// finger of a pinch. So a brush waits until it's dragged or lifted, and what's done with a source
+// can be undone by going back to `before`.
+pub type Stroke { tool: Tool, grip: Grip, before: Layout, at: Place, has_moved: Bool = false }
 
 pub fn Stroke.begin(tool: Tool, at: Place, edit world: World) -> Stroke {
+  before = world.pool.layout()
   grip = match tool {
     :vent => grip_source(:vent, at, edit world)
     :trickle => grip_source(:trickle, at, edit world)
     else => Grip.brush
   }
 
-  dab(tool, at, Place.zero(), edit world)
-  Stroke { tool, grip, start: at, at }
+  Stroke { tool, grip, before, at }
 }
 
 fn grip_source(kind: Kind, at: Place, edit world: World) -> Grip {
   // The land beyond the map is only scenery.
   if map.margin(at) < 0.0 { return :brush }
   found = world.pool.close(kind, at) else world.pool.close(kind, pool.site_for(at))
-  dried = world.pool.next_to_dry()
   world.pool.open(found else Source { kind, at })
-  if found is none { :new_source(dried) } else { :old_source }
+  if found is none { :new_source } else { :old_source }
 }
 
 // This is called on each frame while the pointer is down.
 pub fn Stroke.hold(edit self, to: Place, seconds: F64, edit world: World) {
-  if (to - @start).length() > 1.0 { @has_moved = true }
-  if @grip == :brush {
-    @sweep(to, edit world)
-  } else if @has_moved {
-    world.pool.move_newest(to)
-  } else if @grip is :new_source(_) {
-    world.pool.widen_newest(seconds * widening)
+  if (to - @at).length() > 1.0 { @start_dragging(edit world) }
+  if not @has_moved {
+    if @grip == :new_source { world.pool.widen_newest(seconds * widening) }
+    return
   }
 
+  if @grip == :brush { @sweep(to, edit world) } else { world.pool.move_newest(to) }
   @at = to
+}
+
+fn Stroke.start_dragging(edit self, edit world: World) {
+  if not @has_moved { dab(@tool, @at, Place.zero(), edit world) }
+  @has_moved = true
 }
 
 // A quick drag is filled in with dabs, so that it leaves no gaps.
@@ -76,12 +80,17 @@ fn dab(tool: Tool, at: Place, stride: Place, edit world: World) {
   }
 }
 
-// A tap on a source that was already there closes it.
+// A tap makes one dab of a brush, or closes a source that was already there.
 pub fn Stroke.finish(self, edit world: World) {
-  if @grip == :old_source and not @has_moved { world.pool.close_newest() }
+  if @has_moved { return }
+  match @grip {
+    :brush => dab(@tool, @at, Place.zero(), edit world)
+    :old_source => world.pool.close_newest()
+    :new_source => {}
+  }
 }
 
-// The first finger of a pinch shouldn't leave a source behind, or close one.
+// A brush that has been dragged keeps what it has drawn.
 pub fn Stroke.cancel(self, edit world: World) {
-  if @grip is :new_source(dried) { world.pool.undo_open(dried) }
+  if @grip != :brush { world.pool.restore(@before) }
 }

@@ -77,6 +77,14 @@ test "a quick drag digs an unbroken channel, or builds an unbroken wall" {
   }
 }
 
+test "a drag that's interrupted keeps all that it has dug, from where it began" {
+  var world = World(:great, 1)
+  var stroke = Stroke.begin(:dig, place(90.0, 10.0), edit world)
+  stroke.hold(place(120.0, 10.0), 0.0, edit world)
+  stroke.cancel(edit world)
+  for x in 86..=120 { expect world.pool.basin.is_water(place(F64(x), 10.0)) }
+}
+
 test "seeding adds every species under the brush, and nothing on land" {
   var world = World(:great, 1)
   before = world.colony.cells.size
