@@ -98,6 +98,34 @@ test "a pinch zooms in, and leaves no vent behind" {
   expect shows_vent(tab, 35.0, 41.0) and not shows_vent(tab, 75.0, 41.0)
 }
 
+test "a drag moves a vent, and doesn't close it, however far the view is zoomed in" {
+  set_time_limit(10m)
+  tab = open_spring()
+  wait(200ms)
+  point_at_tile(tab, 55.0, 41.0)
+  for _ in 0..20 { tab.scroll_by(css("canvas"), 0.0, -200.0) }
+  expect tab.attribute(css(".brush"), "style")?.contains("width: 200px") == true
+
+  // A tile is now 50 pixels wide, so these 40 are less than one.
+  tab.pointer_down()
+  tab.point_at(css("canvas"), 315.0, 205.0)
+  tab.pointer_up()
+  watch(tab, 100ms)
+  expect shows_vent(tab, 63.0, 41.0)
+}
+
+test "a tap closes a vent, though the finger slips a little" {
+  set_time_limit(10m)
+  tab = open_spring()
+  watch(tab, 100ms)
+  expect shows_vent(tab, 55.0, 41.0)
+  tab.finger_down(css("canvas"), 269.0, 205.0)
+  tab.finger_move(css("canvas"), 275.0, 205.0)
+  tab.finger_up()
+  watch(tab, 100ms)
+  expect not shows_vent(tab, 55.0, 41.0)
+}
+
 test "the view follows a cell, which is drawn large at the end of a gold and blue trail" {
   set_time_limit(10m)
   tab = open_spring()
