@@ -10,6 +10,7 @@ const fast_speed = 3.0
 // The world is too large to keep in a var, so handlers leave requests for the task that has it.
 pub type Request =
   | press(Tool, Place)
+  | drag
   | release(Place)
   | cancel
   | follow_wanderer
@@ -92,7 +93,10 @@ pub fn press(event: PointerEvent) {
 
 pub fn move(event: PointerEvent) {
   @pointer = place(event.x, event.y)
-  if @fingers.move(event) is some(motion) and @is_panning { move_view(motion) }
+
+  // There's no motion while the press may still be a tap.
+  motion = @fingers.move(event) else return
+  if @is_panning { move_view(motion) } else { @requests.push(:drag) }
 }
 
 pub fn release(event: PointerEvent) {

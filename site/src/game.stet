@@ -29,6 +29,7 @@ pub fn Game.handle(edit self, request: Request) {
     :stop_following => @journey = none
     :press(:follow, at) => @picked = journey.nearest_swimmer(@world, at)
     :press(tool, at) => @stroke = Stroke.begin(tool, at, edit @world)
+    :drag => if edit @stroke is some(stroke) { stroke.start_dragging(edit @world) }
     :release(at) => {
       @hold(at, 0.0)
       if @stroke.take() is some(stroke) { stroke.finish(edit @world) }

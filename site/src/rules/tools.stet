@@ -46,7 +46,6 @@ fn grip_source(kind: Kind, at: Place, edit world: World) -> Grip {
 
 // This is called on each frame while the pointer is down.
 pub fn Stroke.hold(edit self, to: Place, seconds: F64, edit world: World) {
-  if (to - @at).length() > 1.0 { @start_dragging(edit world) }
   if not @has_moved {
     if @grip == :new_source { world.pool.widen_newest(seconds * widening) }
     return
@@ -56,7 +55,8 @@ pub fn Stroke.hold(edit self, to: Place, seconds: F64, edit world: World) {
   @at = to
 }
 
-fn Stroke.start_dragging(edit self, edit world: World) {
+// The caller says when a press has become a drag, since that goes by pixels and not by tiles.
+pub fn Stroke.start_dragging(edit self, edit world: World) {
   if not @has_moved { dab(@tool, @at, Place.zero(), edit world) }
   @has_moved = true
 }

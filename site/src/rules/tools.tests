@@ -5,6 +5,7 @@ const open_water = place(85.0, 50.0)
 
 fn drag(edit world: World, tool: Tool, from: Place, to: Place, seconds: F64 = 0.0) {
   var stroke = Stroke.begin(tool, from, edit world)
+  if to != from { stroke.start_dragging(edit world) }
   stroke.hold(to, seconds, edit world)
   stroke.finish(edit world)
 }
@@ -80,6 +81,7 @@ test "a quick drag digs an unbroken channel, or builds an unbroken wall" {
 test "a drag that's interrupted keeps all that it has dug, from where it began" {
   var world = World(:great, 1)
   var stroke = Stroke.begin(:dig, place(90.0, 10.0), edit world)
+  stroke.start_dragging(edit world)
   stroke.hold(place(120.0, 10.0), 0.0, edit world)
   stroke.cancel(edit world)
   for x in 86..=120 { expect world.pool.basin.is_water(place(F64(x), 10.0)) }

@@ -121,6 +121,7 @@ test "the plots and the sources stay in order, however the tools are used" {
     from = place(hand.fraction() * 150.0 - 11.0, hand.fraction() * 100.0 - 8.0)
     var stroke = Stroke.begin(Tool.all[turn % Tool.all.size], from, edit world)
     for _ in 0..8 { world.step() }
+    stroke.start_dragging(edit world)
     stroke.hold(from + (place(hand.fraction(), hand.fraction()) - 0.5) * 60.0, 0.3, edit world)
     stroke.finish(edit world)
     expect world.plots_match_cells()
