@@ -104,3 +104,14 @@ test "taps at the map's edge don't pile up vents, and those beyond it open none"
     expect world.pool.sources.size == count
   }
 }
+
+test "closing a vent near the map's edge leaves the wall beside it standing" {
+  var world = World(:still, 1)
+  (corner, wall) = (place(3.6, 40.0), place(8.5, 40.0))
+  drag(edit world, :dig, place(5.0, 40.0), place(30.0, 40.0))
+  drag(edit world, :vent, place(25.0, 40.0), corner)
+  drag(edit world, :rock, place(8.5, 30.0), place(8.5, 50.0))
+  expect world.pool.sources.size == 1 and not world.pool.basin.is_water(wall)
+  drag(edit world, :vent, corner, corner)
+  expect world.pool.sources.is_empty() and not world.pool.basin.is_water(wall)
+}
