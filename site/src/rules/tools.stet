@@ -26,6 +26,12 @@ type Grip = brush | new_source | old_source
 pub type Stroke { tool: Tool, grip: Grip, before: Layout, at: Place, has_moved: Bool = false }
 
 pub fn Stroke.begin(tool: Tool, at: Place, edit world: World) -> Stroke {
+  // Unless it opens a source, a press moves no source and no rock.
+  claim if result.grip != :new_source {
+    identical(world.pool.basin, old world.pool.basin)
+      and is_permutation(world.pool.sources, old world.pool.sources)
+  }
+
   before = world.pool.layout()
   grip = match tool {
     :vent => grip_source(:vent, at, edit world)
