@@ -103,6 +103,13 @@ pub fn Pool.close(edit self, kind: Kind, at: Place) -> Source? {
   @sources.remove(try @sources.find(nearest))
 }
 
+// Makes the source at this place the newest, just where it is. Returns false if there's none.
+pub fn Pool.pick_up(edit self, kind: Kind, at: Place) -> Bool {
+  source = @close(kind, at) else return false
+  @sources.push(source)
+  true
+}
+
 pub fn Pool.close_newest(edit self) {
   _ = @sources.pop()
   @influences.clear()

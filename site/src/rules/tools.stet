@@ -45,9 +45,12 @@ pub fn Stroke.begin(tool: Tool, at: Place, edit world: World) -> Stroke {
 fn grip_source(kind: Kind, at: Place, edit world: World) -> Grip {
   // The land beyond the map is only scenery.
   if map.margin(at) < 0.0 { return :brush }
-  found = world.pool.close(kind, at) else world.pool.close(kind, pool.site_for(at))
-  world.pool.open(found else Source { kind, at })
-  if found is none { :new_source } else { :old_source }
+  if world.pool.pick_up(kind, at) or world.pool.pick_up(kind, pool.site_for(at)) {
+    return :old_source
+  }
+
+  world.pool.open(Source { kind, at })
+  :new_source
 }
 
 // This is called on each frame while the pointer is down.
