@@ -81,3 +81,30 @@ test "a press that's canceled leaves everything as it was, whatever the tool and
 
   expect game.world.pool.sources.size == 16
 }
+
+fn Game.followed(self) -> Journey { @journey else panic("nobody is being followed") }
+
+fn Game.drag(edit self, tool: Tool, from: Place, to: Place) {
+  for request in [Request.press(tool, from), :drag, :release(to)] { @handle(request) }
+}
+
+fn trail_length(game: Game) -> F64 {
+  game.followed().legs.sum(leg => (leg.to - leg.from).length())
+}
+
+test "stirring a followed cell doesn't draw it a run that it never swam" {
+  var game = following_a_wanderer()
+  (start, length) = (game.followed().cell.at, trail_length(game))
+  game.drag(:stir, start, start + place(15.0, 0.0))
+  game.advance(1.0 / ticks_per_second, true)
+  expect game.followed().cell.at.x > start.x + 5.0
+  expect trail_length(game) - length < 0.11
+}
+
+test "a followed cell that's stirred during a pause is shown where it now is" {
+  var game = following_a_wanderer()
+  start = game.followed().cell.at
+  game.drag(:stir, start, start + place(15.0, 0.0))
+  game.advance(0.0, true)
+  expect game.followed().cell.at.x > start.x + 5.0
+}
