@@ -1,3 +1,4 @@
+import ./rules/cell { Cell, Stage }
 import ./rules/luck { Luck }
 import ./rules/map { place }
 import ./rules/tools { Tool }
@@ -107,4 +108,44 @@ test "a followed cell that's stirred during a pause is shown where it now is" {
   game.drag(:stir, start, start + place(15.0, 0.0))
   game.advance(0.0, true)
   expect game.followed().cell.at.x > start.x + 5.0
+}
+
+// The followed cell as the world has it. It's none once it has died.
+fn real_cell(game: Game) -> Cell? {
+  id = game.followed().cell.id
+  game.world.colony.cells.first_where(cell => cell.id == id)
+}
+
+fn ticks_tallied(game: Game) -> Int {
+  game.followed().improving.ticks + game.followed().otherwise.ticks
+}
+
+test "a journey has each stroke that its cell swims and no other, whatever the tools do to it" {
+  set_time_limit(120s)
+  var game = following_a_wanderer(), hand = Luck(2)
+  for round in 0..42 {
+    stage: Stage = if round % 2 == 0 { :swimming } else { :settled }
+    cells = game.world.colony.cells.filter(cell => cell.stage == stage)
+    chosen = cells[Int(hand.bits()) % cells.size]
+    game.journey = journey.of_cell(game.world, chosen.id)
+    for tick in 0..30 {
+      if tick == 10 and real_cell(game) is some(cell) {
+        stride = (place(hand.fraction(), hand.fraction()) - 0.5) * 8.0
+        game.drag(
+          [Tool.stir, Tool.dig, Tool.stir, Tool.vent, Tool.rock][round % 5],
+          cell.at,
+          cell.at + stride,
+        )
+        game.advance(0.0, true)
+      }
+
+      was = real_cell(game) else break
+      (length, ticks) = (trail_length(game), ticks_tallied(game))
+      expect game.followed().cell == was
+      game.advance(1.0 / ticks_per_second, true)
+      now = real_cell(game) else break
+      expect (trail_length(game) - length - (now.at - was.at).length()).abs() < 1e-9
+      expect ticks_tallied(game) - ticks == if was.stage == :swimming { 1 } else { 0 }
+    }
+  }
 }
