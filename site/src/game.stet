@@ -48,6 +48,7 @@ pub fn Game.hold(edit self, at: Place, seconds: F64) {
 
 pub fn Game.advance(edit self, seconds: F64, has_memory: Bool) {
   @world.has_memory = has_memory
+  if edit @journey is some(followed) { followed.catch_up(@world) }
   @part_of_tick += seconds * ticks_per_second
   while @part_of_tick >= 1.0 {
     @world.step()

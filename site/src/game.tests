@@ -108,6 +108,7 @@ test "a followed cell that's stirred during a pause is shown where it now is" {
   game.drag(:stir, start, start + place(15.0, 0.0))
   game.advance(0.0, true)
   expect game.followed().cell.at.x > start.x + 5.0
+  expect game.world.pool.water_at(game.followed().cell.at) == game.followed().water
 }
 
 // The followed cell as the world has it. It's none once it has died.

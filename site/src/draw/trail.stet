@@ -13,7 +13,7 @@ const otherwise_color = srgb(0x7f9cff)
 data Dash { from: Vec2, to: Vec2, is_improving: Bool, ends_in_tumble: Bool }
 
 pub fn draw(edit pass: RenderPass, journey: Journey, lens: Lens) {
-  head = journey.cell.between_ticks(F64(lens.part_of_tick)).to_f32()
+  head = journey.head(F64(lens.part_of_tick)).to_f32()
 
   // The newest is drawn first, so that no leg covers the dot that it starts from.
   dashes = gpu.Buffer.of(dashes_of(journey, head).reversed())
@@ -35,11 +35,13 @@ pub fn draw(edit pass: RenderPass, journey: Journey, lens: Lens) {
   circle(edit pass, head, width * 22, width)
 }
 
-// The last leg stops where the cell is drawn, which is a little short of where it really is.
+// The last leg stops where the cell is drawn, which is a little short of where it really is, unless
+// stirring has carried the cell off.
 fn dashes_of(journey: Journey, head: Vec2) -> List<Dash> {
   List.filled_by(journey.legs.size, index => {
     leg = journey.legs[index]
-    to = if index == journey.legs.size - 1 { head } else { leg.to.to_f32() }
+    is_being_swum = index == journey.legs.size - 1 and leg.to == journey.cell.at
+    to = if is_being_swum { head } else { leg.to.to_f32() }
     Dash {
       from: leg.from.to_f32(),
       to,

@@ -9,7 +9,8 @@ const most_legs = 300
 const ticks_per_reading = 6
 pub const most_readings = 200
 
-// A straight piece of the trail, along which the cell's opinion didn't change.
+// A straight piece of the trail, along which the cell's opinion didn't change. The trail has a gap
+// wherever stirring carried the cell.
 pub data Leg { from: Place, to: Place, is_improving: Bool, ends_in_tumble: Bool = false }
 
 pub data Tally { ticks: Size = 0, tumbles: Size = 0 }
@@ -61,6 +62,17 @@ fn promise(cell: Cell, water: Temperature) -> (Bool, Int) {
   (has_slope, min(cell.food, 13) * 2 - (cell.species.discomfort(water) / degree - 34).abs())
 }
 
+// Where to draw the cell, this fraction of the way through a tick.
+pub fn Journey.head(self, part: F64) -> Place {
+  if @is_alive { @cell.between_ticks(part) } else { @cell.at }
+}
+
+// This is called after the tools have been used, so that their work isn't taken for swimming.
+pub fn Journey.catch_up(edit self, world: World) {
+  seen = world.colony.cells.first_where(cell => cell.id == @cell.id) else return
+  (@cell, @water) = (seen, world.pool.heat.at(seen.at))
+}
+
 // This is called after each of the world's steps.
 pub fn Journey.observe(edit self, world: World) {
   seen = world.colony.cells.first_where(cell => cell.id == @cell.id) else {
@@ -95,6 +107,7 @@ fn Journey.record_swim(edit self, seen: Cell) {
 
 fn Journey.extend_trail(edit self, leg: Leg) {
   if @legs.last() is some(last)
+      and last.to == leg.from
       and not last.ends_in_tumble
       and last.is_improving == leg.is_improving {
     @legs[@legs.size - 1] = Leg { ..leg, from: last.from }

@@ -1,3 +1,5 @@
+import ./steering
+
 fn follow(edit journey: Journey, edit world: World, is_over: fn(Journey) -> Bool) {
   for _ in 0..90 * ticks_per_second {
     if is_over(journey) { return }
@@ -79,6 +81,15 @@ test "a cell that rock covers starves, and its journey ends" {
   world.pool.fill(spot, 6.0)
   follow(edit journey, edit world, seen => not seen.is_alive)
   expect world.ticks <= 7 * ticks_per_second
+}
+
+test "a cell that dies in the middle of a stroke is drawn lying still" {
+  world = World(:great, 1)
+  var journey = of_wanderer(world, none) else panic("the pool is empty")
+  journey.cell.swim(60 * degree, steering.Dice { roll: 255, heading: 0 }, world.pool.basin)
+  expect journey.head(0.0) != journey.head(0.5)
+  journey.is_alive = false
+  expect journey.head(0.0) == journey.head(0.5)
 }
 
 test "a dry pool has nobody to follow" {
