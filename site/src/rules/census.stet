@@ -52,3 +52,10 @@ test "the share that's comfortable is of the swimmers alone, and is 0 if there a
   expect Census { swimmers: 8, comfortable_swimmers: 3 }.percent_comfortable() == 37
   expect Census {}.percent_comfortable() == 0
 }
+
+test "no swimmer is comfortable under rock" {
+  var world = World(:great, 1)
+  expect Census(world).comfortable_swimmers > 0
+  world.pool.fill(world.pool.sources[0].at, 200.0)
+  expect Census(world).comfortable_swimmers == 0
+}
