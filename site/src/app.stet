@@ -7,7 +7,9 @@ import ./commands
 import ./controls
 import ./rules/cell { Cell }
 import ./rules/colony { Colony }
+import ./rules/heat { Heat }
 import ./rules/luck { Luck }
+import ./rules/pool
 import ./rules/steering { Pilot }
 import ./rules/world { World }
 import ./session
@@ -30,6 +32,10 @@ claim never uses Cell.burn except [Colony.settle_and_feed]
 // Cells swim only as the clock ticks, and the dice are seeded once.
 claim never uses Colony.swim except [World.step]
 claim never uses Luck.new except [World.new]
+
+// Rock has a temperature too. So whatever tells the viewer about the water has to ask `water_at`,
+// which says when there's none.
+claim never uses Heat.at except [pool.Pool.water_at, Colony.drop_spore, Colony.swim, Colony.settle_and_feed]
 
 view Page() {
   <main class="dark" on.keydown={commands.press(event)}>
