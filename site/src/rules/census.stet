@@ -18,7 +18,8 @@ pub fn Census.new(world: World) -> Census {
     }
 
     census.swimmers += 1
-    if cell.species.is_comfortable(world.pool.heat.at(cell.at)) { census.comfortable_swimmers += 1 }
+    water = world.pool.water_at(cell.at) else continue
+    if cell.species.is_comfortable(water) { census.comfortable_swimmers += 1 }
   }
 
   census

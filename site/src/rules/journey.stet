@@ -19,11 +19,11 @@ pub fn Tally.seconds_per_tumble(self) -> F64? {
   if @tumbles == 0 { none } else { F64(@ticks) / F64(@tumbles) / ticks_per_second }
 }
 
-// `cell` and `water` are as they were last seen, and `readings` are the latest temperatures that
-// the cell has been in.
+// `cell` and `water` are as they were last seen, and `water` is none under rock. `readings` are the
+// latest temperatures that the cell has been in.
 pub type Journey {
   pub readonly cell: Cell,
-  pub readonly water: Temperature,
+  pub readonly water: Temperature?,
   pub readonly is_alive: Bool = true,
   pub readonly legs: List<Leg> = [],
   pub readonly readings: List<Temperature> = [],
@@ -33,7 +33,7 @@ pub type Journey {
 }
 
 fn Journey.new(cell: Cell, world: World) -> Journey {
-  Journey { cell, water: world.pool.heat.at(cell.at) }
+  Journey { cell, water: world.pool.water_at(cell.at) }
 }
 
 fn swimmers(world: World) -> List<Cell> {
@@ -53,11 +53,12 @@ pub fn of_cell(world: World, id: Size) -> Journey? {
 // Picks a swimmer that's far from home, with a fair chance of getting there.
 pub fn of_wanderer(world: World, other_than: Size?) -> Journey? {
   others = swimmers(world).filter(cell => other_than != cell.id)
-  Journey(try others.max_by(cell => promise(cell, world.pool.heat.at(cell.at))), world)
+  Journey(try others.max_by(cell => promise(cell, world)), world)
 }
 
 // Water that's near the ground's temperature has little slope to climb.
-fn promise(cell: Cell, water: Temperature) -> (Bool, Int) {
+fn promise(cell: Cell, world: World) -> (Bool, Int) {
+  water = world.pool.water_at(cell.at) else panic("a swimmer under rock was offered")
   has_slope = min(water, cell.species.favorite * degree) > temperature.ground + 5 * degree
   (has_slope, min(cell.food, 13) * 2 - (cell.species.discomfort(water) / degree - 34).abs())
 }
@@ -70,7 +71,7 @@ pub fn Journey.head(self, part: F64) -> Place {
 // This is called after the tools have been used, so that their work isn't taken for swimming.
 pub fn Journey.catch_up(edit self, world: World) {
   seen = world.colony.cells.first_where(cell => cell.id == @cell.id) else return
-  (@cell, @water) = (seen, world.pool.heat.at(seen.at))
+  (@cell, @water) = (seen, world.pool.water_at(seen.at))
 }
 
 // This is called after each of the world's steps.
@@ -81,13 +82,15 @@ pub fn Journey.observe(edit self, world: World) {
   }
 
   if @cell.stage == :swimming { @record_swim(seen) }
-  @cell = seen
-  @water = world.pool.heat.at(seen.at)
+  (@cell, @water) = (seen, world.pool.water_at(seen.at))
   if world.colony.splits.first_where(split => split.id == seen.id) is some(split) {
     @last_split = split
   }
 
-  if seen.stage == :swimming and world.ticks % ticks_per_reading == 0 { @readings.push(@water) }
+  if seen.stage == :swimming and world.ticks % ticks_per_reading == 0 and @water is some(water) {
+    @readings.push(water)
+  }
+
   if @readings.size > most_readings { _ = @readings.remove(0) }
 }
 

@@ -10,14 +10,16 @@ fn follow(edit journey: Journey, edit world: World, is_over: fn(Journey) -> Bool
   panic("the journey took too long")
 }
 
+fn water_of(journey: Journey) -> Temperature { journey.water else panic("it's under rock") }
+
 test "a wanderer staggers home, settles and divides" {
   set_time_limit(120s)
   var world = World(:great, 1)
   var journey = of_wanderer(world, none) else panic("the pool is empty")
   start = journey.cell.at
-  expect journey.cell.species.discomfort(journey.water) > 30 * degree
+  expect journey.cell.species.discomfort(water_of(journey)) > 30 * degree
   follow(edit journey, edit world, seen => seen.last_split is not none)
-  expect journey.cell.stage == :settled and journey.cell.species.is_comfortable(journey.water)
+  expect journey.cell.stage == :settled and journey.cell.species.is_comfortable(water_of(journey))
   split = journey.last_split else panic("it didn't divide")
   expect split.kept == journey.cell.food and split.before == split.kept + split.given
 

@@ -26,7 +26,7 @@ pub view Notebook(seen: Journey) {
     <Chart readings={seen.readings} kind={@kind}/>
     <dl>
       <dt>"It likes {@kind.favorite} °C, and is in"</dt>
-      <dd>{celsius(seen.water)}</dd>
+      <dd>{seen.water.map(water => celsius(water)) else "rock"}</dd>
       <dt class="improving">"Tumbles if improving"</dt>
       <dd>{story.pace(seen.improving)}</dd>
       <dt class="otherwise">"Tumbles otherwise"</dt>

@@ -5,7 +5,8 @@ import ../rules/journey { Journey, Tally }
 pub fn status(seen: Journey) -> Str {
   cell = seen.cell
   if not seen.is_alive { return "It has run out of food, and died." }
-  is_comfortable = cell.species.is_comfortable(seen.water)
+  water = seen.water else return "Rock has covered it, and it can't feed."
+  is_comfortable = cell.species.is_comfortable(water)
   match cell.stage {
     :buried => "Sinter has grown over it, and it can't feed."
     :settled if is_comfortable => "Home! It has settled into the mat."
