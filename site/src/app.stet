@@ -35,7 +35,12 @@ claim never uses Luck.new except [World.new]
 
 // Rock has a temperature too. So whatever tells the viewer about the water has to ask `water_at`,
 // which says when there's none.
-claim never uses Heat.at except [pool.Pool.water_at, Colony.drop_spore, Colony.swim, Colony.settle_and_feed]
+claim never uses Heat.at except [
+  pool.Pool.water_at,
+  Colony.drop_spore,
+  Colony.swim,
+  Colony.settle_and_feed,
+]
 
 view Page() {
   <main class="dark" on.keydown={commands.press(event)}>

@@ -1,8 +1,8 @@
 import test_tabs { becomes_true, css, open_tab, wait }
 import ./looking {
-  bands_in, color_of_tile, colors_along, colors_around, colors_in_middle, is_bright_pigment,
-  is_close, is_gray, hue_of, open_spring, percent_comfortable, point_at_tile, press_tile,
-  shows_trickle, shows_vent, watch,
+  bands_in, choose_spring, chosen_spring, color_of_tile, colors_along, colors_around,
+  colors_in_middle, is_bright_pigment, is_close, is_gray, hue_of, open_spring, percent_comfortable,
+  point_at_tile, press_tile, shows_trickle, shows_vent, watch,
 }
 
 with test_tabs
@@ -216,7 +216,7 @@ test "the world can be paused, hurried, robbed of its memory and started over" {
   tab.click("Pause")
   wait(8s)
   expect percent_comfortable(tab) < with_memory - 8
-  tab.type("Spring", "Still pond")
+  choose_spring(tab, "Still pond")
   wait(500ms)
   expect percent_comfortable(tab) == 0
 }
@@ -234,6 +234,14 @@ test "the keys choose tools, and open the guide" {
   expect tab.is_visible("Things to try")
   tab.click("Back to the spring")
   expect not tab.is_visible("Things to try")
+}
+
+test "T chooses the trickle, even just after a spring has been chosen" {
+  tab = open_tab("/")
+  choose_spring(tab, "Moat")
+  tab.press("t")
+  expect tab.texts(css(".tools [aria-pressed=true]")) == ["Trickle"]
+  expect chosen_spring(tab) == "Moat"
 }
 
 test "the controls fit a phone" {
