@@ -244,6 +244,17 @@ test "T chooses the trickle, even just after a spring has been chosen" {
   expect chosen_spring(tab) == "Moat"
 }
 
+test "no single key changes the spring, even with the focus on its control" {
+  tab = open_tab("/")
+  letters = List.filled_by(26, index => "{Char(u8(97 + index))}")
+  for key in letters + ["up", "down", "left", "right", "home", "end", "space", "enter"] {
+    choose_spring(tab, "Flower")
+    tab.press(key)
+    expect (key, chosen_spring(tab)) == (key, "Flower")
+    tab.press("escape")
+  }
+}
+
 test "the controls fit a phone" {
   tab = open_tab("/")
   tab.resize(370, 700)
