@@ -47,8 +47,9 @@ canvas { position: fixed; inset: 0; width: 100%; height: 100%; touch-action: non
 .thermometer { position: absolute; bottom: calc(100% + 6px); left: 50%; translate: -50%; padding: 1px 8px; border-radius: 10px; background: #15141bdd; font-size: 12px; white-space: nowrap; }
 
 .settings { position: fixed; top: var(--edge); right: var(--edge); display: flex; align-items: center; gap: 2px; padding: 5px; }
-.settings select { width: auto; min-width: 0; margin-right: 4px; border-radius: 10px; }
 .settings button { flex: none; border-radius: 10px; }
+.settings .springs { flex: 0 1 auto; min-width: 0; margin-right: 4px; }
+.springs span { overflow: hidden; text-overflow: ellipsis; white-space: nowrap; }
 .settings label { flex: none; margin: 0 8px; }
 
 /* The key to the species */

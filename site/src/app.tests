@@ -255,6 +255,14 @@ test "no single key changes the spring, even with the focus on its control" {
   }
 }
 
+test "the keys can choose a spring, and aren't taken for shortcuts while its menu is open" {
+  tab = open_tab("/")
+  tab.press_in(css(".springs"), "enter")
+  tab.press("m")
+  tab.press("enter")
+  expect chosen_spring(tab) == "Moat" and tab.is_checked("Memory")
+}
+
 test "the controls fit a phone" {
   tab = open_tab("/")
   tab.resize(370, 700)

@@ -1,6 +1,5 @@
 // Helpers that open the page in a tab with a GPU, and look at what it shows.
 import test_tabs { BrowserTab, TestColor, css, open_blank_tab, wait }
-import ./rules/springs { Spring }
 
 // The window has the map's shape, at five pixels to a tile.
 pub fn open_spring() -> BrowserTab {
@@ -21,13 +20,13 @@ pub fn watch(tab: BrowserTab, time: Duration) {
   tab.set_gpu_drawing(false)
 }
 
-// It leaves the focus on the control, as choosing by hand does.
 pub fn choose_spring(tab: BrowserTab, label: Str) {
-  tab.type("Spring", label)
-  tab.focus("Spring")
+  tab.click(css(".springs"))
+  tab.click(label)
+  expect tab.is_focused(css(".springs"))
 }
 
-pub fn chosen_spring(tab: BrowserTab) -> Text { Spring.from_name(tab.value("Spring"))?.label else "" }
+pub fn chosen_spring(tab: BrowserTab) -> Text { tab.texts(css(".springs")).join("") }
 
 pub fn color_of_tile(tab: BrowserTab, x: F64, y: F64) -> TestColor {
   tab.color_at(css("canvas"), x * 5.0, y * 5.0)

@@ -1,13 +1,12 @@
 // The choice of spring, the clock, and the switch for the swimmers' memory.
 import icons { Icon }
+import widgets/menus
 import ../controls
 import ../rules/springs { Spring }
 
 pub view Settings() {
   <div class="panel settings">
-    <select aria-label="Spring" value={controls.spring} on.change={controls.start_over(value)}>
-      for spring in Spring.all { <option value={spring.name}>{spring.label}</option> }
-    </select>
+    <SpringMenu/>
     <IconButton label="Start over" on.click={controls.start_over(controls.spring)}>
       <Icon name={icons.rotate_ccw}/>
     </IconButton>
@@ -34,6 +33,21 @@ pub view Settings() {
       <Icon name={icons.book_open}/>
     </IconButton>
   </div>
+}
+
+// Choosing a spring throws the pool away, and a <select> would do that at a stray letter or arrow.
+view SpringMenu() {
+  <menus.Menu class="springs" aria-label="Spring: {controls.spring.label}">
+    view label() {
+      <span>{controls.spring.label}</span>
+      <Icon name={icons.chevron_down}/>
+    }
+    for spring in Spring.all {
+      <menus.RadioItem checked={spring == controls.spring} on.click={controls.start_over(spring)}>
+        {spring.label}
+      </menus.RadioItem>
+    }
+  </menus.Menu>
 }
 
 view IconButton(label: Str, children: view(), ...button) {
