@@ -1,8 +1,8 @@
 import test_tabs { becomes_true, css, open_tab, wait }
 import ./looking {
   bands_in, choose_spring, chosen_spring, color_of_tile, colors_along, colors_around,
-  colors_in_middle, is_bright_pigment, is_close, is_gray, hue_of, open_spring, percent_comfortable,
-  point_at_tile, press_tile, shows_trickle, shows_vent, watch,
+  colors_in_middle, is_bright_pigment, is_close, is_gray, hue_of, middle_of, open_spring,
+  percent_comfortable, point_at_tile, press_tile, shows_trickle, shows_vent, watch,
 }
 
 with test_tabs
@@ -268,4 +268,13 @@ test "the controls fit a phone" {
   tab.resize(370, 700)
   box = tab.bounding_box(css(each(".tools", ".settings")))
   expect box.x >= 0.0 and box.x + box.width <= 370.0 and box.y + box.height <= 700.0
+}
+
+test "a phone on its side shows the cell that's being followed" {
+  set_time_limit(10m)
+  tab = open_spring()
+  tab.resize(667, 340)
+  tab.click("Follow")
+  wait(500ms)
+  expect not tab.bounding_box(css(".notebook")).overlaps(middle_of(667, 340))
 }

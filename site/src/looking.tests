@@ -1,5 +1,5 @@
 // Helpers that open the page in a tab with a GPU, and look at what it shows.
-import test_tabs { BrowserTab, TestColor, css, open_blank_tab, wait }
+import test_tabs { BoundingBox, BrowserTab, TestColor, css, open_blank_tab, wait }
 
 // The window has the map's shape, at five pixels to a tile.
 pub fn open_spring() -> BrowserTab {
@@ -122,4 +122,9 @@ pub fn percent_comfortable(tab: BrowserTab) -> Int {
 
 pub fn is_gray(color: TestColor) -> Bool {
   (color.r - color.g).abs() < 30 and (color.g - color.b).abs() < 30
+}
+
+// Where a followed cell and its ring are drawn, in a window of this size.
+pub fn middle_of(width: Int, height: Int) -> BoundingBox {
+  BoundingBox { x: F64(width / 2 - 20), y: F64(height / 2 - 20), width: 40.0, height: 40.0 }
 }
