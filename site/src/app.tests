@@ -1,7 +1,7 @@
 import test_tabs { becomes_true, css, open_tab, wait }
 import ./looking {
   bands_in, choose_spring, chosen_spring, color_of_tile, colors_along, colors_around,
-  colors_in_middle, is_bright_pigment, is_close, is_gray, hue_of, middle_of, open_spring,
+  colors_in_middle, is_bright_pigment, is_close, is_gray, fits_in, hue_of, middle_of, open_spring,
   percent_comfortable, point_at_tile, press_tile, shows_trickle, shows_vent, watch,
 }
 
@@ -277,4 +277,30 @@ test "a phone on its side shows the cell that's being followed" {
   tab.click("Follow")
   wait(500ms)
   expect not tab.bounding_box(css(".notebook")).overlaps(middle_of(667, 340))
+}
+
+test "in any window, the panels fit, and cover neither the followed cell nor the tools" {
+  set_time_limit(10m)
+  tab = open_spring()
+  tab.click("Follow")
+
+  // The notebook is at its tallest once it tells of a division.
+  expect becomes_true(60s, () => tab.count(css(".division")) == 1)
+  var misplaced = List<Text>()
+  for width in [320, 360, 568, 667, 760, 761, 844, 1001, 1280] {
+    for height in [320, 390, 500, 501, 553, 800] {
+      if width < 568 and height < 500 { continue }
+      tab.resize(width, height)
+      tools = tab.bounding_box(css(".tools"))
+      for panel in [".tools", ".settings", ".legend", ".notebook"] {
+        box = tab.bounding_box(css(panel))
+        is_well_placed = fits_in(box, width, height)
+          and not box.overlaps(middle_of(width, height))
+          and (panel == ".tools" or not box.overlaps(tools))
+        if not is_well_placed { misplaced.push("{panel} at {width} by {height}") }
+      }
+    }
+  }
+
+  expect misplaced == []
 }

@@ -128,3 +128,7 @@ pub fn is_gray(color: TestColor) -> Bool {
 pub fn middle_of(width: Int, height: Int) -> BoundingBox {
   BoundingBox { x: F64(width / 2 - 20), y: F64(height / 2 - 20), width: 40.0, height: 40.0 }
 }
+
+pub fn fits_in(box: BoundingBox, width: Int, height: Int) -> Bool {
+  box.x >= 0.0 and box.y >= 0.0 and box.x + box.width <= F64(width) and box.y + box.height <= F64(height)
+}
