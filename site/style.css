@@ -33,12 +33,13 @@ canvas { position: fixed; inset: 0; width: 100%; height: 100%; touch-action: non
   position: fixed;
   inset: auto 8px 12px;
   display: grid;
+  grid-template-columns: 100%;
   justify-items: center;
   gap: 6px;
   pointer-events: none;
 }
 .hint { margin: 0; padding: 3px 12px; border-radius: 12px; background: #15141bb8; font-size: 13px; text-align: center; }
-.tools { display: flex; gap: 2px; padding: 5px; pointer-events: auto; }
+.tools { display: flex; max-width: 100%; gap: 2px; padding: 5px; pointer-events: auto; }
 .tools button { border-radius: 10px; }
 
 .zoom { position: fixed; right: 6px; bottom: 6px; width: 140px; }
@@ -63,7 +64,7 @@ canvas { position: fixed; inset: 0; width: 100%; height: 100%; touch-action: non
 .legend strong { color: var(--cream); }
 
 /* The followed cell */
-.notebook { position: fixed; top: 72px; right: var(--edge); width: 300px; padding: 10px 16px 14px; font-size: 13px; }
+.notebook { position: fixed; top: 72px; right: var(--edge); width: 300px; max-height: calc(100% - 150px); overflow-y: auto; padding: 10px 16px 14px; font-size: 13px; }
 .notebook header { display: flex; align-items: center; margin-right: -8px; }
 .notebook h2 { flex: 1; margin: 0; font-size: 19px; font-weight: 500; }
 .notebook dl { display: grid; grid-template-columns: 1fr auto; gap: 3px 8px; margin: 10px 0 0; }
@@ -94,13 +95,27 @@ canvas { position: fixed; inset: 0; width: 100%; height: 100%; touch-action: non
   .title p, .zoom { display: none; }
   .settings { inset: 50px 8px auto; justify-content: space-between; gap: 0; }
   .settings label { margin: 0 2px; font-size: 12px; }
-  .notebook { inset: 8px 8px auto; z-index: 1; width: auto; background: var(--ink); }
-  .feeling { height: 1.4em; font-size: 13px; }
+  .notebook { inset: 8px 8px auto; z-index: 1; width: auto; max-height: calc(50% - 32px); background: var(--ink); }
+  .feeling { height: auto; font-size: 13px; }
   .chart svg { height: 44px; }
   .legend { inset: auto 8px 130px; width: auto; padding: 6px 10px; font-size: 11px; text-align: center; pointer-events: none; }
   .legend ul { display: flex; justify-content: space-between; }
   .legend li { grid-template-columns: none; }
   .legend :is(h2, .count, .bar) { display: none; }
   .legend p { min-height: 0; margin-top: 2px; font-size: 11px; }
-  .tools button { flex-direction: column; gap: 2px; width: 47px; height: 50px; padding: 0; font-size: 11px; }
+  .tools button { flex: 0 1 auto; flex-direction: column; gap: 2px; width: 47px; min-width: 0; height: 50px; padding: 0; font-size: 11px; }
+}
+
+/* On a phone on its side, the panels go to the left and right, and leave the middle to the pool. */
+@media (max-height: 500px) and (orientation: landscape) {
+  .title { display: none; }
+  .settings { inset: 8px 8px auto auto; }
+  .notebook { inset: 58px 8px auto auto; width: min(300px, 50% - 36px); max-height: calc(100% - 136px); }
+  .feeling { height: 2.8em; font-size: 13px; }
+  .chart svg { height: 44px; }
+  .legend { inset: 8px auto auto 8px; width: 116px; padding: 6px 10px; font-size: 11px; text-align: left; pointer-events: none; }
+  .legend ul { display: grid; justify-content: normal; gap: 0; }
+  .legend li { grid-template-columns: 1fr auto; }
+  .legend :is(h2, .count, .bar) { display: none; }
+  .legend p { margin-top: 4px; font-size: 11px; }
 }

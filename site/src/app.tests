@@ -295,6 +295,7 @@ test "in any window, the panels fit, and cover neither the followed cell nor the
       for panel in [".tools", ".settings", ".legend", ".notebook"] {
         box = tab.bounding_box(css(panel))
         is_well_placed = fits_in(box, width, height)
+          and not tab.overflows_horizontally(css(panel))
           and not box.overlaps(middle_of(width, height))
           and (panel == ".tools" or not box.overlaps(tools))
         if not is_well_placed { misplaced.push("{panel} at {width} by {height}") }
