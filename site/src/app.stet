@@ -29,8 +29,10 @@ claim never uses Cell.drift except [Colony.stir]
 claim never uses Cell.eat except [Colony.settle_and_feed]
 claim never uses Cell.burn except [Colony.settle_and_feed]
 
-// Cells swim only as the clock ticks, and the dice are seeded once.
+// Cells swim, feed and divide only as the clock ticks, and the dice are seeded once.
 claim never uses Colony.swim except [World.step]
+claim never uses Colony.settle_and_feed except [World.step]
+claim never uses Cell.divide except [World.step]
 claim never uses Luck.new except [World.new]
 
 // Rock has a temperature too. So whatever tells the viewer about the water has to ask `water_at`,

@@ -130,5 +130,8 @@ pub fn middle_of(width: Int, height: Int) -> BoundingBox {
 }
 
 pub fn fits_in(box: BoundingBox, width: Int, height: Int) -> Bool {
-  box.x >= 0.0 and box.y >= 0.0 and box.x + box.width <= F64(width) and box.y + box.height <= F64(height)
+  box.x >= 0.0
+    and box.y >= 0.0
+    and box.x + box.width <= F64(width)
+    and box.y + box.height <= F64(height)
 }

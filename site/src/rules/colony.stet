@@ -152,6 +152,16 @@ pub fn Colony.live(edit self, pool: Pool, tick: Size) {
     was.food <= 1 or any cell in @cells { is_unmoved(was, cell) }
   }
 
+  // No round of feeding, dividing or clearing is skipped or repeated, or is for another tick.
+  claim Colony.settle_and_feed.calls.size == 1
+  claim Colony.divide.calls.size == 1
+  claim Colony.clear_the_dead.calls.size == 1
+  claim before Colony.settle_and_feed(_, water, fed_at) {
+    identical(water, pool) and fed_at == tick
+  }
+
+  claim before Colony.divide(_, divided_at) { divided_at == tick }
+
   @settle_and_feed(pool, tick)
   @divide(tick)
   @clear_the_dead()

@@ -62,6 +62,11 @@ pub fn World.step(edit self) {
 
   claim never uses Cell.drift
 
+  // They also get this tick's turns, once, in that same pool.
+  claim Colony.live.calls.size == 1
+  claim every Colony.live(_, water, tick) returned _ { identical(water, @pool) and tick == @ticks }
+  claim @ticks == old @ticks + 1
+
   @ticks += 1
   @pool.step()
   @colony.swim(@pool, @has_memory)
