@@ -145,6 +145,23 @@ test "the view follows a cell, which is drawn large at the end of a gold and blu
   expect colors_in_middle(tab, 1).count(color => is_bright_pigment(color)) >= 30
 }
 
+test "a press that only ends on the pool doesn't zoom in to follow anything" {
+  set_time_limit(10m)
+  tab = open_spring()
+  tab.resize(800, 525)  // A narrow window has no zoom buttons.
+  tab.click("Follow")
+  tab.press("escape")
+  tab.point_at(css(".tools"), 3.0, 30.0)
+  tab.pointer_down()
+  point_at_tile(tab, 55.0, 41.0)
+  tab.pointer_up()
+  wait(1s)
+  expect tab.is_disabled("Zoom out")
+  press_tile(tab, 55.0, 41.0)
+  wait(1s)
+  expect tab.count(css(".notebook")) == 1 and not tab.is_disabled("Zoom out")
+}
+
 // A test's random numbers are always the same, and so is this journey.
 test "the notebook tells a cell's story, from far away to its division" {
   set_time_limit(10m)
