@@ -100,8 +100,9 @@ pub fn move(event: PointerEvent) {
 }
 
 pub fn release(event: PointerEvent) {
+  was_using_tool = @fingers.count() == 1 and not @is_panning
+  if @tool == :follow and was_using_tool { start_tracking() }
   @fingers.lift(event)
-  if @tool == :follow and not @is_panning { start_tracking() }
   @requests.push(:release(@viewport.place_at(event.x, event.y)))
 }
 
