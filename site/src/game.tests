@@ -63,6 +63,13 @@ test "a press that's canceled leaves everything as it was, whatever the tool and
       (was, at) = (copy game, anywhere(game, edit hand))
       game.handle(:press(tool, at))
       game.hold(at, hand.fraction())
+
+      // Only a brush keeps what it did once it's dragged.
+      if tool is :vent | :trickle | :follow and round % 2 == 0 {
+        game.handle(:drag)
+        game.hold(anywhere(game, edit hand), 0.1)
+      }
+
       game.handle(:cancel)
       changes = [
         ("shore", game.world.pool.basin != was.world.pool.basin),
