@@ -45,6 +45,21 @@ test "a pinch on land leaves no hollow behind" {
   expect not game.world.pool.basin.is_water(place(12.0, 12.0))
 }
 
+fn Game.tap(edit self, tool: Tool, at: Place) {
+  for request in [Request.press(tool, at), :release(at)] { @handle(request) }
+}
+
+test "15 trickles in the eastern bay don't close the great vent" {
+  var game = Game { world: World(:great, 1) }
+  for y in [43.0, 49.0, 55.0] {
+    for x in [80.0, 86.0, 92.0, 108.0, 114.0] { game.tap(:trickle, place(x, y)) }
+  }
+
+  open = game.world.pool.sources.map(source => source.at)
+  expect open.has(great_vent)
+  expect open.size == 16 and not open.has(place(114.0, 55.0))
+}
+
 // Half of the time it's on a source. Otherwise it's in the water, on land or beyond the map.
 fn anywhere(game: Game, edit hand: Luck) -> Place {
   sources = game.world.pool.sources
