@@ -10,7 +10,9 @@ import ./rules/colony { Colony }
 import ./rules/heat { Heat }
 import ./rules/luck { Luck }
 import ./rules/pool
+import ./rules/springs { Spring }
 import ./rules/steering { Pilot }
+import ./rules/tools { Stroke }
 import ./rules/world { World }
 import ./session
 import ./viewport { most_zoom }
@@ -34,6 +36,18 @@ claim never uses Colony.swim except [World.step]
 claim never uses Colony.settle_and_feed except [World.step]
 claim never uses Cell.divide except [World.step]
 claim never uses Luck.new except [World.new]
+
+// Only a stroke changes the sources once a spring has been made, and it claims when one may close.
+claim never uses pool.Pool.open except [Spring.pool, Stroke.begin]
+claim never uses pool.Pool.close except [Stroke.begin]
+claim never uses pool.Pool.close_newest except [Stroke.finish]
+claim never uses pool.Pool.restore except [Stroke.cancel]
+claim never uses pool.Pool.fill except [
+  Spring.pool,
+  Stroke.start_dragging,
+  Stroke.hold,
+  Stroke.finish,
+]
 
 // Rock has a temperature too. So whatever tells the viewer about the water has to ask `water_at`,
 // which says when there's none.

@@ -172,3 +172,31 @@ test "a journey has each stroke that its cell swims and no other, whatever the t
     }
   }
 }
+
+test "a source closes only if it's tapped with its own tool, or covered with rock" {
+  set_time_limit(120s)
+  var game = Game { world: World(:great, 1) }, hand = Luck(3), presses_when_full = 0
+  for _ in 0..400 {
+    // Most presses are for sources, so that the pool is often full.
+    tool = Tool.all[Int(hand.bits()) % (if hand.fraction() < 0.7 { 2 } else { Tool.all.size })]
+    (from, before) = (anywhere(game, edit hand), copy game.world.pool.sources)
+    is_tap = hand.fraction() < 0.5
+    if is_tap { game.tap(tool, from) } else { game.drag(tool, from, from + place(6.0, 4.0)) }
+    (after, basin) = (game.world.pool.sources, game.world.pool.basin)
+    gone = before.filter(source => not after.has(source))
+    if tool == :rock {
+      expect gone.all(source => not basin.is_water(source.at))
+    } else {
+      // A press near the map's edge reaches 6 tiles inward, each way.
+      expect gone.size <= 1
+      expect gone.all(
+        source => source.kind.name == tool.name and (source.at - from).length() < 12.0
+      )
+      expect is_tap or after.size >= before.size
+    }
+
+    if before.size == 16 { presses_when_full += 1 }
+  }
+
+  expect presses_when_full > 50
+}

@@ -64,6 +64,10 @@ pub fn Pool.dig(edit self, at: Place, radius: F64) {
 
 // Rock plugs any source that it covers.
 pub fn Pool.fill(edit self, at: Place, radius: F64) {
+  claim every source in old @sources {
+    not @basin.is_water(source.at) or any kept in @sources { identical(kept, source) }
+  }
+
   @basin.fill(at, radius)
   @sources.retain(source => @basin.is_water(source.at))
   @influences.clear()

@@ -26,6 +26,11 @@ type Grip = brush | new_source | old_source
 pub type Stroke { tool: Tool, grip: Grip, before: Layout, at: Place, has_moved: Bool = false }
 
 pub fn Stroke.begin(tool: Tool, at: Place, edit world: World) -> Stroke {
+  // No source closes when a press begins.
+  claim every source in old world.pool.sources {
+    any kept in world.pool.sources { identical(kept, source) }
+  }
+
   // Unless it opens a source, a press moves no source and no rock.
   claim if result.grip != :new_source {
     identical(world.pool.basin, old world.pool.basin)
@@ -55,6 +60,8 @@ fn grip_source(kind: Kind, at: Place, edit world: World) -> Grip {
 
 // This is called on each frame while the pointer is down.
 pub fn Stroke.hold(edit self, to: Place, seconds: F64, edit world: World) {
+  claim if @tool != :rock { world.pool.sources.size == old world.pool.sources.size }
+
   if not @has_moved {
     if @grip == :new_source { world.pool.widen_newest(seconds * widening) }
     return
@@ -66,6 +73,8 @@ pub fn Stroke.hold(edit self, to: Place, seconds: F64, edit world: World) {
 
 // The caller says when a press has become a drag, since that goes by pixels and not by tiles.
 pub fn Stroke.start_dragging(edit self, edit world: World) {
+  claim if @tool != :rock { world.pool.sources.size == old world.pool.sources.size }
+
   if not @has_moved { dab(@tool, @at, Place.zero(), edit world) }
   @has_moved = true
 }
@@ -91,6 +100,13 @@ fn dab(tool: Tool, at: Place, stride: Place, edit world: World) {
 
 // A tap makes one dab of a brush, or closes a source that was already there.
 pub fn Stroke.finish(self, edit world: World) {
+  spec taps_source = @grip == :old_source and not @has_moved
+  claim if @tool != :rock and not taps_source {
+    identical(world.pool.sources, old world.pool.sources)
+  }
+
+  claim if taps_source { world.pool.sources.size == max(old world.pool.sources.size - 1, 0) }
+
   if @has_moved { return }
   match @grip {
     :brush => dab(@tool, @at, Place.zero(), edit world)

@@ -67,6 +67,9 @@ pub fn World.step(edit self) {
   claim every Colony.live(_, water, tick) returned _ { identical(water, @pool) and tick == @ticks }
   claim @ticks == old @ticks + 1
 
+  // Time alone opens, moves and closes no source.
+  claim identical(@pool.sources, old @pool.sources)
+
   @ticks += 1
   @pool.step()
   @colony.swim(@pool, @has_memory)
