@@ -42,6 +42,7 @@ claim never uses pool.Pool.open except [Spring.pool, Stroke.begin]
 claim never uses pool.Pool.close except [Stroke.begin]
 claim never uses pool.Pool.close_newest except [Stroke.finish]
 claim never uses pool.Pool.restore except [Stroke.cancel]
+
 claim never uses pool.Pool.fill except [
   Spring.pool,
   Stroke.start_dragging,

@@ -76,14 +76,19 @@ pub fn Pool.fill(edit self, at: Place, radius: F64) {
 // A source opens far enough from the map's edge to have water around it.
 pub fn site_for(at: Place) -> Place { map.keep_inside(at, 6.0) }
 
-// A source that opens on land washes out a hollow for itself. If there are too many, the oldest
-// dries up.
-pub fn Pool.open(edit self, source: Source) {
+pub fn Pool.is_full(self) -> Bool { @sources.size >= most_sources }
+
+// A source that opens on land washes out a hollow for itself. Returns false if it's refused.
+pub fn Pool.open(edit self, source: Source) -> ignorable Bool {
+  claim result == (old @sources.size < 16)
+  claim if result { @sources.size == old @sources.size + 1 } else { identical(self, old self) }
+
+  if @is_full() { return false }
   at = site_for(source.at)
   if not @basin.is_water(at) { @basin.dig(at, source.radius + 6.0) }
-  if @sources.size >= most_sources { _ = @sources.remove(0) }
   @sources.push(Source { ..source, at })
   @influences.clear()
+  true
 }
 
 // The shore and the sources at some moment, to go back to.
@@ -103,12 +108,16 @@ pub fn Pool.close(edit self, kind: Kind, at: Place) -> Source? {
     source => source.kind == kind and (source.at - at).length() < 2.0 + source.radius * 0.4
   )
   nearest = try within_reach.min_by(source => (source.at - at).length())
+  index = try @sources.find(nearest)
   @influences.clear()
-  @sources.remove(try @sources.find(nearest))
+  @sources.remove(index)
 }
 
 // Makes the source at this place the newest, just where it is. Returns false if there's none.
 pub fn Pool.pick_up(edit self, kind: Kind, at: Place) -> Bool {
+  claim identical(@basin, old @basin) and is_permutation(@sources, old @sources)
+  claim result or identical(self, old self)
+
   source = @close(kind, at) else return false
   @sources.push(source)
   true

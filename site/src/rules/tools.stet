@@ -17,8 +17,8 @@ pub table Tool | label: Str | reach: F64 {
 // How fast a new source widens while it's held, in tiles a second.
 const widening = 3.0
 
-// A source that's in the hand is always the pool's newest.
-type Grip = brush | new_source | old_source
+// A source that's in the hand is always the pool's newest. A refused press has nothing in it.
+type Grip = brush | new_source | old_source | nothing
 
 // One press of the pointer, from going down to coming up. Any press may turn out to be the first
 // finger of a pinch. So a brush waits until it's dragged or lifted, and what's done with a source
@@ -37,6 +37,8 @@ pub fn Stroke.begin(tool: Tool, at: Place, edit world: World) -> Stroke {
       and is_permutation(world.pool.sources, old world.pool.sources)
   }
 
+  claim if result.grip == :nothing { identical(world, old world) }
+
   before = world.pool.layout()
   grip = match tool {
     :vent => grip_source(:vent, at, edit world)
@@ -49,33 +51,39 @@ pub fn Stroke.begin(tool: Tool, at: Place, edit world: World) -> Stroke {
 
 fn grip_source(kind: Kind, at: Place, edit world: World) -> Grip {
   // The land beyond the map is only scenery.
-  if map.margin(at) < 0.0 { return :brush }
+  if map.margin(at) < 0.0 { return :nothing }
   if world.pool.pick_up(kind, at) or world.pool.pick_up(kind, pool.site_for(at)) {
     return :old_source
   }
 
-  world.pool.open(Source { kind, at })
-  :new_source
+  if world.pool.open(Source { kind, at }) { :new_source } else { :nothing }
 }
 
 // This is called on each frame while the pointer is down.
 pub fn Stroke.hold(edit self, to: Place, seconds: F64, edit world: World) {
   claim if @tool != :rock { world.pool.sources.size == old world.pool.sources.size }
+  claim if @grip == :nothing { identical(world, old world) }
 
   if not @has_moved {
     if @grip == :new_source { world.pool.widen_newest(seconds * widening) }
     return
   }
 
-  if @grip == :brush { @sweep(to, edit world) } else { world.pool.move_newest(to) }
+  match @grip {
+    :brush => @sweep(to, edit world)
+    :new_source | :old_source => world.pool.move_newest(to)
+    :nothing => {}
+  }
+
   @at = to
 }
 
 // The caller says when a press has become a drag, since that goes by pixels and not by tiles.
 pub fn Stroke.start_dragging(edit self, edit world: World) {
   claim if @tool != :rock { world.pool.sources.size == old world.pool.sources.size }
+  claim if @grip == :nothing { identical(world, old world) }
 
-  if not @has_moved { dab(@tool, @at, Place.zero(), edit world) }
+  if @grip == :brush and not @has_moved { dab(@tool, @at, Place.zero(), edit world) }
   @has_moved = true
 }
 
@@ -105,17 +113,23 @@ pub fn Stroke.finish(self, edit world: World) {
     identical(world.pool.sources, old world.pool.sources)
   }
 
-  claim if taps_source { world.pool.sources.size == max(old world.pool.sources.size - 1, 0) }
+  claim if taps_source {
+    world.pool.sources.size == max(old world.pool.sources.size - 1, 0)
+  }
+
+  claim if @grip == :nothing { identical(world, old world) }
 
   if @has_moved { return }
   match @grip {
     :brush => dab(@tool, @at, Place.zero(), edit world)
     :old_source => world.pool.close_newest()
-    :new_source => {}
+    :new_source | :nothing => {}
   }
 }
 
 // A brush that has been dragged keeps what it has drawn.
 pub fn Stroke.cancel(self, edit world: World) {
-  if @grip != :brush { world.pool.restore(@before) }
+  claim if @grip == :nothing { identical(world, old world) }
+
+  if @grip is :new_source | :old_source { world.pool.restore(@before) }
 }

@@ -52,12 +52,27 @@ fn row_of_vents() -> World {
   world
 }
 
-test "a seventeenth source dries up the one that was touched longest ago" {
+test "a seventeenth source is refused, whether it's tapped, held or dragged, in water or on land" {
+  var world = row_of_vents()
+  before = copy world
+  for tool in [Tool.vent, Tool.trickle] {
+    for from in [place(61.0, 55.0), place(10.0, 50.0)] {
+      for (to, seconds) in [(from, 0.0), (from, 1.0), (place(70.0, 30.0), 1.0)] {
+        drag(edit world, tool, from, to, seconds: seconds)
+        expect world.pool == before.pool and world.colony == before.colony
+      }
+    }
+  }
+}
+
+test "one of 16 sources can be moved, and closing or plugging one makes room for another" {
   var world = row_of_vents()
   drag(edit world, :vent, place(30.0, 41.0), place(32.0, 45.0))
+  expect world.pool.sources.last()?.at == place(32.0, 45.0) and world.pool.is_full()
+  drag(edit world, each(Tool.vent, Tool.rock), place(60.0, 41.0), place(60.0, 41.0))
+  expect not world.pool.sources.any(source => source.at.x == 60.0)
   drag(edit world, :trickle, place(61.0, 55.0), place(61.0, 55.0))
-  expect world.pool.sources.map(source => source.at.x)
-    == List.filled_by(14, index => 40.0 + 5.0 * F64(index)) + [32.0, 61.0]
+  expect world.pool.sources.last() == Source { kind: :trickle, at: place(61.0, 55.0) }
 }
 
 test "a canceled press dries up no source, even when there are 16" {
