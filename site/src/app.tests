@@ -1,8 +1,9 @@
 import test_tabs { becomes_true, css, open_tab, wait }
 import ./looking {
   bands_in, choose_spring, chosen_spring, color_of_tile, colors_along, colors_around,
-  colors_in_middle, is_bright_pigment, is_close, is_gray, fits_in, hue_of, middle_of, open_spring,
-  percent_comfortable, point_at_tile, press_tile, shows_trickle, shows_vent, watch,
+  colors_in_middle, is_bright_pigment, is_close, is_gray, fits_in, hint, hue_of, middle_of,
+  open_spring, percent_comfortable, point_at_tile, press_tile, reading_at, shows_trickle,
+  shows_vent, watch,
 }
 
 with test_tabs
@@ -80,6 +81,41 @@ test "each tool changes the picture where it's used, and the changes outlast the
   expect shows_vent(tab, 85.0, 50.0) and shows_trickle(tab, 40.0, 50.0)
   expect colors_along(tab, 11.0, 50.0, 9).count(dug => dug.g > dug.r + 10) >= 7
   expect colors_around(tab, 55.0, 41.0).all(rock => rock.r > rock.g > rock.b > 30)
+}
+
+test "a full pool says so, and opens no source until one has been closed" {
+  set_time_limit(10m)
+  full = "The pool has all 16 vents and trickles. Close one to open another."
+  tab = open_spring()
+  tab.click("Trickle")
+  usual = hint(tab)
+  var hints = List<Text>()
+  for y in [43.0, 49.0, 55.0] {
+    for x in [80.0, 86.0, 92.0, 108.0, 114.0] {
+      press_tile(tab, x, y)
+      wait(100ms)
+      hints.push(hint(tab))
+    }
+  }
+
+  expect usual.starts_with("Press to let in") and hints == List.filled(13, usual) + [full, full]
+  tab.click("Dig")
+  expect hint(tab).starts_with("Drag across the shore")
+  tab.click("Vent")
+  expect hint(tab) == full
+  press_tile(tab, 10.0, 50.0, time: 1s)
+  watch(tab, 100ms)
+  expect shows_vent(tab, 55.0, 41.0) and reading_at(tab, 10.0, 50.0) is none
+
+  // So small a splash is hard to see, but only a trickle's mouth is at 4 degrees.
+  expect reading_at(tab, 80.0, 43.0) == "4.0 °C" and reading_at(tab, 114.0, 55.0) != "4.0 °C"
+
+  tab.click("Trickle")
+  press_tile(tab, 80.0, 43.0)
+  wait(100ms)
+  expect hint(tab) == usual
+  press_tile(tab, 114.0, 55.0)
+  expect reading_at(tab, 80.0, 43.0) != "4.0 °C" and reading_at(tab, 114.0, 55.0) == "4.0 °C"
 }
 
 test "a pinch zooms in, and leaves no vent behind" {

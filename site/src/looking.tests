@@ -28,6 +28,8 @@ pub fn choose_spring(tab: BrowserTab, label: Str) {
 
 pub fn chosen_spring(tab: BrowserTab) -> Text { tab.texts(css(".springs")).join("") }
 
+pub fn hint(tab: BrowserTab) -> Text { tab.texts(css(".hint")).join("") }
+
 pub fn color_of_tile(tab: BrowserTab, x: F64, y: F64) -> TestColor {
   tab.color_at(css("canvas"), x * 5.0, y * 5.0)
 }
@@ -86,6 +88,13 @@ pub fn shows_trickle(tab: BrowserTab, x: F64, y: F64) -> Bool {
 
 pub fn point_at_tile(tab: BrowserTab, x: F64, y: F64) {
   tab.point_at(css("canvas"), x * 5.0, y * 5.0)
+}
+
+// What the thermometer says over a tile. It's none on land.
+pub fn reading_at(tab: BrowserTab, x: F64, y: F64) -> Text? {
+  point_at_tile(tab, x, y)
+  wait(400ms)
+  tab.texts(css(".thermometer")).first()
 }
 
 pub fn press_tile(tab: BrowserTab, x: F64, y: F64, time: Duration = 100ms) {

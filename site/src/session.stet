@@ -17,6 +17,7 @@ pub var has_gpu: Bool? = none
 pub var followed: Journey? = none
 pub var counts: Census? = none
 pub var water_under_pointer: Temperature? = none
+pub var is_pool_full = false
 var screen: HTMLCanvasElement? = none
 
 pub fn show_on(canvas: HTMLCanvasElement) { @screen = canvas }
@@ -59,6 +60,7 @@ task play {
 fn update(edit game: Game, seconds: F64) {
   for request in controls.take_requests() { game.handle(request) }
   if controls.place_under_pointer() is some(at) { game.hold(at, seconds) }
+  @is_pool_full = game.world.pool.is_full()
   game.advance(seconds * controls.speed, controls.has_memory)
   controls.glide_view(game.journey?.cell.at, seconds)
 }

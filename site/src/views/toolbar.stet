@@ -1,7 +1,9 @@
 // The tools, and a line on how to use the chosen one.
 import icons { Icon }
 import ../controls
+import ../rules/pool { most_sources }
 import ../rules/tools { Tool }
+import ../session
 
 table hint(tool: Tool) -> Str {
   :vent    => "Press to open a hot vent, and hold to widen it. Drag a vent to move it, or tap to close it."
@@ -27,7 +29,13 @@ view ToolIcon(tool: Tool) {
 
 pub view Toolbar() {
   <div class="toolbar">
-    <p class="hint">{hint(controls.tool)}</p>
+    <p class="hint">
+      if session.is_pool_full and controls.tool is :vent | :trickle {
+        "The pool has all {most_sources} vents and trickles. Close one to open another."
+      } else {
+        {hint(controls.tool)}
+      }
+    </p>
     <div class="panel tools" role="group" aria-label="Tools">
       for tool in Tool.all {
         <button class="ghost" aria-pressed={tool == controls.tool} on.click={controls.choose(tool)}>
