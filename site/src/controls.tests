@@ -1,6 +1,8 @@
 // What fingers and the mouse do to the pool.
-import test_tabs { BrowserTab, css, wait }
-import ./looking { open_spring, point_at_tile, reading_at, shows_vent, watch }
+import test_tabs { BrowserTab, TestColor, css, wait }
+import ./looking { color_of_tile, open_spring, point_at_tile, reading_at, shows_vent, watch }
+import ./rules/luck { Luck }
+import ./rules/tools { Tool }
 
 with test_tabs
 
@@ -38,4 +40,48 @@ test "a pinch only zooms, though its first finger has slid over the vent with Ro
   watch(tab, 100ms)
   expect shows_vent(tab, 55.0, 41.0)
   for x in 48..=58 { expect reading_at(tab, F64(x), 41.0) is not none }
+}
+
+// The words on the page, and a pixel from every other tile of the band where the fingers go. None
+// of it changes by itself during a pause.
+fn appearance(tab: BrowserTab) -> (List<Text>, List<TestColor>) {
+  watch(tab, 200ms)
+  (
+    tab.texts(css(".legend, .notebook")),
+    List.filled_by(
+      45 * 10,
+      index => color_of_tile(tab, F64(5 + index % 45 * 2), F64(31 + index / 45 * 2)),
+    ),
+  )
+}
+
+test "no tool does anything if a second finger lands within a quarter of a second" {
+  set_time_limit(10m)
+  tab = open_spring()
+  wait(2s)
+  tab.click("Pause")
+  (words, pixels) = appearance(tab)
+  var hand = Luck(1)
+  for tool in Tool.all {
+    tab.click(tool.label)
+    tab.press("escape")
+
+    // The first lands on the vent, the shore or open water, and slides for up to 250 ms.
+    for (start, slides) in [(275.0, 0), (275.0, 5), (85.0, 2), (400.0, 1)] {
+      land(tab, start, 205.0)
+      for _ in 0..slides {
+        slide(tab, 40.0 + hand.fraction() * 420.0, 160.0 + hand.fraction() * 80.0)
+        wait(50ms)
+      }
+
+      land(tab, 500.0, 205.0, finger: 2)
+      wait(Duration.from_ms(Int(hand.bits()) % 400))
+      lift_both(tab)
+    }
+  }
+
+  (words_after, pixels_after) = appearance(tab)
+  changed_pixels = List.filled_by(pixels.size, index => pixels[index] != pixels_after[index])
+  expect changed_pixels.count(has_changed => has_changed) == 0
+  expect words_after == words
 }
