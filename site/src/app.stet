@@ -60,7 +60,13 @@ claim never uses Heat.at except [
 ]
 
 view Page() {
-  <main class="dark" on.keydown={commands.press(event)}>
+  <main
+    class="dark"
+    on.keydown={commands.press(event)}
+    on.pointerdown={controls.land(event)}
+    on.pointerup={controls.lift(event)}
+    on.pointercancel={controls.lift(event)}
+  >
     <Pool/>
     if controls.pointer is some(at) {
       <Thermometer at={at} water={session.water_under_pointer}/>

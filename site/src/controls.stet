@@ -1,21 +1,12 @@
 // What the viewer has chosen, and what they've asked for since the last frame.
 import extra/gestures { Motion, Pointers }
+import ./inbox { Inbox, Request }
 import ./rules/map { Place, place }
 import ./rules/springs { Spring }
 import ./rules/tools { Tool }
 import ./viewport { Viewport }
 
 const fast_speed = 3.0
-
-// The world is too large to keep in a var, so handlers leave requests for the task that has it.
-pub type Request =
-  | press(Tool, Place)
-  | drag
-  | release(Place)
-  | cancel
-  | follow_wanderer
-  | stop_following
-  | start_over(Spring)
 
 pub var tool = Tool.vent
 pub var spring = Spring.great
@@ -34,7 +25,9 @@ var is_tracking = false
 var zoom_goal: F64? = none
 var fingers = Pointers()
 var is_panning = false
-var requests: List<Request> = []
+
+// The world is too large to keep in a var, so handlers leave requests for the task that has it.
+var requests = Inbox()
 
 pub fn toggle_memory() { @has_memory = not @has_memory }
 
@@ -47,7 +40,7 @@ pub fn toggle_guide() { @shows_guide = not @shows_guide }
 pub fn start_over(chosen: Spring) {
   @spring = chosen
   stop_following()
-  @requests.push(:start_over(chosen))
+  @requests.add(:start_over(chosen))
 }
 
 pub fn choose(chosen: Tool) {
@@ -56,7 +49,7 @@ pub fn choose(chosen: Tool) {
 }
 
 pub fn follow_wanderer() {
-  @requests.push(:follow_wanderer)
+  @requests.add(:follow_wanderer)
   start_tracking()
 }
 
@@ -65,7 +58,7 @@ fn start_tracking() {
 }
 
 pub fn stop_following() {
-  @requests.push(:stop_following)
+  @requests.add(:stop_following)
   (@is_tracking, @zoom_goal) = (false, some(1.0))
 }
 
@@ -75,20 +68,37 @@ pub fn glide_view(followed: Place?, seconds: F64) {
   @viewport.glide(if @is_tracking { followed } else { none }, @zoom_goal, seconds)
 }
 
-pub fn take_requests() -> List<Request> { replace(edit @requests, []) }
+// This is called on each frame, which has lasted `seconds`.
+pub fn take_requests(seconds: F64, heard_until: F64) -> List<Request> {
+  if place_under_pointer() is some(at) { @requests.add(:hold(at, seconds)) }
+  @requests.collect(heard_until)
+}
 
 pub fn resize(width: F64, height: F64) { @viewport.resize(width, height) }
 
 pub fn place_under_pointer() -> Place? { @pointer.map(at => @viewport.place_at(at.x, at.y)) }
+
+// A pinch may have a finger on a panel, so the whole page calls these two.
+pub fn land(event: PointerEvent) {
+  if event.touch and @requests.land(event.id, event.time_stamp) { @is_panning = true }
+}
+
+pub fn lift(event: PointerEvent) { @requests.lift(event.id) }
 
 // One finger or the main button uses the tool. A second finger or another button moves the view.
 pub fn press(event: PointerEvent) {
   @pointer = place(event.x, event.y)
   @fingers.press(event)
   @is_panning = event.button != 0 or @fingers.count() > 1
-  @requests.push(
-    if @is_panning { :cancel } else { :press(@tool, @viewport.place_at(event.x, event.y)) }
-  )
+  land(event)
+  at = @viewport.place_at(event.x, event.y)
+  if @is_panning {
+    @requests.add(:cancel)
+  } else if event.touch {
+    @requests.touch(@tool, at, event.time_stamp)
+  } else {
+    @requests.add(:press(@tool, at))
+  }
 }
 
 pub fn move(event: PointerEvent) {
@@ -96,19 +106,25 @@ pub fn move(event: PointerEvent) {
 
   // There's no motion while the press may still be a tap.
   motion = @fingers.move(event) else return
-  if @is_panning { move_view(motion) } else { @requests.push(:drag) }
+  if @is_panning { return move_view(motion) }
+  @requests.add(:drag)
+
+  // A flick can turn a corner between two frames.
+  if event.touch {
+    @requests.add(:hold(@viewport.place_at(event.x, event.y), 0.0))
+  }
 }
 
 pub fn release(event: PointerEvent) {
   was_using_tool = @fingers.count() == 1 and not @is_panning
   if @tool == :follow and was_using_tool { start_tracking() }
   @fingers.lift(event)
-  @requests.push(:release(@viewport.place_at(event.x, event.y)))
+  @requests.add(:release(@viewport.place_at(event.x, event.y)))
 }
 
 pub fn cancel(event: PointerEvent) {
   @fingers.cancel(event)
-  @requests.push(:cancel)
+  @requests.add(:cancel)
 }
 
 pub fn leave() { @pointer = none }

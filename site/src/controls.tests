@@ -6,7 +6,7 @@ import ./rules/tools { Tool }
 
 with test_tabs
 
-fn land(tab: BrowserTab, x: F64, y: F64, finger: Int = 1) {
+fn touch(tab: BrowserTab, x: F64, y: F64, finger: Int = 1) {
   tab.finger_down(css("canvas"), x, y, finger: finger)
 }
 
@@ -24,11 +24,11 @@ test "a pinch only zooms, though its first finger has slid over the vent with Ro
   tab = open_spring()
   tab.click("Rock")
   wait(200ms)
-  land(tab, 275.0, 205.0)
+  touch(tab, 275.0, 205.0)
   wait(50ms)
   slide(tab, 263.0, 205.0)
   wait(50ms)
-  land(tab, 330.0, 205.0, finger: 2)
+  touch(tab, 330.0, 205.0, finger: 2)
   slide(tab, 345.0, 205.0, finger: 2)
   lift_both(tab)
   wait(500ms)
@@ -68,13 +68,13 @@ test "no tool does anything if a second finger lands within a quarter of a secon
 
     // The first lands on the vent, the shore or open water, and slides for up to 250 ms.
     for (start, slides) in [(275.0, 0), (275.0, 5), (85.0, 2), (400.0, 1)] {
-      land(tab, start, 205.0)
+      touch(tab, start, 205.0)
       for _ in 0..slides {
         slide(tab, 40.0 + hand.fraction() * 420.0, 160.0 + hand.fraction() * 80.0)
         wait(50ms)
       }
 
-      land(tab, 500.0, 205.0, finger: 2)
+      touch(tab, 500.0, 205.0, finger: 2)
       wait(Duration.from_ms(Int(hand.bits()) % 400))
       lift_both(tab)
     }
@@ -84,4 +84,74 @@ test "no tool does anything if a second finger lands within a quarter of a secon
   changed_pixels = List.filled_by(pixels.size, index => pixels[index] != pixels_after[index])
   expect changed_pixels.count(has_changed => has_changed) == 0
   expect words_after == words
+}
+
+test "a pinch with one finger on a panel uses no tool either" {
+  set_time_limit(10m)
+  tab = open_spring()
+  tab.click("Rock")
+  wait(200ms)
+  touch(tab, 275.0, 205.0)
+  slide(tab, 260.0, 205.0)
+  tab.finger_down(css(".tools"), 3.0, 30.0, finger: 2)
+  wait(500ms)
+  lift_both(tab)
+  tab.finger_down(css(".tools"), 3.0, 30.0, finger: 2)
+  touch(tab, 400.0, 205.0)
+  wait(500ms)
+  lift_both(tab)
+  expect reading_at(tab, 55.0, 41.0) == "96.0 °C" and reading_at(tab, 80.0, 41.0) is not none
+}
+
+fn is_wall(tab: BrowserTab, tiles: [(F64, F64)]) -> Bool {
+  tiles.all(((x, y)) => reading_at(tab, x, y) is none)
+}
+
+const row_of_tiles = [(40.0, 60.0), (43.0, 60.0), (46.0, 60.0), (49.0, 60.0), (52.0, 60.0)]
+
+test "a flick builds a wall along its whole path, just after a tap on the tool" {
+  set_time_limit(10m)
+  tab = open_spring()
+  wait(200ms)
+  expect reading_at(tab, 46.0, 60.0) is not none
+  tab.tap("Rock")
+  touch(tab, 200.0, 300.0)
+  wait(150ms)
+  slide(tab, 260.0, 300.0)
+  slide(tab, 260.0, 240.0)
+  tab.finger_up()
+  expect is_wall(tab, row_of_tiles) and is_wall(tab, [(52.0, 54.0), (52.0, 48.0)])
+  expect reading_at(tab, 44.0, 52.0) is not none
+}
+
+test "a wall stays if the second finger lands after a quarter of a second" {
+  set_time_limit(10m)
+  tab = open_spring()
+  tab.click("Rock")
+  wait(200ms)
+  touch(tab, 200.0, 300.0)
+  slide(tab, 260.0, 300.0)
+  wait(each(260ms, 1s))
+  touch(tab, 400.0, 205.0, finger: 2)
+  lift_both(tab)
+  expect is_wall(tab, row_of_tiles)
+}
+
+test "a mouse's drag begins at once, and a finger's once it can't be a pinch" {
+  set_time_limit(10m)
+  tab = open_spring()
+  tab.click("Rock")
+  wait(200ms)
+  point_at_tile(tab, 40.0, 60.0)
+  tab.pointer_down()
+  point_at_tile(tab, 52.0, 60.0)
+  wait(200ms)
+  expect tab.count(css(".brush")) == 1 and tab.count(css(".thermometer")) == 0
+  tab.pointer_up()
+  touch(tab, 400.0, 205.0)
+  slide(tab, 420.0, 205.0)
+  wait(200ms)
+  expect tab.count(css(".thermometer")) == 1
+  wait(400ms)
+  expect tab.count(css(".brush")) == 1 and tab.count(css(".thermometer")) == 0
 }

@@ -1,6 +1,6 @@
 // A world as it's being played: its clock, the stroke that the viewer is making, and the cell that
 // they're following.
-import ./controls { Request }
+import ./inbox { Request }
 import ./rules/journey { Journey }
 import ./rules/map { Place }
 import ./rules/springs { Spring }
@@ -30,6 +30,7 @@ pub fn Game.handle(edit self, request: Request) {
     :press(:follow, at) => @picked = journey.nearest_swimmer(@world, at)
     :press(tool, at) => @stroke = Stroke.begin(tool, at, edit @world)
     :drag => if edit @stroke is some(stroke) { stroke.start_dragging(edit @world) }
+    :hold(at, seconds) => @hold(at, seconds)
     :release(at) => {
       @hold(at, 0.0)
       if @stroke.take() is some(stroke) { stroke.finish(edit @world) }
@@ -42,7 +43,7 @@ pub fn Game.handle(edit self, request: Request) {
   }
 }
 
-pub fn Game.hold(edit self, at: Place, seconds: F64) {
+fn Game.hold(edit self, at: Place, seconds: F64) {
   if edit @stroke is some(stroke) { stroke.hold(at, seconds, edit @world) }
 }
 

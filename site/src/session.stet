@@ -44,10 +44,13 @@ task play {
 
     // A hidden tab gets no frames, so the gap is limited.
     seconds = min((now - last_frame) / 1000.0, 0.1)
+
+    // A touch can reach the page after a frame that it came before, above all if the page is busy.
+    heard_until = min(last_frame, now - 50.0)
     last_frame = now
     if @has_gpu != true { continue }
     controls.resize(F64(canvas.client_width), F64(canvas.client_height))
-    update(edit game, seconds)
+    update(edit game, seconds, heard_until)
     draw(canvas, game)
     until_report -= seconds
     if until_report <= 0.0 {
@@ -57,9 +60,8 @@ task play {
   }
 }
 
-fn update(edit game: Game, seconds: F64) {
-  for request in controls.take_requests() { game.handle(request) }
-  if controls.place_under_pointer() is some(at) { game.hold(at, seconds) }
+fn update(edit game: Game, seconds: F64, heard_until: F64) {
+  for request in controls.take_requests(seconds, heard_until) { game.handle(request) }
   @is_pool_full = game.world.pool.is_full()
   game.advance(seconds * controls.speed, controls.has_memory)
   controls.glide_view(game.journey?.cell.at, seconds)

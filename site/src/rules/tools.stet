@@ -20,9 +20,9 @@ const widening = 3.0
 // A source that's in the hand is always the pool's newest. A refused press has nothing in it.
 type Grip = brush | new_source | old_source | nothing
 
-// One press of the pointer, from going down to coming up. Any press may turn out to be the first
-// finger of a pinch. So a brush waits until it's dragged or lifted, and what's done with a source
-// can be undone by going back to `before`.
+// One press of the pointer, from going down to coming up. A quick pinch never gets this far, but
+// any press may turn out to be the first finger of a slow one. So a brush waits until it's dragged
+// or lifted, and what's done with a source can be undone by going back to `before`.
 pub type Stroke { tool: Tool, grip: Grip, before: Layout, at: Place, has_moved: Bool = false }
 
 pub fn Stroke.begin(tool: Tool, at: Place, edit world: World) -> Stroke {
