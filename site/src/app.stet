@@ -50,6 +50,9 @@ claim never uses pool.Pool.fill except [
   Stroke.finish,
 ]
 
+// A shaped pool stays so, unless the stroke that shaped it is undone.
+claim never uses pool.Pool.call_unshaped except [Spring.pool]
+
 // Rock has a temperature too. So whatever tells the viewer about the water has to ask `water_at`,
 // which says when there's none.
 claim never uses Heat.at except [

@@ -12,17 +12,26 @@ pub type Kind = vent | trickle
 pub data Source { kind: Kind, at: Place, radius: F64 = smallest_source }
 
 // `influences` follows from the basin and the sources. Changing either empties it, and the next
-// step works it out again.
+// step works it out again. `is_shaped` says whether the viewer has made such a change.
 pub type Pool {
   pub readonly basin: Basin = Basin(),
   pub readonly heat: Heat = Heat(),
   pub readonly sources: List<Source> = [],
+  pub readonly is_shaped: Bool = false,
   influences: List<Influence> = [],
 }
   claim @sources.size <= 16
   claim @influences.is_empty() or @influences == influences_of(@basin, @sources)
 
 pub fn Pool.new() -> Pool { Pool {} }
+
+// What has been done so far is the spring's own shape, and not the viewer's work.
+pub fn Pool.call_unshaped(edit self) { @is_shaped = false }
+
+fn Pool.begin_change(edit self) {
+  @influences.clear()
+  @is_shaped = true
+}
 
 // It's none on land.
 pub fn Pool.water_at(self, at: Place) -> Temperature? {
@@ -58,8 +67,8 @@ fn influence_on(tile: Size, basin: Basin, sources: [Source]) -> Influence {
 }
 
 pub fn Pool.dig(edit self, at: Place, radius: F64) {
+  @begin_change()
   @basin.dig(at, radius)
-  @influences.clear()
 }
 
 // Rock plugs any source that it covers.
@@ -68,9 +77,9 @@ pub fn Pool.fill(edit self, at: Place, radius: F64) {
     not @basin.is_water(source.at) or any kept in @sources { identical(kept, source) }
   }
 
+  @begin_change()
   @basin.fill(at, radius)
   @sources.retain(source => @basin.is_water(source.at))
-  @influences.clear()
 }
 
 // A source opens far enough from the map's edge to have water around it.
@@ -84,21 +93,23 @@ pub fn Pool.open(edit self, source: Source) -> ignorable Bool {
   claim if result { @sources.size == old @sources.size + 1 } else { identical(self, old self) }
 
   if @is_full() { return false }
+  @begin_change()
   at = site_for(source.at)
   if not @basin.is_water(at) { @basin.dig(at, source.radius + 6.0) }
   @sources.push(Source { ..source, at })
-  @influences.clear()
   true
 }
 
 // The shore and the sources at some moment, to go back to.
-pub type Layout { basin: Basin, sources: List<Source> }
+pub type Layout { basin: Basin, sources: List<Source>, is_shaped: Bool }
   claim @sources.size <= 16
 
-pub fn Pool.layout(self) -> Layout { Layout { basin: @basin, sources: @sources } }
+pub fn Pool.layout(self) -> Layout {
+  Layout { basin: @basin, sources: @sources, is_shaped: @is_shaped }
+}
 
 pub fn Pool.restore(edit self, layout: Layout) {
-  (@basin, @sources) = (layout.basin, layout.sources)
+  (@basin, @sources, @is_shaped) = (layout.basin, layout.sources, layout.is_shaped)
   @influences.clear()
 }
 
@@ -109,35 +120,38 @@ pub fn Pool.close(edit self, kind: Kind, at: Place) -> Source? {
   )
   nearest = try within_reach.min_by(source => (source.at - at).length())
   index = try @sources.find(nearest)
-  @influences.clear()
+  @begin_change()
   @sources.remove(index)
 }
 
 // Makes the source at this place the newest, just where it is. Returns false if there's none.
 pub fn Pool.pick_up(edit self, kind: Kind, at: Place) -> Bool {
   claim identical(@basin, old @basin) and is_permutation(@sources, old @sources)
-  claim result or identical(self, old self)
+  claim if result { @is_shaped == old @is_shaped } else { identical(self, old self) }
 
+  was_shaped = @is_shaped
   source = @close(kind, at) else return false
   @sources.push(source)
+  @is_shaped = was_shaped
   true
 }
 
 pub fn Pool.close_newest(edit self) {
+  @begin_change()
   _ = @sources.pop()
-  @influences.clear()
 }
 
 // It stays where it is if the place is on land.
 pub fn Pool.move_newest(edit self, to: Place) {
-  if @sources.is_empty() or not @basin.is_water(to) { return }
+  newest = @sources.last() else return
+  if newest.at == to or not @basin.is_water(to) { return }
+  @begin_change()
   @sources[@sources.size - 1].at = to
-  @influences.clear()
 }
 
 pub fn Pool.widen_newest(edit self, amount: F64) {
   if @sources.is_empty() { return }
+  @begin_change()
   edit newest = @sources[@sources.size - 1]
   newest.radius = min(newest.radius + amount, largest_source)
-  @influences.clear()
 }

@@ -12,6 +12,8 @@ pub table Spring | label: Str {
 }
 
 pub fn Spring.pool(self) -> Pool {
+  claim not result.is_shaped
+
   var made = Pool()
   match self {
     :great => shape_great_spring(edit made)
@@ -23,6 +25,7 @@ pub fn Spring.pool(self) -> Pool {
 
   // The spring was hot long before the viewer came.
   for _ in 0..400 { made.step() }
+  made.call_unshaped()
   made
 }
 

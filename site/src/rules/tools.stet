@@ -1,6 +1,6 @@
 // What the viewer's hand does to the world.
 import ./map { Place }
-import ./pool { Kind, Layout, Source }
+import ./pool { Kind, Layout, Pool, Source }
 import ./world { World }
 
 // `reach` is the radius of a tool's brush, in tiles.
@@ -25,7 +25,17 @@ type Grip = brush | new_source | old_source | nothing
 // or lifted, and what's done with a source can be undone by going back to `before`.
 pub type Stroke { tool: Tool, grip: Grip, before: Layout, at: Place, has_moved: Bool = false }
 
+// Unless the pool now counts as shaped, it didn't before, and its shore and sources are the same.
+spec fn hides_no_work(before: Pool, after: Pool) -> Bool {
+  after.is_shaped
+    or (not before.is_shaped
+      and identical(after.basin, before.basin)
+      and is_permutation(after.sources, before.sources))
+}
+
 pub fn Stroke.begin(tool: Tool, at: Place, edit world: World) -> Stroke {
+  claim hides_no_work(old world.pool, world.pool)
+
   // No source closes when a press begins.
   claim every source in old world.pool.sources {
     any kept in world.pool.sources { identical(kept, source) }
@@ -61,6 +71,7 @@ fn grip_source(kind: Kind, at: Place, edit world: World) -> Grip {
 
 // This is called on each frame while the pointer is down.
 pub fn Stroke.hold(edit self, to: Place, seconds: F64, edit world: World) {
+  claim hides_no_work(old world.pool, world.pool)
   claim if @tool != :rock { world.pool.sources.size == old world.pool.sources.size }
   claim if @grip == :nothing { identical(world, old world) }
 
@@ -80,6 +91,7 @@ pub fn Stroke.hold(edit self, to: Place, seconds: F64, edit world: World) {
 
 // The caller says when a press has become a drag, since that goes by pixels and not by tiles.
 pub fn Stroke.start_dragging(edit self, edit world: World) {
+  claim hides_no_work(old world.pool, world.pool)
   claim if @tool != :rock { world.pool.sources.size == old world.pool.sources.size }
   claim if @grip == :nothing { identical(world, old world) }
 
@@ -108,6 +120,7 @@ fn dab(tool: Tool, at: Place, stride: Place, edit world: World) {
 
 // A tap makes one dab of a brush, or closes a source that was already there.
 pub fn Stroke.finish(self, edit world: World) {
+  claim hides_no_work(old world.pool, world.pool)
   spec taps_source = @grip == :old_source and not @has_moved
   claim if @tool != :rock and not taps_source {
     identical(world.pool.sources, old world.pool.sources)

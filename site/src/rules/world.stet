@@ -67,8 +67,8 @@ pub fn World.step(edit self) {
   claim every Colony.live(_, water, tick) returned _ { identical(water, @pool) and tick == @ticks }
   claim @ticks == old @ticks + 1
 
-  // Time alone opens, moves and closes no source.
-  claim identical(@pool.sources, old @pool.sources)
+  // Time alone opens, moves and closes no source, and doesn't forget that the pool was shaped.
+  claim identical(@pool.sources, old @pool.sources) and @pool.is_shaped == old @pool.is_shaped
 
   @ticks += 1
   @pool.step()
