@@ -2,9 +2,11 @@
 import browser
 import extra/gestures
 import extra/zoomable/buttons
+import widgets/dialog
 import widgets/tooltips { Tooltips }
 import ./commands
 import ./controls
+import ./inbox { Inbox }
 import ./rules/cell { Cell }
 import ./rules/colony { Colony }
 import ./rules/heat { Heat }
@@ -53,6 +55,11 @@ claim never uses pool.Pool.fill except [
 // A shaped pool stays so, unless the stroke that shaped it is undone.
 claim never uses pool.Pool.call_unshaped except [Spring.pool]
 
+// Nothing on the page throws a shaped pool away until the viewer has said so.
+claim before Inbox.start_over(_, _) {
+  controls.has_work_to_lose() returned false or dialog.confirm returned true
+}
+
 // Rock has a temperature too. So whatever tells the viewer about the water has to ask `water_at`,
 // which says when there's none.
 claim never uses Heat.at except [
@@ -86,6 +93,7 @@ view Page() {
     if session.followed is some(journey) { <Notebook seen={journey}/> }
     <ZoomButtons/>
     <Tooltips/>
+    <dialog.ConfirmDialog/>
     if controls.shows_guide { <Guide on.close={controls.toggle_guide()}/> }
     if session.has_gpu == false {
       <p class="panel notice" role="alert">"This page needs a browser that has WebGPU."</p>

@@ -1,5 +1,6 @@
 // What the viewer has chosen, and what they've asked for since the last frame.
 import extra/gestures { Motion, Pointers }
+import widgets/dialog
 import ./inbox { Inbox, Request }
 import ./rules/map { Place, place }
 import ./rules/springs { Spring }
@@ -29,6 +30,9 @@ var is_panning = false
 // The world is too large to keep in a var, so handlers leave requests for the task that has it.
 var requests = Inbox()
 
+// This is as of the last frame, so it leaves out any stroke that's still in `requests`.
+var is_pool_shaped = false
+
 pub fn toggle_memory() { @has_memory = not @has_memory }
 
 pub fn toggle_pause() { @is_paused = not @is_paused }
@@ -37,10 +41,29 @@ pub fn toggle_fast() { @is_fast = not @is_fast }
 
 pub fn toggle_guide() { @shows_guide = not @shows_guide }
 
-pub fn start_over(chosen: Spring) {
-  @spring = chosen
+pub fn report_shaped(is_shaped: Bool) { @is_pool_shaped = is_shaped }
+
+pub fn has_work_to_lose() -> Bool {
+  await until not @requests.has_stroke_ready()
+  @is_pool_shaped
+}
+
+pub action start_over(chosen: Spring) {
+  skip if running
+
+  if await has_work_to_lose() {
+    is_sure = await dialog.confirm(
+      "Throw away your pool?",
+      accept: "Throw it away",
+      decline: "Keep it",
+      is_destructive: true,
+    )
+    if not is_sure { return }
+  }
+
+  (@spring, @is_pool_shaped) = (chosen, false)
   stop_following()
-  @requests.add(:start_over(chosen))
+  @requests.start_over(chosen)
 }
 
 pub fn choose(chosen: Tool) {

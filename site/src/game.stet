@@ -23,6 +23,8 @@ pub fn Game.new(spring: Spring) -> Game {
 }
 
 pub fn Game.handle(edit self, request: Request) {
+  claim request is :start_over(_) or World.new never called
+
   match request {
     :start_over(spring) => self = Game(spring)
     :follow_wanderer => @journey = journey.of_wanderer(@world, @journey?.cell.id)

@@ -30,6 +30,8 @@ pub type Inbox {
 pub fn Inbox.new() -> Inbox { Inbox {} }
 
 pub fn Inbox.add(edit self, request: Request) {
+  proved require request is not :start_over(_)
+
   // A stroke that's held does nothing, however far it goes, and loses none of its path.
   claim if request is :drag | :hold(_, _) and not old @held.is_empty() {
     identical(@ready, old @ready) and identical(@held, old @held + [request])
@@ -40,7 +42,6 @@ pub fn Inbox.add(edit self, request: Request) {
   match request {
     :drag | :hold(_, _) if not @held.is_empty() => return @held.push(request)
     :press(_, _) | :release(_) | :cancel => @let_through()
-    :start_over(_) => @held.clear()
     else => {}
   }
 
@@ -48,6 +49,12 @@ pub fn Inbox.add(edit self, request: Request) {
 }
 
 fn Inbox.let_through(edit self) { @ready.append(replace(edit @held, [])) }
+
+// A stroke that's held was meant for the old pool.
+pub fn Inbox.start_over(edit self, spring: Spring) {
+  @held.clear()
+  @ready.push(:start_over(spring))
+}
 
 // Begins a finger's stroke.
 pub fn Inbox.touch(edit self, tool: Tool, at: Place, time: F64) {
@@ -80,6 +87,10 @@ pub fn Inbox.land(edit self, finger: Int, time: F64) -> Bool {
 }
 
 pub fn Inbox.lift(edit self, finger: Int) { @landings.retain(other => other.finger != finger) }
+
+pub fn Inbox.has_stroke_ready(self) -> Bool {
+  @ready.any(request => request is :press(_, _) | :drag | :hold(_, _) | :release(_) | :cancel)
+}
 
 // Every finger that landed before `heard_until` has been reported.
 pub fn Inbox.collect(edit self, heard_until: F64) -> List<Request> {

@@ -51,6 +51,6 @@ test "Follow picks its swimmer as the finger lands" {
 
 test "a stroke that's held isn't carried into the next pool" {
   var inbox = stroking(:rock)
-  inbox.add(:start_over(:twins))
+  inbox.start_over(:twins)
   expect inbox.collect(9000.0) == [:start_over(:twins)]
 }

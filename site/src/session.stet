@@ -48,9 +48,15 @@ task play {
     // A touch can reach the page after a frame that it came before, above all if the page is busy.
     heard_until = min(last_frame, now - 50.0)
     last_frame = now
+
+    // Starting over waits for the requests, even while there's no GPU.
+    if @has_gpu == true or controls.start_over.running {
+      handle_requests(edit game, seconds, heard_until)
+    }
+
     if @has_gpu != true { continue }
     controls.resize(F64(canvas.client_width), F64(canvas.client_height))
-    update(edit game, seconds, heard_until)
+    update(edit game, seconds)
     draw(canvas, game)
     until_report -= seconds
     if until_report <= 0.0 {
@@ -60,9 +66,13 @@ task play {
   }
 }
 
-fn update(edit game: Game, seconds: F64, heard_until: F64) {
+fn handle_requests(edit game: Game, seconds: F64, heard_until: F64) {
   for request in controls.take_requests(seconds, heard_until) { game.handle(request) }
+  controls.report_shaped(game.world.pool.is_shaped)
   @is_pool_full = game.world.pool.is_full()
+}
+
+fn update(edit game: Game, seconds: F64) {
   game.advance(seconds * controls.speed, controls.has_memory)
   controls.glide_view(game.journey?.cell.at, seconds)
 }

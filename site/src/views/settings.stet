@@ -35,7 +35,7 @@ pub view Settings() {
   </div>
 }
 
-// Choosing a spring throws the pool away, and a <select> would do that at a stray letter or arrow.
+// Choosing a spring starts over, and a <select> would do that at a stray letter or arrow.
 view SpringMenu() {
   <menus.Menu class="springs" aria-label="Spring: {controls.spring.label}">
     view label() {

@@ -1,0 +1,111 @@
+// When starting over asks first, and what each answer does.
+import test_tabs { BrowserTab, css, open_tab, wait }
+import ../looking { choose_spring, chosen_spring, open_spring, press_tile, reading_at }
+
+with test_tabs
+
+fn is_asking(tab: BrowserTab) -> Bool {
+  wait(300ms)
+  tab.is_visible("Throw away your pool?")
+}
+
+test "choosing a spring asks first, and Escape keeps the pool, the spring and the cell" {
+  set_time_limit(10m)
+  tab = open_spring()
+  tab.resize(1280, 720)
+  wait(200ms)
+
+  // This is the eastern bay.
+  tab.point_at(css("canvas"), 860.0, 400.0)
+  tab.pointer_down()
+  tab.pointer_up()
+  tab.click("Follow")
+  wait(500ms)
+  followed = tab.texts(css(".notebook h2"))
+  tab.click(css(".springs"))
+  tab.click("Twins")
+  expect is_asking(tab) and tab.texts(css("dialog button")) == ["Keep it", "Throw it away"]
+  expect tab.is_focused("Keep it")
+  tab.press("escape")
+  expect not is_asking(tab) and chosen_spring(tab) == "Great spring"
+  expect followed.size == 1 and tab.texts(css(".notebook h2")) == followed
+
+  tab.click("Stop following")
+  wait(6s)
+  tab.point_at(css("canvas"), 860.0, 400.0)
+  wait(400ms)
+  expect tab.texts(css(".thermometer")) == ["96.0 °C"]
+  tab.click(css(".springs"))
+  expect tab.texts(css("[role=menuitemradio][aria-checked=true]")) == ["Great spring"]
+  tab.click("Twins")
+  tab.click("Throw it away")
+  expect chosen_spring(tab) == "Twins"
+  tab.click("Start over")
+  expect not is_asking(tab)
+}
+
+test "Start over asks, even within a frame of the tap that shaped the pool" {
+  set_time_limit(10m)
+  tab = open_spring()
+  tab.click("Rock")
+  wait(200ms)
+  press_tile(tab, 55.0, 41.0, time: 0ms)
+  tab.click("Start over")
+  expect is_asking(tab)
+  tab.click("Keep it")
+  expect not is_asking(tab) and reading_at(tab, 55.0, 41.0) is none
+  tab.click("Start over")
+  expect is_asking(tab)
+  tab.click("Throw it away")
+  expect not is_asking(tab) and reading_at(tab, 55.0, 41.0) == "96.0 °C"
+}
+
+test "after stirring, seeding and following, Start over asks nothing" {
+  set_time_limit(10m)
+  tab = open_spring()
+  wait(200ms)
+  for tool in ["Stir", "Seed", "Follow"] {
+    tab.click(tool)
+    press_tile(tab, 40.0, 41.0)
+  }
+
+  wait(300ms)
+  expect tab.count(css(".notebook")) == 1
+  tab.click("Start over")
+  expect not is_asking(tab) and tab.count(css(".notebook")) == 0
+}
+
+test "a press that a pinch undid leaves nothing to ask about" {
+  set_time_limit(10m)
+  (tool, delay) = each(("Rock", 100ms), ("Vent", 1s))
+  tab = open_spring()
+  tab.click(tool)
+  wait(200ms)
+  tab.finger_down(css("canvas"), 400.0, 205.0, finger: 1)
+  tab.finger_move(css("canvas"), 388.0, 205.0, finger: 1)
+  wait(delay)
+  tab.finger_down(css("canvas"), 450.0, 205.0, finger: 2)
+  tab.finger_up(finger: 1)
+  tab.finger_up(finger: 2)
+  tab.click("Start over")
+  expect not is_asking(tab)
+}
+
+test "the question doesn't wait for a lost GPU to come back" {
+  set_time_limit(10m)
+  tab = open_spring()
+  wait(200ms)
+  tab.lose_gpu(missing_for: 60s)
+  wait(200ms)
+  press_tile(tab, 85.0, 50.0)
+  tab.click("Start over")
+  expect is_asking(tab)
+}
+
+test "an untouched pool starts over at once, time after time" {
+  tab = open_tab("/")
+  for spring in ["Moat", "Twins", "Twins"] {
+    choose_spring(tab, spring)
+    expect chosen_spring(tab) == spring
+  }
+}
