@@ -95,9 +95,13 @@ canvas { position: fixed; inset: 0; width: 100%; height: 100%; touch-action: non
   .title p, .zoom { display: none; }
   .settings { inset: 50px 8px auto; justify-content: space-between; gap: 0; }
   .settings label { margin: 0 2px; font-size: 12px; }
-  .notebook { inset: 8px 8px auto; z-index: 1; width: auto; max-height: calc(50% - 32px); background: var(--ink); }
+
+  /* The notebook stops 40px short of the middle, since the view lags behind the followed cell. */
+  main:has(.notebook) .title { display: none; }
+  main:has(.notebook) .settings { top: 8px; }
+  .notebook { inset: 58px 8px auto; width: auto; max-height: calc(50% - 98px); background: var(--ink); }
   .feeling { height: auto; font-size: 13px; }
-  .chart svg { height: 44px; }
+  .chart svg { height: clamp(24px, 10vh - 32px, 44px); }
   .legend { inset: auto 8px 130px; width: auto; padding: 6px 10px; font-size: 11px; text-align: center; pointer-events: none; }
   .legend ul { display: flex; justify-content: space-between; }
   .legend li { grid-template-columns: none; }
