@@ -53,6 +53,9 @@ test "Start over asks, even within a frame of the tap that shaped the pool" {
   tab.click("Start over")
   expect is_asking(tab)
   tab.click("Keep it")
+  tab.click("Start over")
+  expect is_asking(tab)
+  tab.press("escape")
   expect not is_asking(tab) and reading_at(tab, 55.0, 41.0) is none
   tab.click("Start over")
   expect is_asking(tab)
