@@ -37,7 +37,13 @@ pub fn Inbox.add(edit self, request: Request) {
     identical(@ready, old @ready) and identical(@held, old @held + [request])
   }
 
-  claim if request is :release(_) { identical(@ready, old @ready + old @held + [request]) }
+  claim if request is :release(_) | :cancel {
+    identical(@ready, old @ready + old @held + [request]) and @held.is_empty()
+  }
+
+  claim if request is :follow_wanderer | :stop_following {
+    identical(@ready, old @ready + [request]) and identical(@held, old @held)
+  }
 
   match request {
     :drag | :hold(_, _) if not @held.is_empty() => return @held.push(request)
@@ -59,7 +65,9 @@ pub fn Inbox.start_over(edit self, spring: Spring) {
 // Begins a finger's stroke.
 pub fn Inbox.touch(edit self, tool: Tool, at: Place, time: F64) {
   claim if tool != :follow {
-    identical(@ready, old @ready) and identical(@held_since, time)
+    identical(@ready, old @ready)
+      and identical(@held_since, time)
+      and identical(@held, [Request.press(tool, at)])
   }
 
   // Follow has to pick its swimmer before that swims on, and does no more until it's lifted.
@@ -73,7 +81,11 @@ pub fn Inbox.land(edit self, finger: Int, time: F64) -> Bool {
   claim result == old @landings.any(other => other.finger != finger and time - other.time <= 250.0)
   claim if result {
     @held.is_empty() and identical(@ready, old @ready + [Request.cancel])
+  } else {
+    identical(@held, old @held) and identical(@ready, old @ready)
   }
+
+  claim identical(@landings.last(), some(Landing { finger, time }))
 
   @landings.retain(other => other.finger != finger and time - other.time <= pinch_time)
   is_pinch = not @landings.is_empty()
