@@ -4,6 +4,7 @@ import ./luck { Luck }
 import ./map { Place }
 import ./mats { Mats }
 import ./pool { Pool }
+import ./race { Race }
 import ./species { Species }
 import ./steering { Dice }
 
@@ -26,7 +27,7 @@ pub type Colony {
   pub readonly gained: Int = 0,
   pub readonly burned: Int = 0,
   pub readonly splits: List<Split> = [],
-  next_id: Size = 0,
+  pub readonly next_id: Size = 0,
   luck: Luck,
 }
   claim @cells.sum(food_of) == @gained - @burned
@@ -53,6 +54,12 @@ spec fn lives_on(cell: Cell, plot: Int) -> Bool {
 fn has_turn(cell: Cell, tick: Size) -> Bool { cell.id % ticks_per_turn == tick % ticks_per_turn }
 
 pub fn Colony.new(seed: u32) -> Colony { Colony { luck: Luck(seed) } }
+
+// It's none if the cell has died.
+pub fn Colony.find(self, id: Size) -> Cell? {
+  cell = try @cells.get(@cells.partition_point(other => other.id < id))
+  if cell.id == id { cell } else { none }
+}
 
 // A spore wakes only if it lands in water.
 pub fn Colony.drop_spore(edit self, species: Species, at: Place, pool: Pool) {
@@ -81,20 +88,27 @@ pub fn Colony.drop_spore(edit self, species: Species, at: Place, pool: Pool) {
   @cells.push(spore)
 }
 
+// A racer goes by its team, and any other cell by the switch.
+fn remembers(id: Size, has_memory: Bool, race: Race?) -> Bool {
+  running = race else return has_memory
+  team = running.team_of(id) else return has_memory
+  team == :with_memory
+}
+
 // What a tick of swimming makes of a cell. Each swimmer in turn gets the next throw of the dice,
 // untouched, and the water just where it is.
-spec fn Colony.after_swim(self, index: Int, pool: Pool, has_memory: Bool) -> Cell {
+spec fn Colony.after_swim(self, index: Int, pool: Pool, has_memory: Bool, race: Race?) -> Cell {
   require 0 <= index < @cells.size
 
   cell = @cells[index]
   if not is_swimming(cell) { return cell }
   dice = steering.next_dice(@luck.after(@cells[..index].count(is_swimming)))
-  cell.swum(pool.heat.at(cell.at), dice, pool.basin, has_memory)
+  cell.swum(pool.heat.at(cell.at), dice, pool.basin, remembers(cell.id, has_memory, race))
 }
 
-pub fn Colony.swim(edit self, pool: Pool, has_memory: Bool) {
+pub fn Colony.swim(edit self, pool: Pool, has_memory: Bool, race: Race? = none) {
   claim @cells.size == old @cells.size
-  claim every index, cell in @cells { identical(cell, old @after_swim(index, pool, has_memory)) }
+  claim every index, cell in @cells { identical(cell, old @after_swim(index, pool, has_memory, race)) }
   claim @luck == old @luck.after(old @cells.count(is_swimming))
 
   for done, edit cell in @cells {
@@ -105,15 +119,15 @@ pub fn Colony.swim(edit self, pool: Pool, has_memory: Bool) {
     if cell.stage != :swimming { continue }
     dice = Dice.throw(edit @luck)
     water = pool.heat.at(cell.at)
-    if not has_memory { cell.forget(water) }
+    if not remembers(cell.id, has_memory, race) { cell.forget(water) }
     cell.swim(water, dice, pool.basin)
-    prove identical(cell, old @after_swim(done, pool, has_memory))
+    prove identical(cell, old @after_swim(done, pool, has_memory, race))
   }
 }
 
 // Move the vents and the shore as you like. Unless that changes whether a swimmer feels better than
 // it remembers, it ends the tick facing the same way.
-pub proof fn the_pool_never_aims(colony: Colony, index: Size, one: Pool, other: Pool) {
+pub proof fn the_pool_never_aims(colony: Colony, index: Size, one: Pool, other: Pool, race: Race?) {
   require index < colony.cells.size
 
   cell = colony.cells[index]
@@ -122,8 +136,8 @@ pub proof fn the_pool_never_aims(colony: Colony, index: Size, one: Pool, other: 
   require (cell.species.discomfort(one.heat.at(cell.at)) < cell.pilot.memory)
     == (cell.species.discomfort(other.heat.at(cell.at)) < cell.pilot.memory)
 
-  claim colony.after_swim(index, one, true).pilot.heading
-    == colony.after_swim(index, other, true).pilot.heading
+  claim colony.after_swim(index, one, true, race).pilot.heading
+    == colony.after_swim(index, other, true, race).pilot.heading
 }
 
 // Tears up the mats in a circle, and drags the water there along by `stride`.

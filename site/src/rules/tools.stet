@@ -116,6 +116,8 @@ fn dab(tool: Tool, at: Place, stride: Place, edit world: World) {
     :seed => world.sprinkle(at, tool.reach)
     else => {}
   }
+
+  world.judge_race()
 }
 
 // A tap makes one dab of a brush, or closes a source that was already there.

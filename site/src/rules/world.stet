@@ -1,10 +1,11 @@
 // Everything that's simulated. It all lives on the CPU, so it outlasts the loss of a GPU.
 import math { tau }
 import ./cell { Cell }
-import ./colony { Colony }
+import ./colony { Colony, most_cells }
 import ./luck { Luck }
 import ./map { Place, place }
 import ./pool { Pool }
+import ./race { Race, racer_count }
 import ./species { Species }
 import ./springs { Spring }
 
@@ -17,12 +18,14 @@ const first_spores_of_each_species = 2000
 // it.
 const ticks_between_spores = 6
 
-// Without `has_memory`, swimmers forget their past at every tick. `wind` decides where spores land.
+// Without `has_memory`, swimmers forget their past at every tick, unless they're racing. `race` is
+// running or has just finished. `wind` decides where spores land.
 pub type World {
   pub pool: Pool,
   pub has_memory: Bool = true,
   pub readonly colony: Colony,
   pub readonly ticks: Size = 0,
+  pub readonly race: Race? = none,
   wind: Luck,
 }
 
@@ -53,10 +56,28 @@ pub fn World.stir(edit self, center: Place, radius: F64, stride: Place) {
   @colony.stir(center, radius, stride, @pool)
 }
 
+// Why a race can't start.
+pub type Refusal = on_land | comfortable | crowded
+
+// This calls off any race that's running, unless it's refused.
+pub fn World.start_race(edit self, species: Species, at: Place) -> Refusal? {
+  water = @pool.water_at(at) else return :on_land
+  if species.is_comfortable(water) { return :comfortable }
+  if @colony.cells.size + racer_count > most_cells { return :crowded }
+  @race = Race(species, at, water, @colony.next_id)
+  for _ in 0..racer_count { @colony.drop_spore(species, at, @pool) }
+  none
+}
+
+// This is called after whatever may move a racer, change its water or starve it.
+pub fn World.judge_race(edit self) {
+  if edit @race is some(running) { running.judge(@colony, @pool) }
+}
+
 pub fn World.step(edit self) {
   // The cells swim once, in the pool that the viewer sees, and no current carries them.
   claim Colony.swim.calls.size == 1
-  claim every Colony.swim(_, water, has_memory) returned _ {
+  claim every Colony.swim(_, water, has_memory, _) returned _ {
     identical(water, @pool) and has_memory == old @has_memory
   }
 
@@ -72,7 +93,11 @@ pub fn World.step(edit self) {
 
   @ticks += 1
   @pool.step()
-  @colony.swim(@pool, @has_memory)
+  @judge_race()
+  @colony.swim(@pool, @has_memory, race: @race)
+  @judge_race()
   @colony.live(@pool, @ticks)
+  @judge_race()
+  if edit @race is some(running) { running.tick() }
   if @ticks % ticks_between_spores == 0 { @drop_spores() }
 }

@@ -128,3 +128,19 @@ test "the plots and the sources stay in order, however the tools are used" {
     expect world.pool.sources.all(source => world.pool.basin.is_water(source.at))
   }
 }
+
+test "a race starts among 31,800 cells but no more, and crowding is the last reason given" {
+  set_time_limit(120s)
+  var world = World(:great, 1)
+  lukewarm = place(80.0, 41.0)
+  while world.colony.cells.size < 31_800 { world.colony.drop_spore(:jade, lukewarm, world.pool) }
+  var roomy = copy world
+  expect roomy.start_race(:lemon, lukewarm) is none and roomy.colony.cells.size == 32_000
+
+  world.colony.drop_spore(:jade, lukewarm, world.pool)
+  before = copy world
+  expect world.start_race(:lemon, lukewarm) == :crowded
+  expect world.start_race(:coral, lukewarm) == :comfortable
+  expect world.start_race(:lemon, place(10.0, 50.0)) == :on_land
+  expect world == before
+}
