@@ -88,3 +88,17 @@ pub fn Score.home(self) -> Size { @arrivals.size }
 
 // When the team's 50th got home.
 pub fn Score.halfway(self) -> Size? { @arrivals.get(team_size / 2 - 1) }
+
+// What's remembered of a finished race: how many of each team got home.
+pub data Result { species: Species, water: Temperature, with_memory: Size, without_memory: Size }
+
+// It's none until the race is over.
+pub fn Race.result(self) -> Result? {
+  if not @is_over() { return none }
+  Result {
+    species: @species,
+    water: @water,
+    with_memory: @score(:with_memory).home(),
+    without_memory: @score(:without_memory).home(),
+  }
+}

@@ -72,10 +72,19 @@ test "memory wins whatever the switch says, and then the figures freeze" {
   ended = race_in(world)
   run(edit world, 10)
   expect world.race == ended
+  lemon = Result {
+    species: :lemon,
+    water: ended.water,
+    with_memory: clever.home(),
+    without_memory: forgetful.home(),
+  }
+
+  expect world.results() == [lemon]
 
   start(edit world, :azure, lukewarm)
   (far_clever, far_forgetful) = finish(edit world)
   expect far_clever.home() >= 82 and far_forgetful.home() <= 22
+  expect world.results()[0].species == :azure and world.results()[1..] == [lemon]
 }
 
 test "behind the trickle, few of either team get home, and the race ends at 60 seconds" {
@@ -203,4 +212,51 @@ test "the figures agree with a watch kept on each racer, whatever the tools do" 
   }
 
   expect figures(world).all(team => team.0 > 0 and team.1 > 0 and team.2 > 0)
+}
+
+test "the last three finished races are listed, newest first, and none that was called off" {
+  var world = World(:great, 1), expected = List<Species>()
+  for species in [Species.azure, :jade, :lemon, :amber] {
+    start(edit world, :frost, lukewarm)
+    start(edit world, species, lukewarm)
+    expect world.results().map(result => result.species) == expected
+    use(edit world, :rock, lukewarm, lukewarm)
+    _ = finish(edit world)
+    use(edit world, :dig, lukewarm, lukewarm)
+    run(edit world, 1)
+    expected.insert(0, species)
+    expected.truncate(3)
+    expect world.results().map(result => result.species) == expected
+  }
+
+  listed = world.results()
+  world.close_race()
+  expect world.race is none and world.results() == listed
+  start(edit world, :frost, lukewarm)
+  world.close_race()
+  expect world.race is none and world.results() == listed
+}
+
+test "once a race is over or called off, its racers obey the switch" {
+  set_time_limit(300s)
+  var world = World(:great, 1)
+  first = world.colony.next_id
+  start(edit world, :lemon, place(110.0, 54.0))
+  match each("over", "closed", "replaced") {
+    "over" => _ = finish(edit world)
+    "closed" => world.close_race()
+    else => start(edit world, :lemon, lukewarm)
+  }
+
+  for has_memory in [true, false] {
+    world.has_memory = has_memory
+    for _ in 0..5 { world.step() }
+    for team in 0..2 {
+      members = world.colony.cells.filter(
+        cell => first <= cell.id < first + 200 and (cell.id - first) % 2 == team
+      )
+      expect members.size > 10
+      expect members.any(cell => cell.stage == :swimming and cell.pilot.is_improving) == has_memory
+    }
+  }
 }

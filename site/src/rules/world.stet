@@ -5,7 +5,7 @@ import ./colony { Colony, most_cells }
 import ./luck { Luck }
 import ./map { Place, place }
 import ./pool { Pool }
-import ./race { Race, racer_count }
+import ./race { Race, Result, racer_count }
 import ./species { Species }
 import ./springs { Spring }
 
@@ -18,14 +18,18 @@ const first_spores_of_each_species = 2000
 // it.
 const ticks_between_spores = 6
 
+const most_results = 3
+
 // Without `has_memory`, swimmers forget their past at every tick, unless they're racing. `race` is
-// running or has just finished. `wind` decides where spores land.
+// running or has just finished, and `earlier_results` are from before it. `wind` decides
+// where spores land.
 pub type World {
   pub pool: Pool,
   pub has_memory: Bool = true,
   pub readonly colony: Colony,
   pub readonly ticks: Size = 0,
   pub readonly race: Race? = none,
+  earlier_results: List<Result> = [],
   wind: Luck,
 }
 
@@ -64,9 +68,24 @@ pub fn World.start_race(edit self, species: Species, at: Place) -> Refusal? {
   water = @pool.water_at(at) else return :on_land
   if species.is_comfortable(water) { return :comfortable }
   if @colony.cells.size + racer_count > most_cells { return :crowded }
+  @close_race()
   @race = Race(species, at, water, @colony.next_id)
   for _ in 0..racer_count { @colony.drop_spore(species, at, @pool) }
   none
+}
+
+// A race that's still running is called off, and leaves no result.
+pub fn World.close_race(edit self) {
+  @earlier_results = @results()
+  @race = none
+}
+
+// The last few finished races, newest first.
+pub fn World.results(self) -> List<Result> {
+  var results = @earlier_results
+  if @race is some(latest) and latest.result() is some(result) { results.insert(0, result) }
+  results.truncate(most_results)
+  results
 }
 
 // This is called after whatever may move a racer, change its water or starve it.
