@@ -80,6 +80,13 @@ canvas { position: fixed; inset: 0; width: 100%; height: 100%; touch-action: non
 .chart rect { fill: currentColor; opacity: .5; }
 .chart polyline { fill: none; stroke: var(--cream); stroke-width: 1.5px; stroke-linejoin: round; vector-effect: non-scaling-stroke; }
 
+/* The race. It's over the land to the west, so that the whole pool stays in view. */
+.race { position: fixed; top: var(--edge); left: var(--edge); width: 244px; max-height: calc(100% - 286px); overflow-y: auto; padding: 8px 12px 10px; font-size: 12px; }
+.race header { display: flex; align-items: center; gap: 4px; margin-right: -6px; }
+.race h2 { flex: 1; margin: 0; font-size: 19px; font-weight: 500; }
+.race p { margin: 6px 0 0; }
+main:has(.race) .title { display: none; }
+
 .guide { width: min(600px, 100vw - 24px); max-width: none; }
 .guide h2 { font: 500 24px var(--font-heading); outline: none; }
 .guide p { color: inherit; }
@@ -98,8 +105,8 @@ canvas { position: fixed; inset: 0; width: 100%; height: 100%; touch-action: non
 
   /* The notebook stops 40px short of the middle, since the view lags behind the followed cell. */
   main:has(.notebook) .title { display: none; }
-  main:has(.notebook) .settings { top: 8px; }
-  .notebook { inset: 58px 8px auto; width: auto; max-height: calc(50% - 98px); background: var(--ink); }
+  main:has(.notebook, .race) .settings { top: 8px; }
+  .notebook, .race { inset: 58px 8px auto; width: auto; max-height: calc(50% - 98px); background: var(--ink); }
   .feeling { height: auto; font-size: 13px; }
   .chart svg { height: clamp(24px, 10vh - 32px, 44px); }
   .legend { inset: auto 8px 130px; width: auto; padding: 6px 10px; font-size: 11px; text-align: center; pointer-events: none; }
@@ -115,6 +122,7 @@ canvas { position: fixed; inset: 0; width: 100%; height: 100%; touch-action: non
   .title { display: none; }
   .settings { inset: 8px 8px auto auto; }
   .notebook { inset: 58px 8px auto auto; width: min(300px, 50% - 36px); max-height: calc(100% - 136px); }
+  .race { inset: 58px auto auto 8px; width: min(244px, 50% - 60px); max-height: calc(100% - 166px); }
   .feeling { height: 2.8em; font-size: 13px; }
   .chart svg { height: 44px; }
   .legend { inset: 8px auto auto 8px; width: 116px; padding: 6px 10px; font-size: 11px; text-align: left; pointer-events: none; }

@@ -21,6 +21,7 @@ import ./viewport { most_zoom }
 import ./views/guide { Guide }
 import ./views/legend { Legend, Thermometer }
 import ./views/notebook { Notebook }
+import ./views/scoreboard { Scoreboard }
 import ./views/settings { Settings }
 import ./views/toolbar { Toolbar }
 
@@ -90,6 +91,7 @@ view Page() {
     if session.counts is some(counts) { <Legend counts={counts}/> }
     <Toolbar/>
     <Settings/>
+    if controls.shows_race { <Scoreboard/> }
     if session.followed is some(journey) { <Notebook seen={journey}/> }
     <ZoomButtons/>
     <Tooltips/>

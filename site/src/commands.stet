@@ -14,6 +14,7 @@ pub const all: List<Command<Action>> = [
   Command { id: :choose(:stir), label: "Stir", keys: "s" },
   Command { id: :choose(:seed), label: "Seed", keys: "e" },
   Command { id: :choose(:follow), label: "Follow a cell", keys: "f" },
+  Command { id: :choose(:race), label: "Race", keys: "c" },
   Command { id: :stop_following, label: "Stop following", keys: "escape" },
   Command { id: :pause, label: "Pause", keys: "p" },
   Command { id: :hurry, label: "Fast forward", keys: "q" },

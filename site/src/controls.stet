@@ -1,8 +1,10 @@
 // What the viewer has chosen, and what they've asked for since the last frame.
 import extra/gestures { Motion, Pointers }
 import widgets/dialog
+import ./game { first_racers }
 import ./inbox { Inbox, Request }
 import ./rules/map { Place, place }
+import ./rules/species { Species }
 import ./rules/springs { Spring }
 import ./rules/tools { Tool }
 import ./viewport { Viewport }
@@ -11,10 +13,12 @@ const fast_speed = 3.0
 
 pub var tool = Tool.vent
 pub var spring = Spring.great
+pub var racers = first_racers
 pub var has_memory = true
 pub var is_paused = false
 pub var is_fast = false
 pub var shows_guide = false
+pub var shows_race = false
 pub live speed = if @is_paused { 0.0 } else if @is_fast { fast_speed } else { 1.0 }
 pub var viewport = Viewport()
 
@@ -69,6 +73,26 @@ pub action start_over(chosen: Spring) {
 pub fn choose(chosen: Tool) {
   @tool = chosen
   if chosen == :follow { follow_wanderer() }
+  if chosen == :race { prepare_race() }
+}
+
+// The notebook may be in the panel's place. A view that the viewer has moved is left where it is.
+fn prepare_race() {
+  if @is_tracking { stop_following() } else { @requests.add(:stop_following) }
+  choose_racers(@racers)
+  show_race()
+}
+
+pub fn choose_racers(species: Species) {
+  @racers = species
+  @requests.add(:choose_racers(species))
+}
+
+pub fn show_race() { @shows_race = true }
+
+pub fn close_race() {
+  @shows_race = false
+  @requests.add(:close_race)
 }
 
 pub fn follow_wanderer() {

@@ -3,19 +3,26 @@
 import ./inbox { Request }
 import ./rules/journey { Journey }
 import ./rules/map { Place }
+import ./rules/species { Species }
 import ./rules/springs { Spring }
 import ./rules/tools { Stroke }
-import ./rules/world { World, ticks_per_second }
+import ./rules/world { Refusal, World, ticks_per_second }
+
+pub const first_racers = Species.lemon
 
 // `part_of_tick` is the time that has passed since the last tick, in ticks. `picked` is the id of
 // the swimmer that the Follow tool has come down on. It isn't followed until the press ends, since
-// that may turn out to be a pinch.
+// that may turn out to be a pinch. `start_line` is where the Race tool has come down, and waits in
+// the same way. `racers` is the species that it will release, and `refusal` is for its last tap.
 pub type Game {
   pub readonly world: World,
   pub readonly part_of_tick: F64 = 0.0,
   pub readonly journey: Journey? = none,
+  pub readonly refusal: Refusal? = none,
   stroke: Stroke? = none,
   picked: Size? = none,
+  start_line: Place? = none,
+  racers: Species = first_racers,
 }
 
 pub fn Game.new(spring: Spring) -> Game {
@@ -26,21 +33,28 @@ pub fn Game.handle(edit self, request: Request) {
   claim request is :start_over(_) or World.new never called
 
   match request {
-    :start_over(spring) => self = Game(spring)
+    :start_over(spring) => self = Game { ..Game(spring), racers: @racers }
     :follow_wanderer => @journey = journey.of_wanderer(@world, @journey?.cell.id)
     :stop_following => @journey = none
+    :choose_racers(species) => (@racers, @refusal) = (species, none)
+    :close_race => @world.close_race()
+    :press(:race, at) => @start_line = at
     :press(:follow, at) => @picked = journey.nearest_swimmer(@world, at)
     :press(tool, at) => @stroke = Stroke.begin(tool, at, edit @world)
-    :drag => if edit @stroke is some(stroke) { stroke.start_dragging(edit @world) }
+    :drag => {
+      if edit @stroke is some(stroke) { stroke.start_dragging(edit @world) }
+      @start_line = none
+    }
     :hold(at, seconds) => @hold(at, seconds)
     :release(at) => {
       @hold(at, 0.0)
       if @stroke.take() is some(stroke) { stroke.finish(edit @world) }
       if @picked.take() is some(id) { @journey = journey.of_cell(@world, id) }
+      if @start_line.take() is some(spot) { @refusal = @world.start_race(@racers, spot) }
     }
     :cancel => {
       if @stroke.take() is some(stroke) { stroke.cancel(edit @world) }
-      @picked = none
+      (@picked, @start_line) = (none, none)
     }
   }
 }

@@ -249,3 +249,38 @@ test "a pool stays shaped through a pinch, or if the new vent is closed, until i
   game.handle(:start_over(:moat))
   expect not game.world.pool.is_shaped
 }
+
+const lukewarm = place(80.0, 41.0)
+
+test "a tap with Race releases the chosen species, and isn't shaping" {
+  var game = Game { world: World(:great, 1) }
+  game.tap(:race, lukewarm)
+  expect game.world.race?.species == :lemon and game.world.race?.start == lukewarm
+  game.handle(:choose_racers(:azure))
+  expect game.world.race?.species == :lemon
+  game.tap(:race, open_water)
+  expect game.world.race?.species == :azure and not game.world.pool.is_shaped
+
+  game.handle(:start_over(:great))
+  expect game.world.race is none
+  game.tap(:race, lukewarm)
+  expect game.world.race?.species == :azure
+}
+
+test "a refused tap, a drag and a pinch leave the cells and the race as they were" {
+  var game = Game { world: World(:great, 1) }
+  game.tap(:race, lukewarm)
+  before = copy game.world
+  game.tap(:race, dry_land)
+  expect game.refusal == :on_land
+  game.tap(:race, place(70.0, 41.0))
+  expect game.refusal == :comfortable(:lemon)
+  game.drag(:race, lukewarm, each(lukewarm, open_water))
+  for request in [Request.press(:race, lukewarm), :cancel, :release(lukewarm)] {
+    game.handle(request)
+  }
+
+  expect game.world == before
+  game.tap(:race, lukewarm)
+  expect game.refusal is none
+}

@@ -1,6 +1,7 @@
 // What the viewer has asked for since the last frame. A finger's stroke waits here until it's too
 // late for a second finger to make it a pinch. Times are events' own, in milliseconds.
 import ./rules/map { Place }
+import ./rules/species { Species }
 import ./rules/springs { Spring }
 import ./rules/tools { Tool }
 
@@ -14,6 +15,8 @@ pub type Request =
   | cancel
   | follow_wanderer
   | stop_following
+  | choose_racers(Species)
+  | close_race
   | start_over(Spring)
 
 data Landing { finger: Int, time: F64 }
@@ -41,7 +44,7 @@ pub fn Inbox.add(edit self, request: Request) {
     identical(@ready, old @ready + old @held + [request]) and @held.is_empty()
   }
 
-  claim if request is :follow_wanderer | :stop_following {
+  claim if request is :follow_wanderer | :stop_following | :choose_racers(_) | :close_race {
     identical(@ready, old @ready + [request]) and identical(@held, old @held)
   }
 

@@ -1,5 +1,5 @@
 // Helpers that open the page in a tab with a GPU, and look at what it shows.
-import test_tabs { BoundingBox, BrowserTab, TestColor, css, open_blank_tab, wait }
+import test_tabs { BoundingBox, BrowserTab, TestColor, css, open_blank_tab, role, wait }
 
 // The window has the map's shape, at five pixels to a tile.
 pub fn open_spring() -> BrowserTab {
@@ -24,6 +24,11 @@ pub fn choose_spring(tab: BrowserTab, label: Str) {
   tab.click(css(".springs"))
   tab.click(label)
   expect tab.is_focused(css(".springs"))
+}
+
+pub fn choose_racers(tab: BrowserTab, label: Str) {
+  tab.click(css(".racers"))
+  tab.click(role(:menuitemradio, label))
 }
 
 pub fn chosen_spring(tab: BrowserTab) -> Text { tab.texts(css(".springs")).join("") }

@@ -9,6 +9,7 @@ import ./game { Game }
 import ./rules/census { Census }
 import ./rules/journey { Journey }
 import ./rules/temperature { Temperature }
+import ./rules/world { Refusal }
 
 // Figures that changed on every frame would be too quick to read.
 const seconds_between_reports = 0.15
@@ -18,6 +19,7 @@ pub var followed: Journey? = none
 pub var counts: Census? = none
 pub var water_under_pointer: Temperature? = none
 pub var is_pool_full = false
+pub var refusal: Refusal? = none
 var screen: HTMLCanvasElement? = none
 
 pub fn show_on(canvas: HTMLCanvasElement) { @screen = canvas }
@@ -70,6 +72,10 @@ fn handle_requests(edit game: Game, seconds: F64, heard_until: F64) {
   for request in controls.take_requests(seconds, heard_until) { game.handle(request) }
   controls.report_shaped(game.world.pool.is_shaped)
   @is_pool_full = game.world.pool.is_full()
+  @refusal = game.refusal
+
+  // A tap can start a race after the panel has been closed.
+  if game.world.race is not none { controls.show_race() }
 }
 
 fn update(edit game: Game, seconds: F64) {

@@ -105,7 +105,7 @@ test "a tap on land or in comfortable water is refused, and the running race goe
   before = copy world
   expect world.start_race(:lemon, place(10.0, 50.0)) == :on_land
   expect world.start_race(:lemon, place(-500.0, 900.0)) == :on_land
-  expect world.start_race(:lemon, place(70.0, 41.0)) == :comfortable
+  expect world.start_race(:lemon, place(70.0, 41.0)) == :comfortable(:lemon)
   expect world == before
 }
 

@@ -12,6 +12,7 @@ pub table Tool | label: Str | reach: F64 {
   stir         | "Stir"     | 7.0
   seed         | "Seed"     | 4.0
   follow       | "Follow"   | 0.5
+  race         | "Race"     | 1.0
 }
 
 // How fast a new source widens while it's held, in tiles a second.

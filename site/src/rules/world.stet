@@ -61,12 +61,12 @@ pub fn World.stir(edit self, center: Place, radius: F64, stride: Place) {
 }
 
 // Why a race can't start.
-pub type Refusal = on_land | comfortable | crowded
+pub type Refusal = on_land | comfortable(Species) | crowded
 
 // This calls off any race that's running, unless it's refused.
 pub fn World.start_race(edit self, species: Species, at: Place) -> Refusal? {
   water = @pool.water_at(at) else return :on_land
-  if species.is_comfortable(water) { return :comfortable }
+  if species.is_comfortable(water) { return :comfortable(species) }
   if @colony.cells.size + racer_count > most_cells { return :crowded }
   @close_race()
   @race = Race(species, at, water, @colony.next_id)

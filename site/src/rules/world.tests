@@ -140,7 +140,7 @@ test "a race starts among 31,800 cells but no more, and crowding is the last rea
   world.colony.drop_spore(:jade, lukewarm, world.pool)
   before = copy world
   expect world.start_race(:lemon, lukewarm) == :crowded
-  expect world.start_race(:coral, lukewarm) == :comfortable
+  expect world.start_race(:coral, lukewarm) == :comfortable(:coral)
   expect world.start_race(:lemon, place(10.0, 50.0)) == :on_land
   expect world == before
 }

@@ -3,6 +3,7 @@ import icons { Icon }
 import ../controls
 import ../rules/pool { most_sources }
 import ../rules/tools { Tool }
+import ../rules/world { Refusal }
 import ../session
 
 table hint(tool: Tool) -> Str {
@@ -13,6 +14,15 @@ table hint(tool: Tool) -> Str {
   :stir    => "Drag through the rings to tear them up, and watch the cells sort themselves out."
   :seed    => "Drag to sprinkle spores of all seven species."
   :follow  => "Tap any swimmer to follow it."
+  :race    => "Tap the water to race 100 cells with memory against 100 without."
+}
+
+fn reason(refusal: Refusal) -> Text {
+  match refusal {
+    :on_land => "Start a race in the water."
+    :comfortable(species) => "{species.label} is already comfortable here. Start farther away."
+    :crowded => "The pool is too crowded for a race."
+  }
 }
 
 view ToolIcon(tool: Tool) {
@@ -24,6 +34,7 @@ view ToolIcon(tool: Tool) {
     :stir => <Icon name={icons.tornado}/>
     :seed => <Icon name={icons.sparkles}/>
     :follow => <Icon name={icons.microscope}/>
+    :race => <Icon name={icons.flag}/>
   }
 }
 
@@ -32,6 +43,8 @@ pub view Toolbar() {
     <p class="hint">
       if session.is_pool_full and controls.tool is :vent | :trickle {
         "The pool has all {most_sources} vents and trickles. Close one to open another."
+      } else if controls.tool == :race and session.refusal is some(refusal) {
+        {reason(refusal)}
       } else {
         {hint(controls.tool)}
       }
