@@ -85,6 +85,21 @@ canvas { position: fixed; inset: 0; width: 100%; height: 100%; touch-action: non
 .race header { display: flex; align-items: center; gap: 4px; margin-right: -6px; }
 .race h2 { flex: 1; margin: 0; font-size: 19px; font-weight: 500; }
 .race p { margin: 6px 0 0; }
+.race .heading { display: flex; flex-wrap: wrap; justify-content: space-between; gap: 0 8px; }
+.race :is(.standings, .results) { margin-top: 4px; border: 0; border-radius: 0; background: none; }
+.race table { font-size: inherit; }
+.race :is(th, td) { height: auto; padding: 2px 0 2px 5px; background: none; color: inherit; line-height: 1.15; white-space: normal; }
+.race :is(th, td):first-child { padding-left: 0; }
+.race th { color: var(--faded); font-size: 10px; vertical-align: bottom; }
+.race td:not(:first-child), .results td { white-space: nowrap; }
+
+/* racers.stet draws the same two marks. */
+.with_memory { --team: #ffffff; }
+.without_memory { --team: #ff7ad9; }
+.team { display: inline-flex; align-items: center; gap: 5px; }
+.team::before { content: ""; flex: none; width: 9px; height: 9px; background: var(--team); }
+.team.with_memory::before { border-radius: 50%; }
+.team.without_memory::before { clip-path: polygon(50% 0, 100% 100%, 0 100%, 50% 0, 50% 42%, 29% 83%, 71% 83%, 50% 42%); }
 main:has(.race) .title { display: none; }
 
 .guide { width: min(600px, 100vw - 24px); max-width: none; }

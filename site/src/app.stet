@@ -91,7 +91,9 @@ view Page() {
     if session.counts is some(counts) { <Legend counts={counts}/> }
     <Toolbar/>
     <Settings/>
-    if controls.shows_race { <Scoreboard/> }
+    if controls.shows_race {
+      <Scoreboard latest={session.race} results={session.results}/>
+    }
     if session.followed is some(journey) { <Notebook seen={journey}/> }
     <ZoomButtons/>
     <Tooltips/>

@@ -12,6 +12,15 @@ pub fn open_spring() -> BrowserTab {
   tab
 }
 
+// The spring has run for 30 seconds.
+pub fn open_grown_spring() -> BrowserTab {
+  tab = open_spring()
+  tab.click("Fast forward")
+  wait(10s)
+  tab.click("Fast forward")
+  tab
+}
+
 // A test's GPU is slow, so only the last two frames are drawn.
 pub fn watch(tab: BrowserTab, time: Duration) {
   wait(time)

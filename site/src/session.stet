@@ -8,6 +8,7 @@ import ./draw/scene
 import ./game { Game }
 import ./rules/census { Census }
 import ./rules/journey { Journey }
+import ./rules/race { Race, Result }
 import ./rules/temperature { Temperature }
 import ./rules/world { Refusal }
 
@@ -19,6 +20,8 @@ pub var followed: Journey? = none
 pub var counts: Census? = none
 pub var water_under_pointer: Temperature? = none
 pub var is_pool_full = false
+pub var race: Race? = none
+pub var results: List<Result> = []
 pub var refusal: Refusal? = none
 var screen: HTMLCanvasElement? = none
 
@@ -99,6 +102,7 @@ fn draw(canvas: HTMLCanvasElement, game: Game) {
 fn report(game: Game) {
   @followed = game.journey
   @counts = Census(game.world)
+  (@race, @results) = (game.world.race, game.world.results())
   @water_under_pointer = if controls.place_under_pointer() is some(at) {
     game.world.pool.water_at(at)
   } else {

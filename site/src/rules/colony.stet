@@ -108,7 +108,10 @@ spec fn Colony.after_swim(self, index: Int, pool: Pool, has_memory: Bool, race: 
 
 pub fn Colony.swim(edit self, pool: Pool, has_memory: Bool, race: Race? = none) {
   claim @cells.size == old @cells.size
-  claim every index, cell in @cells { identical(cell, old @after_swim(index, pool, has_memory, race)) }
+  claim every index, cell in @cells {
+    identical(cell, old @after_swim(index, pool, has_memory, race))
+  }
+
   claim @luck == old @luck.after(old @cells.count(is_swimming))
 
   for done, edit cell in @cells {

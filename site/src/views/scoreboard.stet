@@ -1,11 +1,14 @@
 // The race's panel.
+import fields
 import icons { Icon }
+import extra/data_table
 import widgets/menus
 import ../controls
+import ../rules/race { Race, Result, Team }
 import ../rules/species { Species }
-import ./format { Tinted }
+import ./format { TeamName, Tinted, celsius, seconds }
 
-pub view Scoreboard() {
+pub view Scoreboard(latest: Race?, results: List<Result>) {
   <aside class="panel race" aria-label="The race">
     <header>
       <h2>"Race"</h2>
@@ -14,7 +17,22 @@ pub view Scoreboard() {
         <Icon name={icons.x}/>
       </button>
     </header>
-    <p class="muted">"Tap water that's too hot or too cold for {controls.racers.label}."</p>
+    if latest is some(shown) {
+      <p class="heading">
+        <span>
+          <Tinted species={shown.species}>{shown.species.label}</Tinted>
+          " from {celsius(shown.water)}"
+        </span>
+        <span role="timer">
+          if shown.is_over() { "Finished at " }
+          {seconds(shown.ticks)}
+        </span>
+      </p>
+      <Standings shown={shown}/>
+    } else {
+      <p class="muted">"Race from water that's too hot or too cold for {controls.racers.label}."</p>
+    }
+    if not results.is_empty() { <Results results={results}/> }
   </aside>
 }
 
@@ -34,4 +52,63 @@ view SpeciesMenu() {
       </menus.RadioItem>
     }
   </menus.Menu>
+}
+
+data Standing { team: Team, home: Int, out: Int, starved: Int, halfway: Text }
+Standing is fields.Fields
+
+fn Standing.new(shown: Race, team: Team) -> Standing {
+  score = shown.score(team)
+  halfway = score.halfway().map(ticks => seconds(ticks)) else "–"
+  Standing { team, home: score.home(), out: score.out, starved: score.starved, halfway }
+}
+
+view Standings(shown: Race) {
+  live columns = [
+    data_table.column("team", "Team", sortable: false),
+    data_table.column("home", "Home", sortable: false),
+    data_table.column("out", "Out", sortable: false),
+    data_table.column("starved", "Starved", sortable: false),
+    data_table.column("halfway", "50th home", sortable: false, numeric: true),
+  ]
+
+  live table =
+    data_table.table(Team.all.map(team => Standing(shown, team)), row => row.team.name, @columns)
+
+  <data_table.Table table={@table} label="The teams" class="standings" cards={false}>
+    view cell(row, field) {
+      if field == "team" { <TeamName team={row.team}/> } else { {@table.cell_text(row, field)} }
+    }
+  </data_table.Table>
+}
+
+// Two races may have the same result, so `age` tells them apart.
+data Listed { age: Int, species: Species, water: Text, with_memory: Int, without_memory: Int }
+Listed is fields.Fields
+
+fn Listed.new(age: Int, finished: Result) -> Listed {
+  Result { species, water, with_memory, without_memory } = finished
+  Listed { age, species, water: celsius(water), with_memory, without_memory }
+}
+
+view Results(results: List<Result>) {
+  live columns = [
+    data_table.column("species", "Last races", sortable: false),
+    data_table.column("with_memory", "Home with memory", sortable: false),
+    data_table.column("without_memory", "Home without", sortable: false),
+  ]
+
+  live rows = List.filled_by(results.size, age => Listed(age, results[age]))
+  live table = data_table.table(@rows, row => "{row.age}", @columns)
+
+  <data_table.Table table={@table} label="The last three races" class="results" cards={false}>
+    view cell(row, field) {
+      if field == "species" {
+        <Tinted species={row.species}>{row.species.label}</Tinted>
+        " from {row.water}"
+      } else {
+        {@table.cell_text(row, field)}
+      }
+    }
+  </data_table.Table>
 }

@@ -1,6 +1,6 @@
 // The race, as the viewer sees it.
-import test_tabs { css, open_tab, wait }
-import ../looking { choose_racers, hint, open_spring, press_tile }
+import test_tabs { BrowserTab, becomes_true, css, open_tab, role, wait }
+import ../looking { choose_racers, hint, open_grown_spring, open_spring, point_at_tile, press_tile }
 
 with test_tabs
 
@@ -37,4 +37,116 @@ test "the hint says why a tap was refused, and names the chosen species" {
   expect hint(tab) == "Coral is already comfortable here. Start farther away."
   tab.click("Dig")
   expect hint(tab).starts_with("Drag across the shore")
+}
+
+fn clock(tab: BrowserTab) -> Text { tab.texts(role(:timer)).join("") }
+
+fn rows(tab: BrowserTab, table: Str) -> List<Text> {
+  cells = tab.texts(css("{table} td"))
+  width = tab.count(css("{table} th"))
+  List.filled_by(cells.size / max(width, 1), row => cells[row * width..][..width].join(" | "))
+}
+
+const starting_line: List<Text> = [
+  "With memory | 0 | 100 | 0 | –",
+  "Without memory | 0 | 100 | 0 | –",
+]
+
+test "the panel keeps the score of a race, from a paused start to the list" {
+  set_time_limit(10m)
+  tab = open_grown_spring()
+  tab.click("Pause")
+  tab.click("Race")
+  press_tile(tab, 80.0, 41.0)
+  wait(1s)
+  expect tab.texts(css(".standings th")) == ["Team", "Home", "Out", "Starved", "50th home"]
+  expect rows(tab, ".standings") == starting_line and clock(tab) == "0.0 s"
+  started = "Lemon from {tab.texts(css(".thermometer"))[0].cut_text(" suits").0}"
+  expect tab.texts(css(".race .heading > span"))[0] == started and rows(tab, ".results") == []
+
+  tab.click("Pause")
+  tab.click("Fast forward")
+  wait(5s)
+  expect clock(tab).starts_with("14.") or clock(tab).starts_with("15.")
+  expect becomes_true(16s, () => clock(tab) == "Finished at 60.0 s")
+  figures = tab.texts(css(".standings td"))
+  numbers = figures.map(text => text.replace(" s", "").to_float() else -1.0)
+  expect numbers[1] >= 90.0 and 7.0 <= numbers[4] <= 18.0
+  expect 10.0 <= numbers[6] <= 45.0 and figures[9] == "–"
+  expect numbers[1..4].sum() == 100.0 and numbers[6..9].sum() == 100.0
+
+  wait(4s)
+  expect tab.texts(css(".standings td")) == figures and clock(tab) == "Finished at 60.0 s"
+  expect rows(tab, ".results") == ["{started} | {figures[1]} | {figures[6]}"]
+}
+
+fn race_under_rock(tab: BrowserTab, x: F64, y: F64) {
+  tab.click("Pause")
+  tab.click("Race")
+  press_tile(tab, x, y)
+  tab.click("Rock")
+  press_tile(tab, x, y)
+  tab.click("Pause")
+  wait(7s)
+}
+
+test "closing the panel calls off a race but keeps the list, and starting over clears it" {
+  set_time_limit(10m)
+  tab = open_spring()
+  race_under_rock(tab, 80.0, 41.0)
+  expect clock(tab).starts_with("Finished at 6.")
+  expect rows(tab, ".standings")
+    == ["With memory | 0 | 0 | 100 | –", "Without memory | 0 | 0 | 100 | –"]
+  choose_racers(tab, "Azure")
+  race_under_rock(tab, 90.0, 50.0)
+  listed = rows(tab, ".results")
+  expect listed.map(row => row.cut(' ').0) == ["Azure", "Lemon"]
+
+  // A tap brings the panel back, with a new race.
+  tab.click("Race")
+  for _ in 0..2 {
+    tab.click("Close the race")
+    wait(300ms)
+    expect tab.count(css(".race")) == 0
+    press_tile(tab, 70.0, 55.0)
+    wait(300ms)
+    expect rows(tab, ".standings") == starting_line and rows(tab, ".results") == listed
+  }
+
+  tab.click("Close the race")
+  tab.click("Race")
+  wait(300ms)
+  expect rows(tab, ".standings") == [] and rows(tab, ".results") == listed
+
+  press_tile(tab, 70.0, 55.0)
+  tab.click("Start over")
+  tab.click("Throw it away")
+  wait(300ms)
+  expect tab.count(css(".race")) == 1 and tab.count(css(".race table")) == 0
+}
+
+test "a drag and a pinch start no race, and a finger's tap does" {
+  set_time_limit(10m)
+  tab = open_spring()
+  tab.click("Pause")
+  tab.click("Race")
+  point_at_tile(tab, 80.0, 41.0)
+  tab.pointer_down()
+  point_at_tile(tab, 86.0, 41.0)
+  tab.pointer_up()
+  for delay in [100ms, 1s] {
+    tab.finger_down(css("canvas"), 400.0, 205.0, finger: 1)
+    wait(delay)
+    tab.finger_down(css("canvas"), 450.0, 205.0, finger: 2)
+    tab.finger_up(finger: 2)
+    tab.finger_up(finger: 1)
+  }
+
+  wait(500ms)
+  expect rows(tab, ".standings") == []
+  tab.finger_down(css("canvas"), 400.0, 205.0)
+  tab.finger_move(css("canvas"), 404.0, 205.0)
+  tab.finger_up()
+  wait(300ms)
+  expect rows(tab, ".standings") == starting_line
 }
