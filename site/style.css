@@ -63,6 +63,13 @@ canvas { position: fixed; inset: 0; width: 100%; height: 100%; touch-action: non
 .legend p { min-height: 3lh; margin: 10px 0 0; color: var(--faded); font-size: 12px; line-height: 1.35; }
 .legend strong { color: var(--cream); }
 
+/* A chart's scales */
+.axes { display: grid; grid-template-columns: auto minmax(0, 1fr); gap: 2px 5px; }
+.axes svg { display: block; width: 100%; border-radius: 3px; background: #0005; }
+.axes > span { display: flex; justify-content: space-between; color: var(--faded); font-size: 10px; line-height: 1; white-space: nowrap; }
+.axes .down { flex-direction: column; text-align: right; }
+.axes .across { grid-column: 2; }
+
 /* The followed cell */
 .notebook { position: fixed; top: 72px; right: var(--edge); width: 300px; max-height: calc(100% - 150px); overflow-y: auto; padding: 10px 16px 14px; font-size: 13px; }
 .notebook header { display: flex; align-items: center; margin-right: -8px; }
@@ -76,7 +83,7 @@ canvas { position: fixed; inset: 0; width: 100%; height: 100%; touch-action: non
 .notebook dt.tumbles::before { width: 8px; height: 8px; margin: 0 11px 0 4px; background: white; }
 .feeling { height: 2.8em; margin: 6px 0; font-size: 14px; line-height: 1.4; }
 .division { margin: 10px 0 0; padding-top: 8px; border-top: 1px solid #f3e9d61f; }
-.chart svg { display: block; width: 100%; height: 90px; border-radius: 6px; background: #0005; }
+.chart svg { height: 90px; }
 .chart rect { fill: currentColor; opacity: .5; }
 .chart polyline { fill: none; stroke: var(--cream); stroke-width: 1.5px; stroke-linejoin: round; vector-effect: non-scaling-stroke; }
 

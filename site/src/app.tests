@@ -208,6 +208,7 @@ test "the notebook tells a cell's story, from far away to its division" {
     == "Violet cell 75 | No better than a moment ago, so it will soon tumble."
       + " | It likes 30 °C, and is in | 76.6 °C | Tumbles if improving | every 0.32 s"
       + " | Tumbles otherwise | every 0.46 s | Tumbles so far | 5 | Food | 12 crumbs"
+  expect tab.texts(css(".chart .across span")) == ["0.0 s", "10.0 s"]
   expect becomes_true(60s, () => tab.count(css(".division")) == 1)
   expect tab.texts(css(".notebook p")) == [
     "Home! It has settled into the mat.",
@@ -219,6 +220,16 @@ test "the notebook tells a cell's story, from far away to its division" {
   // On the chart, it has come down from the heat to the top of its band.
   (line, band) = (tab.bounding_box(css(".chart polyline")), tab.bounding_box(css(".chart rect")))
   expect line.height > 30.0 and (line.y + line.height - band.y).abs() < 2.0
+
+  // By the scale of degrees, that band is Violet's 27 to 33.
+  scale =
+    tab.texts(css(".chart .down span")).filter_map(text => text.strip_suffix(" °C")?.to_float())
+  plot = tab.bounding_box(css(".chart svg"))
+  expect scale.size == 2 and scale[0] > 78.0 and scale[1] == 25.0
+  expect (scale[0] - (band.y - plot.y) / plot.height * (scale[0] - scale[1]) - 33.0).abs() < 0.2
+
+  // It swam 72 runs, of 0.26 or 0.71 seconds on average.
+  expect tab.texts(css(".chart .across span")) == ["0.0 s", "32.8 s"]
 
   tab.click("Another")
   wait(300ms)

@@ -6,7 +6,7 @@ import ./temperature { Temperature, degree }
 import ./world { World, ticks_per_second }
 
 const most_legs = 300
-const ticks_per_reading = 6
+pub const ticks_per_reading = 6
 pub const most_readings = 200
 
 // A straight piece of the trail, along which the cell's opinion didn't change. The trail has a gap
@@ -20,13 +20,14 @@ pub fn Tally.seconds_per_tumble(self) -> F64? {
 }
 
 // `cell` and `water` are as they were last seen, and `water` is none under rock. `readings` are the
-// latest temperatures that the cell has been in.
+// latest temperatures that the cell has swum in, and `readings_dropped` counts those before them.
 pub type Journey {
   pub readonly cell: Cell,
   pub readonly water: Temperature?,
   pub readonly is_alive: Bool = true,
   pub readonly legs: List<Leg> = [],
   pub readonly readings: List<Temperature> = [],
+  pub readonly readings_dropped: Size = 0,
   pub readonly improving: Tally = Tally {},
   pub readonly otherwise: Tally = Tally {},
   pub readonly last_split: Split? = none,
@@ -91,7 +92,10 @@ pub fn Journey.observe(edit self, world: World) {
     @readings.push(water)
   }
 
-  if @readings.size > most_readings { _ = @readings.remove(0) }
+  if @readings.size > most_readings {
+    _ = @readings.remove(0)
+    @readings_dropped += 1
+  }
 }
 
 fn Journey.record_swim(edit self, seen: Cell) {

@@ -99,3 +99,12 @@ test "a dry pool has nobody to follow" {
   world.pool.fill(map.place(60.0, 40.0), 200.0)
   expect of_wanderer(world, none) is none and nearest_swimmer(world, map.place(60.0, 40.0)) is none
 }
+
+test "the readings cover the last 40 seconds of swimming, and the ones before are counted" {
+  set_time_limit(120s)
+  var world = World(:still, 1)
+  var journey = of_wanderer(world, none) else panic("the pool is empty")
+  follow(edit journey, edit world, seen => seen.readings_dropped == 5)
+  expect journey.readings.size == 200
+    and journey.otherwise.ticks + journey.improving.ticks == 41 * 30
+}

@@ -1,10 +1,11 @@
 // The panel about the cell that's being followed.
 import icons { Icon }
 import ../controls
-import ../rules/journey { Journey, most_readings }
+import ../rules/journey { Journey, most_readings, ticks_per_reading }
 import ../rules/species { Species, tolerance }
 import ../rules/temperature { Temperature, in_degrees }
-import ./format { Tinted, celsius }
+import ./axes { Axes }
+import ./format { Tinted, celsius, seconds }
 import ./story
 
 pub view Notebook(seen: Journey) {
@@ -23,7 +24,7 @@ pub view Notebook(seen: Journey) {
       </button>
     </header>
     <p class="feeling">{story.status(seen)}</p>
-    <Chart readings={seen.readings} kind={@kind}/>
+    <Chart readings={seen.readings} dropped={seen.readings_dropped} kind={@kind}/>
     <dl>
       <dt>"It likes {@kind.favorite} °C, and is in"</dt>
       <dd>{seen.water.map(water => celsius(water)) else "rock"}</dd>
@@ -43,22 +44,35 @@ pub view Notebook(seen: Journey) {
 }
 
 // The temperatures that it has swum through, against the band where it's comfortable.
-view Chart(readings: List<Temperature>, kind: Species) {
+view Chart(readings: List<Temperature>, dropped: Size, kind: Species) {
   live degrees = readings.map(reading => in_degrees(reading))
-  live top = max(@degrees.max() else 0, F32(kind.favorite + tolerance)) + 2
-  live bottom = min(@degrees.min() else 100, F32(kind.favorite - tolerance)) - 2
+  live top = max(@degrees.max() else 0, F32(kind.favorite + tolerance)).round() + 2
+  live bottom = min(@degrees.min() else 100, F32(kind.favorite - tolerance)).round() - 2
+  live width = max(readings.size, 50)
   live points =
     List.filled_by(@degrees.size, index => "{index},{(@top - @degrees[index]).to_fixed(2)}")
 
   <Tinted species={kind} class="chart">
-    <svg
-      viewBox="0 0 {max(readings.size, 50)} {@top - @bottom}"
-      preserveAspectRatio="none"
-      role="img"
-      aria-label="The water's temperature along its way"
+    <Axes
+      down={["{@top.to_fixed(0)} °C", "{@bottom.to_fixed(0)} °C"]}
+      across={[
+        seconds(dropped * ticks_per_reading),
+        seconds((dropped + @width) * ticks_per_reading),
+      ]}
     >
-      <rect y={@top - F32(kind.favorite + tolerance)} width={most_readings} height={2 * tolerance}/>
-      <polyline points={@points.join(" ")}/>
-    </svg>
+      <svg
+        viewBox="0 0 {@width} {@top - @bottom}"
+        preserveAspectRatio="none"
+        role="img"
+        aria-label="The water's temperature along its way"
+      >
+        <rect
+          y={@top - F32(kind.favorite + tolerance)}
+          width={most_readings}
+          height={2 * tolerance}
+        />
+        <polyline points={@points.join(" ")}/>
+      </svg>
+    </Axes>
   </Tinted>
 }
