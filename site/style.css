@@ -99,6 +99,11 @@ canvas { position: fixed; inset: 0; width: 100%; height: 100%; touch-action: non
 .race :is(th, td):first-child { padding-left: 0; }
 .race th { color: var(--faded); font-size: 10px; vertical-align: bottom; }
 .race td:not(:first-child), .results td { white-space: nowrap; }
+.progress { margin-top: 10px; }
+.progress svg { height: 92px; overflow: visible; }
+.progress :is(line, polyline) { fill: none; stroke: var(--team, #f3e9d626); stroke-linejoin: round; vector-effect: non-scaling-stroke; }
+.progress polyline { stroke-width: 2px; }
+.progress .without_memory { stroke-dasharray: 4 2; }
 
 /* racers.stet draws the same two marks. */
 .with_memory { --team: #ffffff; }

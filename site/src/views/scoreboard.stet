@@ -4,8 +4,10 @@ import icons { Icon }
 import extra/data_table
 import widgets/menus
 import ../controls
-import ../rules/race { Race, Result, Team }
+import ../rules/race { Race, Result, Team, most_seconds, team_size }
 import ../rules/species { Species }
+import ../rules/world { ticks_per_second }
+import ./axes { Axes }
 import ./format { TeamName, Tinted, celsius, seconds }
 
 pub view Scoreboard(latest: Race?, results: List<Result>) {
@@ -29,6 +31,7 @@ pub view Scoreboard(latest: Race?, results: List<Result>) {
         </span>
       </p>
       <Standings shown={shown}/>
+      <Progress shown={shown}/>
     } else {
       <p class="muted">"Race from water that's too hot or too cold for {controls.racers.label}."</p>
     }
@@ -81,6 +84,43 @@ view Standings(shown: Race) {
     }
   </data_table.Table>
 }
+
+view Progress(shown: Race) {
+  <div class="progress">
+    <Axes
+      down={["{team_size}", "Home", "0"]}
+      across={["0 s", "{most_seconds / 2} s", "{most_seconds} s"]}
+    >
+      <svg
+        viewBox="0 0 {most_seconds * ticks_per_second} {team_size}"
+        preserveAspectRatio="none"
+        role="img"
+        aria-label="How many of each team were Home, against time"
+      >
+        <line x2="100%" y1="50%" y2="50%"/>
+        for team in Team.all {
+          <polyline
+            class="{team.name}"
+            points={staircase(shown.score(team).arrivals, shown.ticks)}
+          />
+        }
+      </svg>
+    </Axes>
+  </div>
+}
+
+// A line that steps up at each arrival, and runs on until now. SVG's heights count downward.
+fn staircase(arrivals: [Size], now: Size) -> Text {
+  var points = "0,{team_size}"
+  for earlier, ticks in arrivals {
+    points.add(" {ticks},{team_size - earlier} {ticks},{team_size - earlier - 1}")
+  }
+
+  "{points} {now},{team_size - arrivals.size}"
+}
+
+expect staircase([], 0) == "0,100 0,100"
+expect staircase([30, 45], 90) == "0,100 30,100 30,99 45,99 45,98 90,98"
 
 // Two races may have the same result, so `age` tells them apart.
 data Listed { age: Int, species: Species, water: Text, with_memory: Int, without_memory: Int }

@@ -75,6 +75,16 @@ test "the panel keeps the score of a race, from a paused start to the list" {
   expect 10.0 <= numbers[6] <= 45.0 and figures[9] == "–"
   expect numbers[1..4].sum() == 100.0 and numbers[6..9].sum() == 100.0
 
+  // Each line starts at the chart's bottom left, and climbs to its team's Home at the right edge.
+  expect tab.texts(css(".progress .down span")) == ["100", "Home", "0"]
+  expect tab.texts(css(".progress .across span")) == ["0 s", "30 s", "60 s"]
+  plot = tab.bounding_box(css(".progress svg"))
+  for (team, home) in [("with_memory", numbers[1]), ("without_memory", numbers[6])] {
+    line = tab.bounding_box(css(".progress .{team}"))
+    expect (line.width - plot.width).abs() < 2.5
+    expect (plot.y + plot.height * (1.0 - home / 100.0) - line.y).abs() < 1.5
+  }
+
   wait(4s)
   expect tab.texts(css(".standings td")) == figures and clock(tab) == "Finished at 60.0 s"
   expect rows(tab, ".results") == ["{started} | {figures[1]} | {figures[6]}"]
