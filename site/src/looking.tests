@@ -129,6 +129,13 @@ pub fn colors_in_middle(tab: BrowserTab, gap: Int) -> List<TestColor> {
   })
 }
 
+// Every pixel of a square, whose middle and side are in pixels.
+pub fn colors_in_square(tab: BrowserTab, x: F64, y: F64, side: Size) -> List<TestColor> {
+  List.filled_by(side * side, index => {
+    tab.color_at(css("canvas"), x + F64(index % side - side / 2), y + F64(index / side - side / 2))
+  })
+}
+
 pub fn is_close(color: TestColor, r: Int, g: Int, b: Int) -> Bool {
   (color.r - r).abs() + (color.g - g).abs() + (color.b - b).abs() < 12
 }

@@ -92,6 +92,7 @@ fn draw(canvas: HTMLCanvasElement, game: Game) {
   lens = Lens {
     camera,
     pixel: camera.size.y / F32(max(canvas.height, 1)),
+    point: F32(1.0 / controls.viewport.pixels_per_tile()),
     time: F32(game.seconds()),
     part_of_tick: F32(game.part_of_tick),
   }

@@ -6,9 +6,13 @@ import math { tau }
 import shading { Rgba, Vec2, direction, sin, smoothstep, vec2, white }
 import ../rules/cell { Cell }
 import ../rules/species { Species }
+import ../rules/world { World }
 import ./fields
 import ./lens { Lens }
 import ./palette { pigment }
+
+// How strongly the other swimmers are drawn while a race is running.
+const bystander_opacity = 0.2
 
 // A resting cell is a settled one that's picked out from its mat.
 pub type Look = swimming | matted | resting
@@ -23,6 +27,7 @@ pub data Microbe {
   phase: F32,
   species: Species,
   look: Look,
+  opacity: F32 = 1,
 }
 
 fn Microbe.new(cell: Cell, lens: Lens) -> Microbe {
@@ -47,15 +52,21 @@ pub fn enlarged(cell: Cell, lens: Lens) -> Microbe {
 // From afar a mat is drawn as a whole, and its cells fade in as the viewer comes closer.
 pub fn closeness(pixel_size: F32) -> F32 { smoothstep(0.045, 0.025, pixel_size) }
 
-pub fn in_view(cells: [Cell], lens: Lens) -> List<Microbe> {
+pub fn in_view(world: World, lens: Lens) -> List<Microbe> {
   (from, to) =
     ((lens.camera.top_left - 2).to_f64(), (lens.camera.top_left + lens.camera.size + 2).to_f64())
   shows_mats = closeness(lens.pixel) > 0
   var microbes = List<Microbe>()
-  for cell in cells {
+  running = if world.race?.is_over() == false { world.race } else { none }
+  for cell in world.colony.cells {
     if cell.stage != :swimming and not shows_mats { continue }
     if from.x < cell.at.x < to.x and from.y < cell.at.y < to.y {
-      microbes.push(Microbe(cell, lens))
+      var microbe = Microbe(cell, lens)
+      if running is some(race) and cell.stage == :swimming and race.team_of(cell.id) is none {
+        microbe.opacity = bystander_opacity
+      }
+
+      microbes.push(microbe)
     }
   }
 
@@ -82,7 +93,8 @@ pub fn draw(edit pass: RenderPass, microbes: List<Microbe>, depths: Texture, len
       uv = corners[vertex % 6]
       some((lens.camera.project(microbe.corner(uv)), Corner { uv, microbe }))
     },
-    (_, corner, _) => corner.microbe.color_at(corner.uv, lens.pixel, lens.time),
+    (_, corner, _) => corner.microbe.color_at(corner.uv, lens.pixel, lens.time)
+      * corner.microbe.opacity,
   )
 }
 

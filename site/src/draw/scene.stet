@@ -11,6 +11,7 @@ import ./land
 import ./lens { Lens }
 import ./microbes
 import ./patterns { clouds }
+import ./racers
 import ./sources
 import ./trail
 import ./water
@@ -32,9 +33,10 @@ pub fn draw(canvas: HTMLCanvasElement, world: World, journey: Journey?, lens: Le
   frame.render_to_screen(black, (edit pass) => {
     pass.camera = lens.camera
     pass.fill(pixel => ground_color(pixel.position_2d(), layers, lens))
-    microbes.draw(edit pass, microbes.in_view(world.colony.cells, lens), layers.depths, lens)
+    microbes.draw(edit pass, microbes.in_view(world, lens), layers.depths, lens)
     sources.draw(edit pass, world.pool.sources, lens)
     pass.fill_with_alpha(:alpha, pixel => steam_color(pixel.position_2d(), layers, lens))
+    if world.race is some(race) { racers.draw(edit pass, race, world.colony, lens) }
     if journey is some(followed) { spotlight(edit pass, followed, layers, lens) }
   })
 }

@@ -47,6 +47,20 @@ pub fn Race.team_of(self, id: Size) -> Team? {
   if number % 2 == 0 { :with_memory } else { :without_memory }
 }
 
+pub data Racer { team: Team, cell: Cell }
+
+// The cells that are still racing.
+pub fn Race.racers(self, colony: Colony) -> List<Racer> {
+  var racers = List<Racer>()
+  for id in @first_id..@first_id + racer_count {
+    if @team_of(id) is some(team) and colony.find(id) is some(cell) {
+      racers.push(Racer { team, cell })
+    }
+  }
+
+  racers
+}
+
 // Looks at what has become of each racer that was Out.
 pub fn Race.judge(edit self, colony: Colony, pool: Pool) {
   if @is_out_of_time() { return }

@@ -1,6 +1,9 @@
 // The race, as the viewer sees it.
-import test_tabs { BrowserTab, becomes_true, css, open_tab, role, wait }
-import ../looking { choose_racers, hint, open_grown_spring, open_spring, point_at_tile, press_tile }
+import test_tabs { BrowserTab, TestColor, becomes_true, css, open_tab, role, wait }
+import ../looking {
+  choose_racers, colors_in_square, hint, is_close, open_grown_spring, open_spring, point_at_tile,
+  press_tile, watch,
+}
 
 with test_tabs
 
@@ -159,4 +162,35 @@ test "a drag and a pinch start no race, and a finger's tap does" {
   tab.finger_up()
   wait(300ms)
   expect rows(tab, ".standings") == starting_line
+}
+
+fn is_white(color: TestColor) -> Bool { is_close(color, 255, 255, 255) }
+
+fn is_pink(color: TestColor) -> Bool { color.r > 190 and color.r > color.b > color.g + 60 }
+
+// How many pixels of the eastern bay, where there's no mat, are lit by a swimmer.
+fn speckles(tab: BrowserTab) -> Int {
+  colors_in_square(tab, 450.0, 290.0, 30).count(color => color.r > 130)
+}
+
+test "the racers and their flag stand out while the race runs, and the other swimmers dim" {
+  set_time_limit(10m)
+  tab = open_spring()
+  tab.click("Race")
+  watch(tab, 3s)
+  before = speckles(tab)
+  press_tile(tab, 80.0, 41.0)
+  watch(tab, 3s)
+  tab.click("Pause")
+  crowd = colors_in_square(tab, 400.0, 205.0, 40)
+  expect crowd.count(is_white) > 40 and crowd.count(is_pink) > 40
+  expect before > 30 and speckles(tab) < before / 4
+  flag = colors_in_square(tab, 409.0, 171.0, 12)
+  expect flag.count(is_white) > 25 and flag.count(color => is_close(color, 0, 0, 0)) > 25
+
+  tab.click("Close the race")
+  watch(tab, 100ms)
+  expect colors_in_square(tab, 400.0, 190.0, 60).count(color => is_white(color) or is_pink(color))
+    < 5
+  expect speckles(tab) > before / 2
 }
