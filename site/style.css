@@ -82,6 +82,7 @@ canvas { position: fixed; inset: 0; width: 100%; height: 100%; touch-action: non
 .notebook dt.otherwise::before { background: #7f9cff; }
 .notebook dt.tumbles::before { width: 8px; height: 8px; margin: 0 11px 0 4px; background: white; }
 .feeling { height: 2.8em; margin: 6px 0; font-size: 14px; line-height: 1.4; }
+.racing { margin: 0; }
 .division { margin: 10px 0 0; padding-top: 8px; border-top: 1px solid #f3e9d61f; }
 .chart svg { height: 90px; }
 .chart rect { fill: currentColor; opacity: .5; }

@@ -95,8 +95,13 @@ pub fn close_race() {
   @requests.add(:close_race)
 }
 
-pub fn follow_wanderer() {
+fn follow_wanderer() {
   @requests.add(:follow_wanderer)
+  start_tracking()
+}
+
+pub fn follow_another() {
+  @requests.add(:follow_another)
   start_tracking()
 }
 

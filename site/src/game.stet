@@ -3,6 +3,7 @@
 import ./inbox { Request }
 import ./rules/journey { Journey }
 import ./rules/map { Place }
+import ./rules/race { Team }
 import ./rules/species { Species }
 import ./rules/springs { Spring }
 import ./rules/tools { Stroke }
@@ -34,7 +35,9 @@ pub fn Game.handle(edit self, request: Request) {
 
   match request {
     :start_over(spring) => self = Game { ..Game(spring), racers: @racers }
-    :follow_wanderer => @journey = journey.of_wanderer(@world, @journey?.cell.id)
+    :follow_wanderer => @follow_next(:with_memory)
+    :follow_another if @journey?.team == :with_memory => @follow_next(:without_memory)
+    :follow_another => @follow_next(:with_memory)
     :stop_following => @journey = none
     :choose_racers(species) => (@racers, @refusal) = (species, none)
     :close_race => @world.close_race()
@@ -56,6 +59,15 @@ pub fn Game.handle(edit self, request: Request) {
       if @stroke.take() is some(stroke) { stroke.cancel(edit @world) }
       (@picked, @start_line) = (none, none)
     }
+  }
+}
+
+// Follows a racer if any is Out, and otherwise a wanderer. The last racer keeps its trail.
+fn Game.follow_next(edit self, team: Team) {
+  current = @journey?.cell.id
+  match journey.next_racer(@world, team, current) {
+    some(id) => if current != id { @journey = journey.of_cell(@world, id) }
+    none => @journey = journey.of_wanderer(@world, current)
   }
 }
 

@@ -284,3 +284,64 @@ test "a refused tap, a drag and a pinch leave the cells and the race as they wer
   game.tap(:race, lukewarm)
   expect game.refusal is none
 }
+
+fn racing_from(at: Place) -> Game {
+  var game = Game { world: World(:great, 1) }
+  game.tap(:race, at)
+  game
+}
+
+test "Follow picks a racer with memory, and Another alternates, with a new cell each time" {
+  var game = racing_from(lukewarm), seen = List<Journey>()
+  for request in [Request.follow_wanderer, :follow_another, :follow_another, :follow_wanderer] {
+    game.handle(request)
+    seen.push(game.followed())
+  }
+
+  expect seen.map(one => one.team) == [:with_memory, :without_memory, :with_memory, :with_memory]
+  expect seen.all(one => one.is_racing and game.world.team_of(one.cell.id) == one.team)
+  expect Set.of(seen.map(one => one.cell.id)).size == 4
+}
+
+test "a racer's trail has gold only if its team has memory, whatever the switch says" {
+  var game = racing_from(place(86.0, 45.0))
+  has_memory = each(true, false)
+  for (request, is_gold) in [(Request.follow_wanderer, true), (Request.follow_another, false)] {
+    game.handle(request)
+    game.advance(2.0, has_memory)
+    expect game.followed().is_racing
+    expect game.followed().legs.any(leg => leg.is_improving) == is_gold
+  }
+}
+
+fn count_out(game: Game, team: Team) -> Int { game.world.race?.score(team).out else 0 }
+
+test "once a team has nobody Out they pick from the other, and after the race, a wanderer" {
+  set_time_limit(120s)
+  var game = racing_from(place(73.0, 41.0))
+  game.handle(:follow_wanderer)
+  while count_out(game, :with_memory) > 0 and game.seconds() < 59.0 { game.advance(1.0, true) }
+  expect game.followed().team == :with_memory and not game.followed().is_racing
+  for request in [Request.follow_wanderer, :follow_another, :follow_another] {
+    last = game.followed().cell.id
+    game.handle(request)
+    expect game.followed().team == :without_memory and game.followed().cell.id != last
+  }
+
+  game.handle(:close_race)
+  game.advance(0.0, true)
+  expect not game.followed().is_racing
+  game.handle(:follow_another)
+  expect game.followed().team is none
+}
+
+test "a racer under rock is followed only if its team has none in the water" {
+  var game = racing_from(lukewarm)
+  game.advance(each(0.0, 3.0), true)
+  game.tap(:rock, lukewarm)
+  is_any_free = game.world.ticks > 0
+  for _ in 0..20 {
+    game.handle(:follow_another)
+    expect game.followed().is_racing and (game.followed().water is not none) == is_any_free
+  }
+}

@@ -14,6 +14,7 @@ pub type Request =
   | release(Place)
   | cancel
   | follow_wanderer
+  | follow_another
   | stop_following
   | choose_racers(Species)
   | close_race
@@ -44,7 +45,11 @@ pub fn Inbox.add(edit self, request: Request) {
     identical(@ready, old @ready + old @held + [request]) and @held.is_empty()
   }
 
-  claim if request is :follow_wanderer | :stop_following | :choose_racers(_) | :close_race {
+  claim if request is :follow_wanderer
+      | :follow_another
+      | :stop_following
+      | :choose_racers(_)
+      | :close_race {
     identical(@ready, old @ready + [request]) and identical(@held, old @held)
   }
 

@@ -2,6 +2,7 @@
 import ./cell { Cell }
 import ./colony { Split }
 import ./map { Place }
+import ./race { Team }
 import ./temperature { Temperature, degree }
 import ./world { World, ticks_per_second }
 
@@ -21,10 +22,13 @@ pub fn Tally.seconds_per_tumble(self) -> F64? {
 
 // `cell` and `water` are as they were last seen, and `water` is none under rock. `readings` are the
 // latest temperatures that the cell has swum in, and `readings_dropped` counts those before them.
+// `team` is the one that it was found racing in, and stays when it's no longer racing.
 pub type Journey {
   pub readonly cell: Cell,
   pub readonly water: Temperature?,
   pub readonly is_alive: Bool = true,
+  pub readonly team: Team? = none,
+  pub readonly is_racing: Bool = false,
   pub readonly legs: List<Leg> = [],
   pub readonly readings: List<Temperature> = [],
   pub readonly readings_dropped: Size = 0,
@@ -34,7 +38,8 @@ pub type Journey {
 }
 
 fn Journey.new(cell: Cell, world: World) -> Journey {
-  Journey { cell, water: world.pool.water_at(cell.at) }
+  team = world.team_of(cell.id)
+  Journey { cell, water: world.pool.water_at(cell.at), team, is_racing: team is not none }
 }
 
 fn swimmers(world: World) -> List<Cell> {
@@ -57,6 +62,21 @@ pub fn of_wanderer(world: World, other_than: Size?) -> Journey? {
   Journey(try others.max_by(cell => promise(cell, world)), world)
 }
 
+// The id of a racer that's Out, from this team if it has one. Racers are taken in turn, so that
+// neither team is shown at its best, and those under rock come last.
+pub fn next_racer(world: World, team: Team, current: Size?) -> Size? {
+  race = try world.race
+  race.racers(world.colony)
+    .min_by(
+      racer => (
+        racer.team != team,
+        current == racer.cell.id,
+        not world.pool.basin.is_water(racer.cell.at),
+        racer.cell.id < (current else 0),
+      )
+    )?.cell.id
+}
+
 // Water that's near the ground's temperature has little slope to climb.
 fn promise(cell: Cell, world: World) -> (Bool, Int) {
   water = world.pool.water_at(cell.at) else panic("a swimmer under rock was offered")
@@ -72,18 +92,23 @@ pub fn Journey.head(self, part: F64) -> Place {
 // This is called after the tools have been used, so that their work isn't taken for swimming.
 pub fn Journey.catch_up(edit self, world: World) {
   seen = world.colony.cells.first_where(cell => cell.id == @cell.id) else return
+  @see(seen, world)
+}
+
+fn Journey.see(edit self, seen: Cell, world: World) {
   (@cell, @water) = (seen, world.pool.water_at(seen.at))
+  @is_racing = world.team_of(seen.id) is not none
 }
 
 // This is called after each of the world's steps.
 pub fn Journey.observe(edit self, world: World) {
   seen = world.colony.cells.first_where(cell => cell.id == @cell.id) else {
-    @is_alive = false
+    (@is_alive, @is_racing) = (false, false)
     return
   }
 
   if @cell.stage == :swimming { @record_swim(seen) }
-  (@cell, @water) = (seen, world.pool.water_at(seen.at))
+  @see(seen, world)
   if world.colony.splits.first_where(split => split.id == seen.id) is some(split) {
     @last_split = split
   }

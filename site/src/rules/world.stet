@@ -5,7 +5,7 @@ import ./colony { Colony, most_cells }
 import ./luck { Luck }
 import ./map { Place, place }
 import ./pool { Pool }
-import ./race { Race, Result, racer_count }
+import ./race { Race, Result, Team, racer_count }
 import ./species { Species }
 import ./springs { Spring }
 
@@ -87,6 +87,9 @@ pub fn World.results(self) -> List<Result> {
   results.truncate(most_results)
   results
 }
+
+// It's none unless the cell is still racing.
+pub fn World.team_of(self, id: Size) -> Team? { (try @race).team_of(id) }
 
 // This is called after whatever may move a racer, change its water or starve it.
 pub fn World.judge_race(edit self) {

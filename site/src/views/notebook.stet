@@ -5,7 +5,7 @@ import ../rules/journey { Journey, most_readings, ticks_per_reading }
 import ../rules/species { Species, tolerance }
 import ../rules/temperature { Temperature, in_degrees }
 import ./axes { Axes }
-import ./format { Tinted, celsius, seconds }
+import ./format { TeamName, Tinted, celsius, seconds }
 import ./story
 
 pub view Notebook(seen: Journey) {
@@ -14,7 +14,7 @@ pub view Notebook(seen: Journey) {
   <aside class="panel notebook" aria-label="The cell that you're following">
     <header>
       <h2><Tinted species={@kind}>{@kind.label}</Tinted>" cell {seen.cell.id}"</h2>
-      <button class="ghost small" on.click={controls.follow_wanderer()}>"Another"</button>
+      <button class="ghost small" on.click={controls.follow_another()}>"Another"</button>
       <button
         class="ghost small icon"
         aria-label="Stop following"
@@ -23,6 +23,12 @@ pub view Notebook(seen: Journey) {
         <Icon name={icons.x}/>
       </button>
     </header>
+    if seen.team is some(team) {
+      <p class="racing">
+        <TeamName team={team}/>
+        if not seen.is_racing { <span class="muted">" (no longer racing)"</span> }
+      </p>
+    }
     <p class="feeling">{story.status(seen)}</p>
     <Chart readings={seen.readings} dropped={seen.readings_dropped} kind={@kind}/>
     <dl>

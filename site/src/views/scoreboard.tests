@@ -194,3 +194,39 @@ test "the racers and their flag stand out while the race runs, and the other swi
     < 5
   expect speckles(tab) > before / 2
 }
+
+test "the notebook names each team in turn, while the race goes on behind it" {
+  set_time_limit(10m)
+  tab = open_grown_spring()
+  tab.click("Race")
+  press_tile(tab, 80.0, 41.0)
+  wait(2s)
+  tab.click("Follow")
+  wait(300ms)
+  expect tab.texts(css(".notebook .racing")) == ["With memory"]
+  expect tab.texts(css(".feeling"))[0].contains("than a moment ago")
+  tab.click("Another")
+  wait(2s)
+  expect tab.texts(css(".notebook :is(.racing, .feeling)"))
+    == ["Without memory", "It has no memory, so it can't tell better from worse."]
+  expect tab.texts(css(".notebook .improving + dd")) == ["not yet"] and tab.is_checked("Memory")
+  tab.click("Stop following")
+  wait(5s)
+  expect clock(tab).starts_with("9.") and rows(tab, ".standings") != starting_line
+
+  // Choosing Race closes the notebook too.
+  tab.click("Follow")
+  wait(300ms)
+  expect tab.count(css(".notebook")) == 1
+  tab.click("Pause")
+  tab.click("Race")
+  wait(6s)
+  expect tab.count(css(".notebook")) == 0
+  press_tile(tab, 90.0, 50.0)
+  wait(300ms)
+  expect clock(tab) == "0.0 s" and rows(tab, ".standings") == starting_line
+  expect rows(tab, ".results") == []
+  tab.click("Start over")
+  wait(300ms)
+  expect not tab.is_visible("Throw away your pool?") and tab.count(css(".race table")) == 0
+}
