@@ -89,17 +89,17 @@ canvas { position: fixed; inset: 0; width: 100%; height: 100%; touch-action: non
 .chart polyline { fill: none; stroke: var(--cream); stroke-width: 1.5px; stroke-linejoin: round; vector-effect: non-scaling-stroke; }
 
 /* The race. It's over the land to the west, so that the whole pool stays in view. */
-.race { position: fixed; top: var(--edge); left: var(--edge); width: 244px; max-height: calc(100% - 286px); overflow-y: auto; padding: 8px 12px 10px; font-size: 12px; }
+.race { position: fixed; top: var(--edge); left: var(--edge); width: 244px; max-height: calc(100% - 112px); overflow-y: auto; padding: 8px 12px 10px; font-size: 12px; }
 .race header { display: flex; align-items: center; gap: 4px; margin-right: -6px; }
 .race h2 { flex: 1; margin: 0; font-size: 19px; font-weight: 500; }
 .race p { margin: 6px 0 0; }
 .race .heading { display: flex; flex-wrap: wrap; justify-content: space-between; gap: 0 8px; }
 .race :is(.standings, .results) { margin-top: 4px; border: 0; border-radius: 0; background: none; }
 .race table { font-size: inherit; }
-.race :is(th, td) { height: auto; padding: 2px 0 2px 5px; background: none; color: inherit; line-height: 1.15; white-space: normal; }
-.race :is(th, td):first-child { padding-left: 0; }
-.race th { color: var(--faded); font-size: 10px; vertical-align: bottom; }
-.race td:not(:first-child), .results td { white-space: nowrap; }
+.race table :is(th, td) { height: auto; padding: 3px 0 3px 6px; background: none; color: inherit; line-height: 1.15; white-space: normal; }
+.race table :is(th, td):first-child { padding-left: 0; }
+.race table th { color: var(--faded); font-size: 10px; vertical-align: bottom; }
+.race table td:not(:first-child), .race .results td { white-space: nowrap; }
 .progress { margin-top: 10px; }
 .progress svg { height: 92px; overflow: visible; }
 .progress :is(line, polyline) { fill: none; stroke: var(--team, #f3e9d626); stroke-linejoin: round; vector-effect: non-scaling-stroke; }
@@ -121,6 +121,16 @@ main:has(.race) .title { display: none; }
 .guide h3 { font-size: 17px; }
 .guide dl.shortcuts { display: grid; grid-template-columns: 1fr 1fr; gap: 0 32px; }
 
+/* The legend gives way where there's no room for it below the race. */
+@media (min-width: 761px) and (max-height: 710px), (760px < width <= 1000px) and (max-height: 800px) {
+  main:has(.race) .legend { display: none; }
+}
+
+@media (max-width: 1060px) {
+  .tools { gap: 0; }
+  .tools button { gap: 4px; padding-inline: 7px; }
+}
+
 @media (max-width: 1000px) {
   .legend { bottom: 104px; }
 }
@@ -135,6 +145,11 @@ main:has(.race) .title { display: none; }
   main:has(.notebook) .title { display: none; }
   main:has(.notebook, .race) .settings { top: 8px; }
   .notebook, .race { inset: 58px 8px auto; width: auto; max-height: calc(50% - 98px); background: var(--ink); }
+
+  /* The race's panel stops at about the top of the pool, if there's that much room above it. */
+  .race { max-height: min(50% - 98px, max(150px, 50% - 58px - 27vw)); }
+  main:has(.notebook) .race { display: none; }
+  .progress svg { height: 64px; }
   .feeling { height: auto; font-size: 13px; }
   .chart svg { height: clamp(24px, 10vh - 32px, 44px); }
   .legend { inset: auto 8px 130px; width: auto; padding: 6px 10px; font-size: 11px; text-align: center; pointer-events: none; }
@@ -150,7 +165,9 @@ main:has(.race) .title { display: none; }
   .title { display: none; }
   .settings { inset: 8px 8px auto auto; }
   .notebook { inset: 58px 8px auto auto; width: min(300px, 50% - 36px); max-height: calc(100% - 136px); }
-  .race { inset: 58px auto auto 8px; width: min(244px, 50% - 60px); max-height: calc(100% - 166px); }
+  .race { inset: 58px auto auto 8px; width: min(244px, 50% - 52px); max-height: calc(100% - 166px); }
+  main:has(.notebook) .race, main:has(.race):not(:has(.notebook)) .legend { display: none; }
+  .progress svg { height: 64px; }
   .feeling { height: 2.8em; font-size: 13px; }
   .chart svg { height: 44px; }
   .legend { inset: 8px auto auto 8px; width: 116px; padding: 6px 10px; font-size: 11px; text-align: left; pointer-events: none; }

@@ -159,6 +159,10 @@ pub fn middle_of(width: Int, height: Int) -> BoundingBox {
   BoundingBox { x: F64(width / 2 - 20), y: F64(height / 2 - 20), width: 40.0, height: 40.0 }
 }
 
+pub fn square_around(x: F64, y: F64, side: F64) -> BoundingBox {
+  BoundingBox { x: x - side / 2.0, y: y - side / 2.0, width: side, height: side }
+}
+
 pub fn fits_in(box: BoundingBox, width: Int, height: Int) -> Bool {
   box.x >= 0.0
     and box.y >= 0.0

@@ -1,8 +1,8 @@
 // The race, as the viewer sees it.
 import test_tabs { BrowserTab, TestColor, becomes_true, css, open_tab, role, wait }
 import ../looking {
-  choose_racers, colors_in_square, hint, is_close, open_grown_spring, open_spring, point_at_tile,
-  press_tile, watch,
+  choose_racers, colors_in_square, fits_in, hint, is_close, open_grown_spring, open_spring,
+  point_at_tile, press_tile, square_around, watch,
 }
 
 with test_tabs
@@ -229,4 +229,74 @@ test "the notebook names each team in turn, while the race goes on behind it" {
   tab.click("Start over")
   wait(300ms)
   expect not tab.is_visible("Throw away your pool?") and tab.count(css(".race table")) == 0
+}
+
+// Where a tile is in a window of this size, with the whole pool in view.
+fn on_screen(x: F64, y: F64, width: Int, height: Int) -> (F64, F64) {
+  scale = min(F64(width) / 112.0, F64(height) / 84.0)
+  (F64(width) / 2.0 + (x - 64.0) * scale, F64(height) / 2.0 + (y - 42.0) * scale)
+}
+
+test "a race can be started and watched in a large window or a small one" {
+  set_time_limit(10m)
+  (width, height) = each((1280, 720), (390, 760), (320, 500), (568, 320))
+  tab = open_spring()
+  tab.resize(width, height)
+  tab.tap("Race")
+  choose_racers(tab, "Jade")
+  wait(200ms)
+  (x, y) = on_screen(80.0, 41.0, width, height)
+  tab.finger_down(css("canvas"), x, y)
+  tab.finger_up()
+  watch(tab, 5s)
+  expect tab.texts(css(".race .heading"))[0].starts_with("Jade from")
+  expect not tab.bounding_box(css(".race")).overlaps(square_around(x, y, 40.0))
+  crowd = colors_in_square(tab, x - 6.0, y, 28)
+  expect crowd.count(is_white) > 15 and crowd.count(is_pink) > 15
+}
+
+test "in any window, all of the panel can be read, and it keeps off the controls and some water" {
+  set_time_limit(10m)
+  tab = open_spring()
+
+  // The panel is at its tallest with three results.
+  for y in [41.0, 49.0, 57.0] { race_under_rock(tab, 80.0, y) }
+  tab.click("Pause")
+  tab.click("Race")
+  press_tile(tab, 90.0, 50.0)
+  wait(300ms)
+  expect rows(tab, ".results").size == 3 and rows(tab, ".standings") == starting_line
+  var misplaced = List<Text>()
+  for width in [320, 390, 568, 667, 760, 761, 844, 1001, 1061, 1280] {
+    for height in [320, 390, 500, 501, 711, 760, 801] {
+      if width < 568 and height < 500 { continue }
+      tab.resize(width, height)
+      (panel, tools) = (tab.bounding_box(css(".race")), tab.bounding_box(css(".tools")))
+      (x, y) = on_screen(80.0, 41.0, width, height)
+      others = tab.bounding_boxes(css(".tools, .settings, .hint, .legend"))
+      tab.scroll_by(css(".race"), 0.0, 1000.0)
+      last_row = tab.bounding_box(css(".results tbody tr:last-child"))
+      faults = [
+        ("fit", not fits_in(panel, width, height) or not fits_in(tools, width, height)),
+        ("cover", others.any(other => other.overlaps(panel))),
+        ("water", (others + [panel]).any(box => box.overlaps(square_around(x, y, 20.0)))),
+        (
+          "zoom",
+          width > 760 and tab.bounding_boxes(css(".zoom button")).any(box => box.overlaps(tools)),
+        ),
+        ("scroll", last_row.y + last_row.height > panel.y + panel.height),
+        (
+          "width",
+          [".race", ".standings", ".results", ".tools"].any(
+            part => tab.overflows_horizontally(css(part))
+          ),
+        ),
+      ]
+      for (fault, is_found) in faults {
+        if is_found { misplaced.push("{fault} at {width} by {height}") }
+      }
+    }
+  }
+
+  expect misplaced == []
 }
