@@ -300,3 +300,11 @@ test "in any window, all of the panel can be read, and it keeps off the controls
 
   expect misplaced == []
 }
+
+test "How it works explains the race, and lists its key" {
+  tab = open_tab("/")
+  tab.click("How it works")
+  expect tab.is_visible("Does memory matter? Hold a race")
+  expect tab.texts(css(".guide .team")) == ["With memory", "Without memory"]
+  expect tab.has_text(css(".guide .shortcuts"), "Race")
+}
