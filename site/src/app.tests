@@ -1,8 +1,8 @@
-import test_tabs { becomes_true, css, open_tab, wait }
+import test_tabs { BrowserTab, becomes_true, css, open_tab, wait }
 import ./looking {
   bands_in, choose_spring, chosen_spring, color_of_tile, colors_along, colors_around,
-  colors_in_middle, is_bright_pigment, is_close, is_gray, fits_in, hint, hue_of, middle_of,
-  open_spring, percent_comfortable, point_at_tile, press_tile, reading_at, shows_trickle,
+  colors_in_middle, colors_in_square, is_bright_pigment, is_close, is_gray, fits_in, hint, hue_of,
+  middle_of, open_spring, percent_comfortable, point_at_tile, press_tile, reading_at, shows_trickle,
   shows_vent, watch,
 }
 
@@ -39,6 +39,26 @@ test "mats paint six rings around the vent, and one around the trickle" {
   expect bands_in(downward) == ["azure", "jade", "lemon", "amber", "coral", "violet"]
   expect colors_along(tab, 106.0, 54.0, 20).count(frost => frost.g > 130 and frost.b > frost.r)
     >= 10
+}
+
+// How many pixels of a coral mat are too pale to be part of it.
+fn speckles_on_coral(tab: BrowserTab, side: Size) -> Int {
+  colors_in_square(tab, 320.0, 290.0, side).count(color => color.g > 150 or color.b > 150)
+}
+
+test "swimmers over a mat are faint from afar, and bright close up" {
+  set_time_limit(10m)
+  tab = open_spring()
+  choose_spring(tab, "Flower")
+  tab.click("Fast forward")
+  wait(8s)
+  tab.click("Pause")
+  watch(tab, 100ms)
+  expect speckles_on_coral(tab, 20) == 0
+  point_at_tile(tab, 64.0, 58.0)
+  for _ in 0..5 { tab.scroll_by(css("canvas"), 0.0, -200.0) }
+  watch(tab, 100ms)
+  expect speckles_on_coral(tab, 50) > 10
 }
 
 test "stirring scrapes a mat away, and bares its pale crust" {

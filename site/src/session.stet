@@ -93,6 +93,7 @@ fn draw(canvas: HTMLCanvasElement, game: Game) {
     camera,
     pixel: camera.size.y / F32(max(canvas.height, 1)),
     point: F32(1.0 / controls.viewport.pixels_per_tile()),
+    zoom: F32(controls.viewport.zoom.scale),
     time: F32(game.seconds()),
     part_of_tick: F32(game.part_of_tick),
   }

@@ -50,6 +50,11 @@ inline fn blurred(edit frame: Frame, plots: Grid<u32>, color_of: pure fn(u32) ->
   })
 }
 
+// How much of the floor at this place is hidden by a living mat.
+pub inline fn Carpet.cover(self, at: Vec2) -> F32 {
+  smoothstep(0.06, 0.45, @living.sample(at / fields.map_size).a)
+}
+
 // The fibers lie along the fall in temperature, as a real mat's are combed by the water that leaves
 // the vent.
 pub fn Carpet.over(self, bed: Rgb, at: Vec2, warmth: Reading) -> Rgb {

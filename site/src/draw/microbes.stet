@@ -7,12 +7,13 @@ import shading { Rgba, Vec2, direction, sin, smoothstep, vec2, white }
 import ../rules/cell { Cell }
 import ../rules/species { Species }
 import ../rules/world { World }
+import ./carpet { Carpet }
 import ./fields
 import ./lens { Lens }
 import ./palette { pigment }
 
 // How strongly the other swimmers are drawn while a race is running.
-const bystander_opacity = 0.2
+const bystander_opacity = 0.15
 
 // A resting cell is a settled one that's picked out from its mat.
 pub type Look = swimming | matted | resting
@@ -52,6 +53,9 @@ pub fn enlarged(cell: Cell, lens: Lens) -> Microbe {
 // From afar a mat is drawn as a whole, and its cells fade in as the viewer comes closer.
 pub fn closeness(pixel_size: F32) -> F32 { smoothstep(0.045, 0.025, pixel_size) }
 
+// From afar, bright swimmers would speckle the rings, and hide the narrow ones.
+pub fn fading_over_mats(lens: Lens) -> F32 { smoothstep(2.8, 1.2, lens.zoom) * 0.88 }
+
 pub fn in_view(world: World, lens: Lens) -> List<Microbe> {
   (from, to) =
     ((lens.camera.top_left - 2).to_f64(), (lens.camera.top_left + lens.camera.size + 2).to_f64())
@@ -77,8 +81,15 @@ pub fn in_view(world: World, lens: Lens) -> List<Microbe> {
 const corners = [vec2(0, 0), vec2(1, 0), vec2(0, 1), vec2(0, 1), vec2(1, 0), vec2(1, 1)]
 
 // This is one long list of triangles, since a software GPU takes seconds over the thousands of
-// instances that draw_quads would make.
-pub fn draw(edit pass: RenderPass, microbes: List<Microbe>, depths: Texture, lens: Lens) {
+// instances that draw_quads would make. A microbe that's over a mat fades by `fading`.
+pub fn draw(
+  edit pass: RenderPass,
+  microbes: List<Microbe>,
+  depths: Texture,
+  carpet: Carpet,
+  lens: Lens,
+  fading: F32 = 0,
+) {
   sent = gpu.Buffer.of(microbes)
   pass.draw(
     :triangles,
@@ -91,14 +102,14 @@ pub fn draw(edit pass: RenderPass, microbes: List<Microbe>, depths: Texture, len
       // New rock hides the cells that it has covered.
       if fields.reading(depths, vec2(microbe.x, microbe.y)).value < -0.2 { return none }
       uv = corners[vertex % 6]
-      some((lens.camera.project(microbe.corner(uv)), Corner { uv, microbe }))
+      opacity = min(microbe.opacity, 1 - carpet.cover(vec2(microbe.x, microbe.y)) * fading)
+      some((lens.camera.project(microbe.corner(uv)), Corner { uv, microbe, opacity }))
     },
-    (_, corner, _) => corner.microbe.color_at(corner.uv, lens.pixel, lens.time)
-      * corner.microbe.opacity,
+    (_, corner, _) => corner.microbe.color_at(corner.uv, lens.pixel, lens.time) * corner.opacity,
   )
 }
 
-data Corner { uv: Vec2, microbe: Microbe }
+data Corner { uv: Vec2, microbe: Microbe, opacity: F32 }
 
 // The quad reaches four radii ahead of the cell's middle, ten behind, and three to each side.
 fn in_radii(uv: Vec2) -> Vec2 { vec2(uv.x * 14 - 10, uv.y * 6 - 3) }

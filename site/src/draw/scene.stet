@@ -33,7 +33,14 @@ pub fn draw(canvas: HTMLCanvasElement, world: World, journey: Journey?, lens: Le
   frame.render_to_screen(black, (edit pass) => {
     pass.camera = lens.camera
     pass.fill(pixel => ground_color(pixel.position_2d(), layers, lens))
-    microbes.draw(edit pass, microbes.in_view(world, lens), layers.depths, lens)
+    microbes.draw(
+      edit pass,
+      microbes.in_view(world, lens),
+      layers.depths,
+      layers.carpet,
+      lens,
+      fading: microbes.fading_over_mats(lens),
+    )
     sources.draw(edit pass, world.pool.sources, lens)
     pass.fill_with_alpha(:alpha, pixel => steam_color(pixel.position_2d(), layers, lens))
     if world.race is some(race) { racers.draw(edit pass, race, world.colony, lens) }
@@ -46,7 +53,13 @@ fn spotlight(edit pass: RenderPass, journey: Journey, layers: Layers, lens: Lens
   pass.fill_with_alpha(:alpha, pixel => black.with_alpha(0.5 + (pixel.uv - 0.5).length() * 0.4))
   trail.draw(edit pass, journey, lens)
   if journey.is_alive {
-    microbes.draw(edit pass, [microbes.enlarged(journey.cell, lens)], layers.depths, lens)
+    microbes.draw(
+      edit pass,
+      [microbes.enlarged(journey.cell, lens)],
+      layers.depths,
+      layers.carpet,
+      lens,
+    )
   }
 }
 
