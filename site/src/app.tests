@@ -103,6 +103,30 @@ test "each tool changes the picture where it's used, and the changes outlast the
   expect colors_around(tab, 55.0, 41.0).all(rock => rock.r > rock.g > rock.b > 30)
 }
 
+// How many of 28 pixels are white, along the line three tiles in from each edge of the map.
+fn dashes_on_rim(tab: BrowserTab) -> List<Int> {
+  [
+    (3.0, 50.0, 0.0, 0.2), (125.0, 30.0, 0.0, 0.2), (28.0, 3.0, 0.2, 0.0), (8.0, 81.0, 0.2, 0.0),
+  ].map(
+    ((x, y, across, down)) => List
+      .filled_by(28, step => color_of_tile(tab, x + across * F64(step), y + down * F64(step)))
+      .count(color => is_close(color, 255, 255, 255))
+  )
+}
+
+test "while Dig is chosen, a dashed line shows where digging stops" {
+  set_time_limit(10m)
+  tab = open_spring()
+  tab.click("Dig")
+  press_tile(tab, 3.0, 53.0)
+  watch(tab, 100ms)
+  expect dashes_on_rim(tab).all(count => 12 <= count <= 20)
+  expect reading_at(tab, 3.3, 53.0) is not none and reading_at(tab, 2.7, 53.0) is none
+  tab.click("Rock")
+  watch(tab, 100ms)
+  expect dashes_on_rim(tab) == [0, 0, 0, 0]
+}
+
 test "a full pool says so, and opens no source until one has been closed" {
   set_time_limit(10m)
   full = "The pool has all 16 vents and trickles. Close one to open another."

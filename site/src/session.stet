@@ -98,7 +98,7 @@ fn draw(canvas: HTMLCanvasElement, game: Game) {
     part_of_tick: F32(game.part_of_tick),
   }
 
-  scene.draw(canvas, game.world, game.journey, lens)
+  scene.draw(canvas, game.world, game.journey, lens, controls.tool == :dig)
 }
 
 fn report(game: Game) {

@@ -1,5 +1,8 @@
 // The terraces of pale sinter around the pool, stained by its overflow.
-import shading { Rgb, Vec2, exp, floor, fract, noise, smoothstep, sqrt, srgb, vec2 }
+import shading { Rgb, Rgba, Vec2, black, exp, floor, fract, noise, smoothstep, sqrt, srgb, vec2, white }
+import ../rules/basin
+import ./fields
+import ./lens { Lens }
 import ./patterns { clouds, streaks }
 
 const sinter = srgb(0xd9c9ad)
@@ -34,4 +37,14 @@ fn terraces(at: Vec2, inland: F32, downhill: Vec2, patches: F32, pixel: F32) -> 
   shadow = smoothstep(0.4, 0, across) * (0.42 + downhill.dot(toward_sun) * 0.18)
   tone = 0.85 + noise(vec2(floor(level) * 7.3, 0)) * 0.3
   shading.mix(tone + lip - shadow, 0.6, smoothstep(1 - pixel * 0.7, 1, across))
+}
+
+// A dashed line where digging stops, and a shadow over the land beyond it.
+pub fn rim_color(at: Vec2, lens: Lens) -> Rgba {
+  to_edges = at.min(fields.map_size - at) - basin.rim
+  inside = min(to_edges.x, to_edges.y)
+  line = smoothstep(lens.pixel * 0.5, -lens.pixel * 0.5, inside.abs() - lens.point * 1.2)
+  is_dash = fract((if to_edges.x < to_edges.y { at.y } else { at.x }) / (lens.point * 14)) < 0.6
+  shadow = black.with_alpha(if inside < 0 { 0.55 } else { 0 })
+  shadow.mix((if is_dash { white } else { black }).opaque(), line)
 }

@@ -2,6 +2,9 @@
 import shading { noise }
 import ./map { Place }
 
+// A rim of rock this wide is always left around the map, to hold the water in.
+pub const rim = 3.0
+
 // A tile's depth is roughly its distance from the shore, and is negative on land.
 pub type Basin { pub readonly depths: List<F64> } where depths.size == map.tile_count
 
@@ -9,11 +12,11 @@ pub fn Basin.new() -> Basin { Basin { depths: List.filled(map.tile_count, -200.0
 
 pub fn Basin.is_water(self, at: Place) -> Bool { map.sample(at, tile => @depths[tile]) > 0.0 }
 
-// Digs a roundish hollow. A rim of rock is always left around the map, to hold the water in.
+// Digs a roundish hollow.
 pub fn Basin.dig(edit self, center: Place, radius: F64) {
   for tile, edit depth in @depths {
     at = map.center_of(tile)
-    depth = max(depth, min(depth_in_blob(at, center, radius), map.margin(at) - 3.0))
+    depth = max(depth, min(depth_in_blob(at, center, radius), map.margin(at) - rim))
   }
 }
 
