@@ -82,7 +82,7 @@ view Page() {
     if controls.pointer is some(at) {
       <Thermometer at={at} water={session.water_under_pointer}/>
     }
-    <header class="title" class.faded={controls.viewport.zoom.scale > 1.3}>
+    <header class="title" class.faded={controls.viewport.zoom.scale > 1.3 or controls.tool == :dig}>
       <h1>"Rings Around the Spring"</h1>
       <p>
         "No microbe here knows which way is warmer. Each only notices whether things are getting better."

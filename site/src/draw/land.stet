@@ -1,5 +1,7 @@
 // The terraces of pale sinter around the pool, stained by its overflow.
-import shading { Rgb, Rgba, Vec2, black, exp, floor, fract, noise, smoothstep, sqrt, srgb, vec2, white }
+import shading {
+  Rgb, Rgba, Vec2, black, exp, floor, fract, noise, smoothstep, sqrt, srgb, vec2, white,
+}
 import ../rules/basin
 import ./fields
 import ./lens { Lens }

@@ -19,7 +19,13 @@ import ./water
 // What the ground's shaders read.
 data Layers { depths: Texture, heat: Texture, carpet: Carpet }
 
-pub fn draw(canvas: HTMLCanvasElement, world: World, journey: Journey?, lens: Lens, shows_rim: Bool) {
+pub fn draw(
+  canvas: HTMLCanvasElement,
+  world: World,
+  journey: Journey?,
+  lens: Lens,
+  shows_rim: Bool,
+) {
   var frame = Frame.new(canvas)
   layers = Layers {
     depths: fields.upload(edit frame, world.pool.basin.depths.map(depth => F32(depth))),
@@ -45,7 +51,9 @@ pub fn draw(canvas: HTMLCanvasElement, world: World, journey: Journey?, lens: Le
     pass.fill_with_alpha(:alpha, pixel => steam_color(pixel.position_2d(), layers, lens))
     if world.race is some(race) { racers.draw(edit pass, race, world.colony, lens) }
     if journey is some(followed) { spotlight(edit pass, followed, layers, lens) }
-    if shows_rim { pass.fill_with_alpha(:premultiplied, pixel => land.rim_color(pixel.position_2d(), lens)) }
+    if shows_rim {
+      pass.fill_with_alpha(:premultiplied, pixel => land.rim_color(pixel.position_2d(), lens))
+    }
   })
 }
 
