@@ -6,12 +6,14 @@ import widgets/dialog
 import widgets/tooltips { Tooltips }
 import ./commands
 import ./controls
+import ./game { Game }
 import ./inbox { Inbox }
 import ./rules/cell { Cell }
 import ./rules/colony { Colony }
 import ./rules/heat { Heat }
 import ./rules/luck { Luck }
 import ./rules/pool
+import ./rules/race { Race }
 import ./rules/springs { Spring }
 import ./rules/steering { Pilot }
 import ./rules/tools { Stroke }
@@ -55,6 +57,12 @@ claim never uses pool.Pool.fill except [
 
 // A shaped pool stays so, unless the stroke that shaped it is undone.
 claim never uses pool.Pool.call_unshaped except [Spring.pool]
+
+// A race is made only with its racers, and its clock is the pool's.
+claim never uses Race.new except [World.start_race]
+claim never uses World.start_race except [Game.handle]
+claim never uses Race.judge except [World.judge_race]
+claim never uses Race.tick except [World.step]
 
 // Nothing on the page throws a shaped pool away until the viewer has said so.
 claim before Inbox.start_over(_, _) {

@@ -33,6 +33,11 @@ pub fn Game.new(spring: Spring) -> Game {
 pub fn Game.handle(edit self, request: Request) {
   claim request is :start_over(_) or World.new never called
 
+  // Only the end of a press with Race starts one, and not once it has been dragged or canceled.
+  claim before World.start_race(_, _, _) { request is :release(_) and old @start_line is not none }
+  claim if @start_line is not none { request is :press(:race, _) or old @start_line is not none }
+  claim if request is :drag | :cancel | :release(_) { @start_line is none }
+
   match request {
     :start_over(spring) => self = Game { ..Game(spring), racers: @racers }
     :follow_wanderer => @follow_next(:with_memory)

@@ -57,6 +57,14 @@ pub fn Colony.new(seed: u32) -> Colony { Colony { luck: Luck(seed) } }
 
 // It's none if the cell has died.
 pub fn Colony.find(self, id: Size) -> Cell? {
+  claim every cell in @cells {
+    if cell.id == id { identical(result, some(cell)) }
+  }
+
+  claim if result is some(found) {
+    found.id == id and any cell in @cells { identical(cell, found) }
+  }
+
   cell = try @cells.get(@cells.partition_point(other => other.id < id))
   if cell.id == id { cell } else { none }
 }
@@ -90,6 +98,9 @@ pub fn Colony.drop_spore(edit self, species: Species, at: Place, pool: Pool) {
 
 // A racer goes by its team, and any other cell by the switch.
 fn remembers(id: Size, has_memory: Bool, race: Race?) -> Bool {
+  spec side = if race is some(latest) { latest.team_of(id) } else { none }
+  claim result == (side == :with_memory or (side is none and has_memory))
+
   running = race else return has_memory
   team = running.team_of(id) else return has_memory
   team == :with_memory

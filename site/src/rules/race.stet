@@ -31,6 +31,15 @@ pub type Race {
   pub readonly ticks: Size = 0,
   pub readonly fates: List<Fate>,
 } where fates.size == racer_count
+  claim @ticks <= 60 * 30
+  claim every method { keeps_its_record(old self, self) }
+
+// Home and Starved never change, and nor does anything once the race is over.
+spec fn keeps_its_record(was: Race, now: Race) -> Bool {
+  if was.is_over() { return identical(now, was) }
+  now.first_id == was.first_id
+    and every number, fate in was.fates { fate == :out or now.fates[number] == fate }
+}
 
 pub fn Race.new(species: Species, start: Place, water: Temperature, first_id: Size) -> Race {
   Race { species, start, water, first_id, fates: List.filled(racer_count, Fate.out) }
@@ -38,10 +47,31 @@ pub fn Race.new(species: Species, start: Place, water: Temperature, first_id: Si
 
 fn Race.is_out_of_time(self) -> Bool { @ticks >= most_seconds * ticks_per_second }
 
-pub fn Race.is_over(self) -> Bool { @is_out_of_time() or @fates.all(fate => fate != :out) }
+pub fn Race.is_over(self) -> Bool {
+  claim result == (@ticks == 60 * 30 or every fate in @fates { fate != :out })
+
+  @is_out_of_time() or @fates.all(fate => fate != :out)
+}
+
+spec fn Race.fate_in(self, team: Team, pair: Int) -> Fate {
+  require 0 <= pair < 100
+
+  @fates[2 * pair + Int(team)]
+}
 
 // It's none unless the cell is still racing. Any other cell is an ordinary one.
 pub fn Race.team_of(self, id: Size) -> Team? {
+  claim if result is not none { @first_id <= id < @first_id + 200 and not @is_over() }
+
+  // A racer goes by the team in whose score it's counted, for just as long as it's Out.
+  claim every team: Team {
+    every pair in 0..100 {
+      if id == @first_id + 2 * pair + Int(team) {
+        result == if @fate_in(team, pair) == :out and not @is_over() { some(team) } else { none }
+      }
+    }
+  }
+
   number = id - @first_id
   if not 0 <= number < racer_count or @fates[number] != :out or @is_out_of_time() { return none }
   if number % 2 == 0 { :with_memory } else { :without_memory }
@@ -61,8 +91,31 @@ pub fn Race.racers(self, colony: Colony) -> List<Racer> {
   racers
 }
 
+// Whether this is the truth, just now, about the racer with this id.
+spec fn is_true_of(fate: Fate, id: Int, colony: Colony, pool: Pool, now: Int) -> Bool {
+  is_alive = any cell in colony.cells { cell.id == id }
+  is_suited = any cell in colony.cells {
+    cell.id == id
+      and pool.basin.is_water(cell.at)
+      and cell.species.is_comfortable(pool.heat.at(cell.at))
+  }
+
+  match fate {
+    :out => is_alive and not is_suited
+    :home(ticks) => is_suited and ticks == now
+    :starved => not is_alive
+  }
+}
+
 // Looks at what has become of each racer that was Out.
 pub fn Race.judge(edit self, colony: Colony, pool: Pool) {
+  claim identical(self, Race { ..old self, fates: @fates })
+  claim every number, was in old @fates {
+    if was == :out and not old @is_over() {
+      is_true_of(@fates[number], @first_id + number, colony, pool, @ticks)
+    }
+  }
+
   if @is_out_of_time() { return }
   for number in 0..racer_count {
     if @fates[number] == :out {
@@ -78,6 +131,8 @@ fn fate_of(racer: Cell?, pool: Pool, ticks: Size) -> Fate {
 }
 
 pub fn Race.tick(edit self) {
+  claim old @is_over() or identical(self, Race { ..old self, ticks: old @ticks + 1 })
+
   if not @is_over() { @ticks += 1 }
 }
 
@@ -85,8 +140,14 @@ pub fn Race.tick(edit self) {
 pub data Score { arrivals: List<Size>, out: Size, starved: Size }
 
 pub fn Race.score(self, team: Team) -> Score {
+  claim result.arrivals.size + result.out + result.starved == 100
+  claim result.out == range_list(0, 100).count(pair => @fate_in(team, pair) == :out)
+  claim result.starved == range_list(0, 100).count(pair => @fate_in(team, pair) == :starved)
+
   var score = Score { arrivals: [], out: 0, starved: 0 }
   for pair in 0..team_size {
+    invariant score.arrivals.size + score.out + score.starved == pair
+
     match @fates[2 * pair + Int(team)] {
       :out => score.out += 1
       :home(ticks) => score.arrivals.push(ticks)
