@@ -47,7 +47,7 @@ test "a pinch only zooms, though its first finger has slid over the vent with Ro
 fn appearance(tab: BrowserTab) -> (List<Text>, List<TestColor>) {
   watch(tab, 200ms)
   (
-    tab.texts(css(".legend, .notebook")),
+    tab.texts(css(".legend, .notebook, .race")),
     List.filled_by(
       45 * 10,
       index => color_of_tile(tab, F64(5 + index % 45 * 2), F64(31 + index / 45 * 2)),
@@ -65,6 +65,9 @@ test "no tool does anything if a second finger lands within a quarter of a secon
   for tool in Tool.all {
     tab.click(tool.label)
     tab.press("escape")
+
+    // Its panel is over the shore, and would come back if a race began.
+    if tool == :race { tab.click("Close the race") }
 
     // The first lands on the vent, the shore or open water, and slides for up to 250 ms.
     for (start, slides) in [(275.0, 0), (275.0, 5), (85.0, 2), (400.0, 1)] {

@@ -308,3 +308,25 @@ test "How it works explains the race, and lists its key" {
   expect tab.texts(css(".guide .team")) == ["With memory", "Without memory"]
   expect tab.has_text(css(".guide .shortcuts"), "Race")
 }
+
+test "a pool that has been seeded full is too crowded for a race" {
+  set_time_limit(10m)
+  tab = open_spring()
+  tab.click("Pause")
+  tab.click("Seed")
+  point_at_tile(tab, 30.0, 45.0)
+  tab.pointer_down()
+  for sweep in 0..45 {
+    point_at_tile(tab, if sweep % 2 == 0 { 108.0 } else { 30.0 }, 45.0)
+    wait(100ms)
+  }
+
+  tab.pointer_up()
+  tab.click("Race")
+  wait(300ms)
+  full = tab.texts(css(".legend p"))
+  press_tile(tab, 80.0, 41.0)
+  wait(300ms)
+  expect hint(tab) == "The pool is too crowded for a race." and rows(tab, ".standings") == []
+  expect tab.texts(css(".legend p")) == full
+}
