@@ -129,6 +129,7 @@ pub fn Colony.swim(edit self, pool: Pool, has_memory: Bool, race: Race? = none) 
     // Each swimmer so far has used one throw.
     invariant @luck == old @luck.after(old @cells[..done].count(is_swimming))
 
+    // Each cell starts out untouched, and ends as `after_swim` says.
     prove identical(cell, old @cells[done])
     if cell.stage != :swimming { continue }
     dice = Dice.throw(edit @luck)
