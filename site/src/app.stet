@@ -29,7 +29,7 @@ import ./views/toolbar { Toolbar }
 
 // These few functions claim what they do to a cell's heading, memory, place and food. No tool or
 // other code may go around them.
-claim never uses Pilot.new except [Colony.drop_spore, Colony.divide]
+claim never uses Pilot.new except [Colony.drop_spore, Colony.split]
 claim never uses Pilot.steer except [Colony.swim]
 claim never uses Pilot.forget except [Colony.swim, Colony.settle_and_feed]
 claim never uses Cell.drift except [Colony.stir]

@@ -15,6 +15,7 @@ const strokes: List<Place> = List.filled_by(256, heading => {
 
 pub const spore_food = 13
 pub const food_to_divide = 24
+pub const food_to_share = 2
 pub const most_food = 31
 
 // A swimmer that has been this far from its favorite temperature is weary, and will squeeze into a
@@ -196,14 +197,15 @@ pub spec fn Cell.is_split_into(self, stays: Cell, leaves: Cell) -> Bool {
     and not leaves.is_weary
 }
 
-// This cell becomes one daughter, and stays where it is. The other is returned, and swims away.
+// This cell becomes one daughter, and goes on as it was. The other is returned, and swims away.
 pub fn Cell.divide(edit self, id: Size, heading: Heading) -> Cell {
-  proved require @food >= food_to_divide
+  proved require @food >= food_to_share
   claim @food + result.food == old @food
   claim 0 <= @food - result.food <= 1
 
   // Neither daughter is born starving, or of another species.
-  claim @food >= 12 and result.food >= 12
+  claim @food >= 1 and result.food >= 1
+  claim if old @food >= 24 { @food >= 12 and result.food >= 12 }
   claim @species == old @species and result.species == @species
   claim result.pilot.heading == heading
   claim (old self).is_split_into(self, result)
@@ -215,7 +217,7 @@ pub fn Cell.divide(edit self, id: Size, heading: Heading) -> Cell {
     id,
     species: @species,
     at: @at,
-    was_at: @at,
+    was_at: @was_at,
     pilot: Pilot(heading, @pilot.memory),
     food: share,
   }

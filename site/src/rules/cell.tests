@@ -5,7 +5,7 @@ const middle = place(64.0, 42.0)
 fn spore() -> Cell { Cell(1, :lemon, middle, 0, 60 * degree) }
 
 test "an odd store leaves its last crumb with the daughter that stays" {
-  (food, kept, given) = each((24, 12, 12), (25, 13, 12), (31, 16, 15))
+  (food, kept, given) = each((2, 1, 1), (3, 2, 1), (24, 12, 12), (25, 13, 12), (31, 16, 15))
   var mother = Cell { ..spore(), food, stage: :settled }
   daughter = mother.divide(2, 0)
   expect (mother.food, daughter.food) == (kept, given)

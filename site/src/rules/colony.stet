@@ -1,5 +1,5 @@
 // All of the pool's cells, and the ledger of their food.
-import ./cell { Cell, Food, Stage }
+import ./cell { Cell, Food, Stage, food_to_share }
 import ./luck { Luck }
 import ./map { Place }
 import ./mats { Mats }
@@ -16,11 +16,11 @@ const crowd_size = 4000.0
 // A cell swims at every tick, but settles, feeds and divides only on its turn, twice a second.
 const ticks_per_turn = 15
 
-// How the food of the cell with this id was shared when it divided.
-pub data Split { id: Size, before: Food, kept: Food, given: Food }
+// How the food of the cell with this id was shared when it divided. `sister` is the new cell's id.
+pub data Split { id: Size, sister: Size, before: Food, kept: Food, given: Food }
 
 // `gained` is all the food that has been eaten or has come in spores, and `burned` is all that has
-// been used. `splits` are the latest tick's.
+// been used. `splits` are those that came by themselves in the latest tick.
 pub type Colony {
   pub readonly cells: List<Cell> = [],
   pub readonly mats: Mats = Mats(),
@@ -301,13 +301,38 @@ fn Colony.divide(edit self, tick: Size) {
 
     if @cells.size >= most_cells { return }
     if not has_turn(@cells[index], tick) or not @cells[index].is_ready_to_divide(@mats) { continue }
-    edit mother = @cells[index]
-    before = mother.food
-    daughter = mother.divide(@next_id, Dice.throw(edit @luck).heading)
-    @splits.push(Split { id: mother.id, before, kept: mother.food, given: daughter.food })
-    @next_id += 1
-    @cells.push(daughter)
+    split = @split(index)
+    @splits.push(split)
   }
+}
+
+pub fn Colony.is_full(self) -> Bool { @cells.size >= most_cells }
+
+// Whether the viewer may divide the cell with this id.
+pub fn Colony.can_divide(self, id: Size, pool: Pool) -> Bool {
+  cell = @find(id) else return false
+  pool.basin.is_water(cell.at)
+    and cell.stage != :buried
+    and cell.food >= food_to_share
+    and not @is_full()
+}
+
+// Divides a cell without waiting until it's due. It's none if that's refused.
+pub fn Colony.divide_now(edit self, id: Size, pool: Pool) -> Split? {
+  if not @can_divide(id, pool) { return none }
+  @split(@cells.partition_point(other => other.id < id))
+}
+
+fn Colony.split(edit self, index: Size) -> Split {
+  proved require index < @cells.size < most_cells and @cells[index].food >= food_to_share
+
+  edit mother = @cells[index]
+  before = mother.food
+  sister = mother.divide(@next_id, Dice.throw(edit @luck).heading)
+  split = Split { id: mother.id, sister: sister.id, before, kept: mother.food, given: sister.food }
+  @next_id += 1
+  @cells.push(sister)
+  split
 }
 
 fn Colony.clear_the_dead(edit self) {

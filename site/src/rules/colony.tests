@@ -159,7 +159,7 @@ test "at 32,000 cells a division waits with its food whole, until a death makes 
   // Six meals take 13 crumbs to 25, and there's room for just one daughter.
   colony.take_turns(5, pool)
   colony.live(pool, 0)
-  expect colony.splits == [Split { id: 0, before: 25, kept: 13, given: 12 }]
+  expect colony.splits == [Split { id: 0, sister: 31_999, before: 25, kept: 13, given: 12 }]
   expect colony.cells.size == 32_000
   expect [0, 15, 31_999].map(index => colony.cells[index].food) == [13, 25, 12]
 
@@ -181,8 +181,8 @@ test "at 32,000 cells a division waits with its food whole, until a death makes 
     splits += colony.splits
   }
 
-  expect splits.first_where(split => split.id == 15)
-    == Split { id: 15, before: 31, kept: 16, given: 15 }
+  split = splits.first_where(found => found.id == 15) else panic("it's still waiting")
+  expect (split.before, split.kept, split.given) == (31, 16, 15)
 }
 
 // Cell 0 has just been buried at `home`.
@@ -257,4 +257,82 @@ test "a swimmer burns a crumb in eight turns, unless it's in a crowd over a full
 test "every cell has two turns a second" {
   cell = Cell(each(0..31), :lemon, middle, 0, 60 * degree)
   expect List.filled_by(30, tick => has_turn(cell, 1000 + tick)).count(is_turn => is_turn) == 2
+}
+
+test "a swimmer can be divided at once, down to its last crumb, and no other cell changes" {
+  pool = pool_with_vent_at(45.0)
+  var colony = row_of_spores(pool)
+  colony.swim(pool, true)
+  for (before, kept, given) in [(13, 7, 6), (7, 4, 3), (4, 2, 2), (2, 1, 1)] {
+    was = copy colony
+    count = was.cells.size
+    expect colony.divide_now(7, pool) == Split { id: 7, sister: count, before, kept, given }
+    (mother, stays, sister) = (was.cells[7], colony.cells[7], colony.cells[count])
+    expect colony.cells == was.cells[..7] + [stays] + was.cells[8..] + [sister]
+    expect (stays.id, stays.at, stays.pilot, stays.run_ticks, stays.stage, stays.food)
+      == (7, mother.at, mother.pilot, mother.run_ticks, :swimming, kept)
+    expect (sister.species, sister.at, sister.stage, sister.food)
+      == (:lemon, mother.at, :swimming, given)
+
+    // They're drawn at one spot too, however far through a tick the pause came.
+    expect sister.between_ticks(0.3) == stays.between_ticks(0.3)
+    expect (colony.gained, colony.burned) == (was.gained, was.burned)
+  }
+
+  expect is_refused(colony, 7, pool)
+}
+
+fn is_refused(colony: Colony, id: Size, pool: Pool) -> Bool {
+  var trial = colony
+  not colony.can_divide(id, pool) and trial.divide_now(id, pool) is none and trial == colony
+}
+
+test "a settled cell that's divided early keeps its plot, and then needs room to divide again" {
+  pool = cool_pond()
+  var colony = Colony(1)
+  for at in good_plots(pool) { colony.drop_spore(:frost, at, pool) }
+  colony.take_turns(1, pool)
+  crowded = colony.cells.filter(cell => not colony.mats.has_room(cell.at))
+  (early, left_alone, floor) = (crowded[100].id, crowded[101].id, copy colony.mats)
+  expect colony.divide_now(early, pool)?.kept == 8
+  expect colony.find(early)?.stage == :settled and colony.mats == floor
+
+  // Nine more meals take 8 crumbs to 26. The other divided at 25, and has had four meals since.
+  colony.take_turns(9, pool)
+  expect colony.find(early)?.food == 26 and colony.find(left_alone)?.food == 21
+}
+
+test "a swimmer never divides by itself, however much food it has" {
+  pool = cool_pond()
+  home = good_plots(pool)[0]
+  var colony = Colony(1)
+  colony.drop_spore(:frost, home, pool)
+  colony.take_turns(5, pool)
+  colony.settle_and_feed(pool, 0)
+  colony.stir(home, 7.0, place(0.0, 0.0), pool)
+  colony.divide(0)
+  expect colony.cells.map(cell => (cell.stage, cell.food)) == [(:swimming, 25)]
+}
+
+test "a cell can't be divided while it's buried, under rock or dead" {
+  var pool = cool_pond()
+  home = good_plots(pool)[0]
+  var colony = just_buried(home, pool)
+  expect is_refused(colony, 0, pool)
+  colony.stir(home, 7.0, place(0.0, 0.0), pool)
+  expect colony.can_divide(0, pool)
+  pool.fill(home, 3.0)
+  expect is_refused(colony, 0, pool)
+  colony.take_turns(31, pool)
+  pool.dig(home, 5.0)
+  colony.drop_spore(:frost, home, pool)
+  expect colony.find(0) is none and is_refused(colony, 0, pool)
+}
+
+test "a cell can be divided to make the 32,000th, and no more" {
+  pool = cool_pond()
+  var colony = Colony(1)
+  for _ in 0..31_999 { colony.drop_spore(:azure, middle, pool) }
+  expect colony.divide_now(5, pool) is not none and colony.cells.size == 32_000
+  expect is_refused(colony, 5, pool)
 }
