@@ -72,8 +72,9 @@ canvas { position: fixed; inset: 0; width: 100%; height: 100%; touch-action: non
 
 /* The followed cell */
 .notebook { position: fixed; top: 72px; right: var(--edge); width: 300px; max-height: calc(100% - 150px); overflow-y: auto; padding: 10px 16px 14px; font-size: 13px; }
-.notebook header { display: flex; align-items: center; margin-right: -8px; }
-.notebook h2 { flex: 1; margin: 0; font-size: 19px; font-weight: 500; }
+.notebook header { display: flex; align-items: center; gap: 2px; margin-right: -10px; }
+.notebook header button:not(.icon) { padding-inline: 6px; }
+.notebook h2 { flex: 1; margin: 0; font-size: 17px; font-weight: 500; line-height: 1.1; }
 .notebook dl { display: grid; grid-template-columns: 1fr auto; gap: 3px 8px; margin: 10px 0 0; }
 .notebook dt { margin: 0; color: var(--faded); font: inherit; }
 .notebook dd { margin: 0; text-align: right; }
@@ -83,6 +84,7 @@ canvas { position: fixed; inset: 0; width: 100%; height: 100%; touch-action: non
 .notebook dt.tumbles::before { width: 8px; height: 8px; margin: 0 11px 0 4px; background: white; }
 .feeling { height: 2.8em; margin: 6px 0; font-size: 14px; line-height: 1.4; }
 .racing { margin: 0; }
+.crowded { margin: 10px 0 0; }
 .division { margin: 10px 0 0; padding-top: 8px; border-top: 1px solid #f3e9d61f; }
 .chart svg { height: 90px; }
 .chart rect { fill: currentColor; opacity: .5; }

@@ -29,18 +29,23 @@ import ./views/toolbar { Toolbar }
 
 // These few functions claim what they do to a cell's heading, memory, place and food. No tool or
 // other code may go around them.
-claim never uses Pilot.new except [Colony.drop_spore, Colony.split]
+claim never uses Pilot.new except [Colony.drop_spore, Colony.divide, Colony.divide_now]
 claim never uses Pilot.steer except [Colony.swim]
 claim never uses Pilot.forget except [Colony.swim, Colony.settle_and_feed]
 claim never uses Cell.drift except [Colony.stir]
 claim never uses Cell.eat except [Colony.settle_and_feed]
 claim never uses Cell.burn except [Colony.settle_and_feed]
 
-// Cells swim, feed and divide only as the clock ticks, and the dice are seeded once.
+// Cells swim and feed only as the clock ticks, and the dice are seeded once.
 claim never uses Colony.swim except [World.step]
 claim never uses Colony.settle_and_feed except [World.step]
-claim never uses Cell.divide except [World.step]
 claim never uses Luck.new except [World.new]
+
+// A cell divides only as the clock ticks, or when the viewer asks.
+claim never uses Cell.divide except [Colony.divide, Colony.divide_now]
+claim never uses Colony.divide except [World.step]
+claim never uses Colony.divide_now except [World.divide_cell]
+claim never uses World.divide_cell except [Game.handle]
 
 // Only a stroke changes the sources once a spring has been made, and it claims when one may close.
 claim never uses pool.Pool.open except [Spring.pool, Stroke.begin]

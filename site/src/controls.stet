@@ -105,6 +105,8 @@ pub fn follow_another() {
   start_tracking()
 }
 
+pub fn divide() { @requests.add(:divide) }
+
 fn start_tracking() {
   (@is_tracking, @zoom_goal) = (true, some(@viewport.close_up()))
 }

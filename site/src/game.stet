@@ -44,6 +44,7 @@ pub fn Game.handle(edit self, request: Request) {
     :follow_another if @journey?.team == :with_memory => @follow_next(:without_memory)
     :follow_another => @follow_next(:with_memory)
     :stop_following => @journey = none
+    :divide => @divide_followed()
     :choose_racers(species) => (@racers, @refusal) = (species, none)
     :close_race => @world.close_race()
     :press(:race, at) => @start_line = at
@@ -73,6 +74,12 @@ fn Game.follow_next(edit self, team: Team) {
   match journey.next_racer(@world, team, current) {
     some(id) => if current != id { @journey = journey.of_cell(@world, id) }
     none => @journey = journey.of_wanderer(@world, current)
+  }
+}
+
+fn Game.divide_followed(edit self) {
+  if edit @journey is some(followed) and @world.divide_cell(followed.cell.id) is some(split) {
+    followed.record_split(split)
   }
 }
 

@@ -1,4 +1,5 @@
 import ./rules/cell { Cell, Stage }
+import ./rules/census { Census }
 import ./rules/luck { Luck }
 import ./rules/map { place }
 import ./rules/tools { Tool }
@@ -344,4 +345,118 @@ test "a racer under rock is followed only if its team has none in the water" {
     game.handle(:follow_another)
     expect game.followed().is_racing and (game.followed().water is not none) == is_any_free
   }
+}
+
+// The spring has run for 30 seconds. The cell has been followed for the last two, and now has this
+// much food.
+fn following_one_with(food: Int, stage: Stage) -> Game {
+  var game = Game { world: World(:great, 1) }
+  game.advance(28.0, true)
+  var later = copy game
+  later.advance(2.0, true)
+  chosen = later.world.colony.cells.first_where(cell => cell.food == food and cell.stage == stage)
+    else panic("there's no such cell")
+  game.journey = journey.of_cell(game.world, chosen.id)
+  game.advance(2.0, true)
+  game
+}
+
+// This is the frame of a pause in which Divide is pressed. Returns the new cells.
+fn Game.press_divide(edit self, times: Int = 1) -> List<Cell> {
+  count = @world.colony.cells.size
+  for _ in 0..times { @handle(:divide) }
+  @advance(0.0, true)
+  @world.colony.cells[count..]
+}
+
+fn shares(game: Game) -> (Int, Int, Int)? {
+  split = try game.followed().last_split
+  (split.before, split.kept, split.given)
+}
+
+test "Divide halves a swimmer's 12 crumbs, and leaves its story and the other cells alone" {
+  set_time_limit(120s)
+  var game = following_one_with(12, :swimming)
+  (was, world) = (game.followed(), copy game.world)
+  born = game.press_divide()
+  now = game.followed()
+  expect born.map(cell => (cell.species, cell.at, cell.stage, cell.food))
+    == [(was.cell.species, was.cell.at, :swimming, 6)]
+  expect (now.cell.id, now.cell.at, now.cell.pilot, now.cell.stage, now.cell.food)
+    == (was.cell.id, was.cell.at, was.cell.pilot, :swimming, 6)
+  expect shares(game) == (12, 6, 6)
+  expect was.legs.size > 1 and was.improving.tumbles + was.otherwise.tumbles > 0
+  expect (now.legs, now.readings, now.improving, now.otherwise)
+    == (was.legs, was.readings, was.improving, was.otherwise)
+  expect game.world.colony.cells
+    == world.colony.cells.map(cell => if cell.id == now.cell.id { now.cell } else { cell }) + born
+  expect game.world.pool == world.pool and not game.world.pool.is_shaped
+
+  // The trail goes on without a gap.
+  game.advance(1.0, true)
+  legs = game.followed().legs
+  for index in 1..legs.size { expect legs[index].from == legs[index - 1].to }
+}
+
+test "three presses in one frame take 8 crumbs down to 1, and a fourth does nothing" {
+  set_time_limit(120s)
+  var game = following_one_with(8, :swimming)
+  expect game.followed().can_divide
+  expect game.press_divide(times: each(3, 4)).map(cell => cell.food) == [4, 2, 1]
+  expect game.followed().cell.food == 1 and shares(game) == (2, 1, 1)
+  expect not game.followed().can_divide
+}
+
+test "a settled cell that's divided stays on its plot, and its sister swims" {
+  set_time_limit(120s)
+  var game = following_one_with(20, :settled)
+  (was, counts, floor) = (game.followed().cell, Census(game.world), copy game.world.colony.mats)
+  expect game.press_divide().map(cell => (cell.stage, cell.food)) == [(:swimming, 10)]
+  now = game.followed().cell
+  expect (now.stage, now.at, now.food) == (:settled, was.at, 10) and game.world.colony.mats == floor
+  after = Census(game.world)
+  expect after.swimmers == counts.swimmers + 1
+  expect Species.all.all(species => after.in_mat_of(species) == counts.in_mat_of(species))
+}
+
+fn is_undividable(game: Game) -> Bool {
+  var trial = game
+  trial.handle(:divide)
+  not game.followed().can_divide and trial == game
+}
+
+test "a cell can't be divided under rock, or once it has died there" {
+  set_time_limit(120s)
+  var game = following_one_with(10, :swimming)
+  spot = game.followed().cell.at
+  for tool in [Tool.rock, Tool.dig, Tool.rock] {
+    game.tap(tool, spot)
+    game.advance(0.0, true)
+    expect is_undividable(game) == (tool == :rock)
+  }
+
+  game.advance(6.0, true)
+  expect not game.followed().is_alive and is_undividable(game)
+  game.tap(:dig, spot)
+  game.advance(0.0, true)
+  expect is_undividable(game)
+}
+
+test "a cell that sinter has grown over can't be divided" {
+  set_time_limit(120s)
+  expect is_undividable(following_one_with(20, :buried))
+}
+
+test "Divide does nothing once no cell is followed" {
+  var game = following_a_wanderer()
+  game.handle(:stop_following)
+  expect game.press_divide() == []
+}
+
+test "a racer that's divided races on, and its sister isn't a racer" {
+  var game = racing_from(lukewarm)
+  game.handle(:follow_wanderer)
+  before = copy game.world.race
+  expect game.press_divide().map(cell => game.world.team_of(cell.id)) == [none]
+  expect game.followed().is_racing and game.world.race == before
 }

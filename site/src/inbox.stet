@@ -16,6 +16,7 @@ pub type Request =
   | follow_wanderer
   | follow_another
   | stop_following
+  | divide
   | choose_racers(Species)
   | close_race
   | start_over(Spring)
@@ -48,6 +49,7 @@ pub fn Inbox.add(edit self, request: Request) {
   claim if request is :follow_wanderer
       | :follow_another
       | :stop_following
+      | :divide
       | :choose_racers(_)
       | :close_race {
     identical(@ready, old @ready + [request]) and identical(@held, old @held)

@@ -23,6 +23,7 @@ pub fn Tally.seconds_per_tumble(self) -> F64? {
 // `cell` and `water` are as they were last seen, and `water` is none under rock. `readings` are the
 // latest temperatures that the cell has swum in, and `readings_dropped` counts those before them.
 // `team` is the one that it was found racing in, and stays when it's no longer racing.
+// `can_divide` says whether the viewer may divide it.
 pub type Journey {
   pub readonly cell: Cell,
   pub readonly water: Temperature?,
@@ -35,11 +36,14 @@ pub type Journey {
   pub readonly improving: Tally = Tally {},
   pub readonly otherwise: Tally = Tally {},
   pub readonly last_split: Split? = none,
+  pub readonly can_divide: Bool = false,
+  pub readonly is_colony_full: Bool = false,
 }
 
 fn Journey.new(cell: Cell, world: World) -> Journey {
-  team = world.team_of(cell.id)
-  Journey { cell, water: world.pool.water_at(cell.at), team, is_racing: team is not none }
+  var journey = Journey { cell, water: none, team: world.team_of(cell.id) }
+  journey.see(cell, world)
+  journey
 }
 
 fn swimmers(world: World) -> List<Cell> {
@@ -98,19 +102,23 @@ pub fn Journey.catch_up(edit self, world: World) {
 fn Journey.see(edit self, seen: Cell, world: World) {
   (@cell, @water) = (seen, world.pool.water_at(seen.at))
   @is_racing = world.team_of(seen.id) is not none
+  @can_divide = world.colony.can_divide(seen.id, world.pool)
+  @is_colony_full = world.colony.is_full()
 }
+
+pub fn Journey.record_split(edit self, split: Split) { @last_split = split }
 
 // This is called after each of the world's steps.
 pub fn Journey.observe(edit self, world: World) {
   seen = world.colony.cells.first_where(cell => cell.id == @cell.id) else {
-    (@is_alive, @is_racing) = (false, false)
+    (@is_alive, @is_racing, @can_divide) = (false, false, false)
     return
   }
 
   if @cell.stage == :swimming { @record_swim(seen) }
   @see(seen, world)
   if world.colony.splits.first_where(split => split.id == seen.id) is some(split) {
-    @last_split = split
+    @record_split(split)
   }
 
   if seen.stage == :swimming and world.ticks % ticks_per_reading == 0 and @water is some(water) {

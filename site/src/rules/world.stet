@@ -1,7 +1,7 @@
 // Everything that's simulated. It all lives on the CPU, so it outlasts the loss of a GPU.
 import math { tau }
 import ./cell { Cell }
-import ./colony { Colony, most_cells }
+import ./colony { Colony, Split, most_cells }
 import ./luck { Luck }
 import ./map { Place, place }
 import ./pool { Pool }
@@ -60,6 +60,9 @@ pub fn World.sprinkle(edit self, center: Place, radius: F64) {
 pub fn World.stir(edit self, center: Place, radius: F64, stride: Place) {
   @colony.stir(center, radius, stride, @pool)
 }
+
+// It's none if the cell can't be divided.
+pub fn World.divide_cell(edit self, id: Size) -> Split? { @colony.divide_now(id, @pool) }
 
 // Why a race can't start.
 pub type Refusal = on_land | comfortable(Species) | crowded

@@ -34,6 +34,7 @@ pub view Guide(on.close) {
     <ul>
       <li>"Race Lemon from behind the cold trickle. Why is memory no help there?"</li>
       <li>"Follow a cell. Are its gold runs longer than its blue ones?"</li>
+      <li>"Follow a cell, and press Divide. Do the twins take the same path?"</li>
       <li>"Turn off Memory, and watch the share of swimmers that are comfortable."</li>
       <li>"Open a second vent. Which rings join first?"</li>
       <li>"Look for Frost cells stuck along the shore. Why can't they find the trickle?"</li>

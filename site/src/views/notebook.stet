@@ -14,6 +14,9 @@ pub view Notebook(seen: Journey) {
   <aside class="panel notebook" aria-label="The cell that you're following">
     <header>
       <h2><Tinted species={@kind}>{@kind.label}</Tinted>" cell {seen.cell.id}"</h2>
+      <button class="small" disabled={not seen.can_divide} on.click={controls.divide()}>
+        "Divide"
+      </button>
       <button class="ghost small" on.click={controls.follow_another()}>"Another"</button>
       <button
         class="ghost small icon"
@@ -46,6 +49,9 @@ pub view Notebook(seen: Journey) {
       </dd>
     </dl>
     if seen.last_split is some(split) { <p class="division">{story.division(split)}</p> }
+    if seen.is_alive and seen.is_colony_full {
+      <p class="crowded muted">"The pool is too crowded for it to divide."</p>
+    }
   </aside>
 }
 

@@ -1,0 +1,117 @@
+// Dividing the followed cell, as the viewer sees it.
+import test_tabs { BrowserTab, becomes_true, css, wait }
+import ../looking { fits_in, middle_of, open_grown_spring, open_spring, point_at_tile }
+
+with test_tabs
+
+fn food(tab: BrowserTab) -> Text { tab.texts(css(".notebook dd:last-child")).join("") }
+
+fn swimmers(tab: BrowserTab) -> Int {
+  tab.texts(css(".legend p"))[0].cut(' ').0.replace(",", "").to_int() else panic("it's no number")
+}
+
+// The view has closed in on a swimmer that has 12 crumbs.
+fn paused_on_a_swimmer() -> BrowserTab {
+  tab = open_grown_spring()
+  tab.click("Follow")
+  expect becomes_true(20s, () => food(tab) == "12 crumbs")
+  tab.click("Pause")
+  wait(5s)
+  tab
+}
+
+test "Divide works in a pause, can be pressed again at once, and isn't shaping" {
+  set_time_limit(10m)
+  tab = paused_on_a_swimmer()
+  unchanging = css(".notebook :is(h2, .feeling, dd:not(:last-child)), .legend li")
+  (before, count) = (tab.texts(unchanging), swimmers(tab))
+  tab.click("Divide")
+  wait(300ms)
+  expect tab.texts(unchanging) == before and swimmers(tab) == count + 1 and food(tab) == "6 crumbs"
+  expect tab.texts(css(".division"))
+    == ["It divided 12 crumbs: 6 stayed, and 6 swam off with its sister."]
+
+  // The store goes to 3, 2 and 1. The last press comes before the button is disabled.
+  for _ in 0..4 { tab.click("Divide") }
+  wait(300ms)
+  expect swimmers(tab) == count + 4 and food(tab) == "1 crumb" and tab.is_disabled("Divide")
+  expect tab.texts(css(".division"))
+    == ["It divided 2 crumbs: 1 stayed, and 1 swam off with its sister."]
+
+  // The keys still work, though the button had the focus.
+  tab.press("m")
+  expect not tab.is_checked("Memory")
+  tab.click("Start over")
+  wait(300ms)
+  expect not tab.is_visible("Throw away your pool?") and tab.count(css(".notebook")) == 0
+}
+
+fn use_on_followed_cell(tab: BrowserTab, tool: Str) {
+  tab.click(tool)
+  tab.point_at(css("canvas"), 320.0, 210.0)
+  tab.pointer_down()
+  tab.pointer_up()
+  wait(300ms)
+}
+
+test "Divide is disabled while the cell is under rock, and after it has died" {
+  set_time_limit(10m)
+  tab = paused_on_a_swimmer()
+  for tool in ["Rock", "Dig", "Rock"] {
+    use_on_followed_cell(tab, tool)
+    expect tab.is_disabled("Divide") == (tool == "Rock")
+  }
+
+  tab.click("Pause")
+  expect becomes_true(8s, () => tab.is_visible("It has run out of food, and died."))
+  expect tab.is_disabled("Divide")
+}
+
+test "in a pool that has been seeded full, Divide is disabled, and the notebook says why" {
+  set_time_limit(10m)
+  crowded = "The pool is too crowded for it to divide."
+  tab = open_spring()
+  tab.click("Pause")
+  tab.click("Seed")
+  point_at_tile(tab, 30.0, 45.0)
+  tab.pointer_down()
+  for sweep in 0..45 {
+    point_at_tile(tab, if sweep % 2 == 0 { 108.0 } else { 30.0 }, 45.0)
+    wait(100ms)
+  }
+
+  tab.pointer_up()
+  tab.click("Follow")
+  wait(300ms)
+  expect swimmers(tab) == 32_000 and tab.is_disabled("Divide") and tab.is_visible(crowded)
+
+  // Rock starves enough cells to make room.
+  use_on_followed_cell(tab, "Rock")
+  tab.click("Pause")
+  expect becomes_true(10s, () => not tab.is_visible(crowded))
+}
+
+test "the notebook's buttons need no scrolling, in a large window or a small one" {
+  set_time_limit(10m)
+  tab = paused_on_a_swimmer()
+  for (width, height, left) in [(1280, 720, 6), (390, 760, 3), (320, 500, 2), (568, 320, 1)] {
+    tab.resize(width, height)
+    notebook = tab.bounding_box(css(".notebook"))
+    places = tab.bounding_boxes(css(".notebook header button"))
+    expect places.size == 3 and not tab.overflows_horizontally(css(".notebook"))
+    for box in places {
+      expect fits_in(box, width, height) and box.width >= 24.0 and box.height >= 24.0
+      expect notebook.y <= box.y and box.y + box.height <= notebook.y + notebook.height
+    }
+
+    for box in tab.bounding_boxes(css(".tools, .settings")) + [middle_of(width, height)] {
+      expect fits_in(box, width, height) and not box.overlaps(notebook)
+    }
+
+    // The button stays under the finger, for the next press.
+    tab.tap("Divide")
+    wait(300ms)
+    expect food(tab) == left.with_noun("crumb", "crumbs")
+    expect tab.bounding_boxes(css(".notebook header button")) == places
+  }
+}
