@@ -58,7 +58,7 @@ pub fn Game.handle(edit self, request: Request) {
     :release(at) => {
       @hold(at, 0.0)
       if @stroke.take() is some(stroke) { stroke.finish(edit @world) }
-      if @picked.take() is some(id) { @journey = journey.of_cell(@world, id) }
+      if @picked.take() is some(id) { @follow_picked(id) }
       if @start_line.take() is some(spot) { @refusal = @world.start_race(@racers, spot) }
     }
     :cancel => {
@@ -66,6 +66,11 @@ pub fn Game.handle(edit self, request: Request) {
       (@picked, @start_line) = (none, none)
     }
   }
+}
+
+fn Game.follow_picked(edit self, id: Size) {
+  earlier = replace(edit @journey, journey.of_cell(@world, id)) else return
+  if edit @journey is some(followed) { followed.keep_sister_of(earlier) }
 }
 
 // Follows a racer if any is Out, and otherwise a wanderer. The last racer keeps its trail.
@@ -79,7 +84,7 @@ fn Game.follow_next(edit self, team: Team) {
 
 fn Game.divide_followed(edit self) {
   if edit @journey is some(followed) and @world.divide_cell(followed.cell.id) is some(split) {
-    followed.record_split(split)
+    followed.record_split(split, @world)
   }
 }
 

@@ -460,3 +460,68 @@ test "a racer that's divided races on, and its sister isn't a racer" {
   expect game.press_divide().map(cell => game.world.team_of(cell.id)) == [none]
   expect game.followed().is_racing and game.world.race == before
 }
+
+fn spotlit(game: Game) -> Cell? { game.followed().sister(game.world) }
+
+fn Game.run_ticks(edit self, count: Int) {
+  for _ in 0..count { @advance(1.0 / ticks_per_second, true) }
+}
+
+test "the newest sister is spotlit for five seconds of the pool's time, wherever she swims" {
+  var game = following_a_wanderer()
+  expect spotlit(game) is none
+  for ticks in [60, 149] {
+    born = game.press_divide()[0]
+    expect spotlit(game) == born
+    game.run_ticks(ticks)
+    expect spotlit(game) == game.world.colony.find(born.id) and spotlit(game)?.id == born.id
+    expect spotlit(game)?.at != born.at
+  }
+
+  game.run_ticks(1)
+  expect spotlit(game) is none
+}
+
+test "a cell that divides by itself has its sister spotlit too, until Another is pressed" {
+  set_time_limit(120s)
+  var game = following_a_wanderer()
+  while shares(game) is none and game.seconds() < 90.0 { game.run_ticks(1) }
+  (mother, sister) = (game.followed().cell, spotlit(game) else panic("no sister is spotlit"))
+  expect mother.stage == :settled and mother.food + sister.food >= 24
+  expect sister.at == mother.at and sister.stage == :swimming and sister.id != mother.id
+  var left_alone = copy game
+  left_alone.run_ticks(149)
+  expect spotlit(left_alone)?.id == sister.id
+  left_alone.run_ticks(1)
+  expect spotlit(left_alone) is none
+  game.handle(:follow_another)
+  expect spotlit(game) is none
+}
+
+test "a sister stays spotlit if her twin dies, but not if she does" {
+  var game = following_a_wanderer()
+  game.handle(:divide)
+  game.handle(:divide)
+  game.run_ticks(30)
+  (followed, sister) = (game.followed().cell, spotlit(game) else panic("no sister is spotlit"))
+  expect (followed.at - sister.at).length() > 1.0
+
+  // Rock's edge falls between the two.
+  (covered, spared) = each((followed, sister), (sister, followed))
+  game.world.pool.fill(covered.at, (covered.at - spared.at).length() * 0.7)
+  game.run_ticks(75)
+  expect game.world.colony.find(covered.id) is none
+  expect game.followed().is_alive == (spared == followed)
+  expect spotlit(game)?.id == if spared == sister { some(sister.id) } else { none }
+}
+
+test "a tap on the followed cell keeps its sister spotlit, and a tap on another doesn't" {
+  var game = following_a_wanderer()
+  (followed, born) = (game.followed().cell, game.press_divide()[0])
+  game.tap(:follow, followed.at)
+  expect game.followed().cell.id == followed.id and spotlit(game) == born
+  for at in [followed.at + 5.0, followed.at] {
+    game.tap(:follow, at)
+    expect spotlit(game) is none
+  }
+}

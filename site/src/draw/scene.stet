@@ -9,7 +9,7 @@ import ./carpet { Carpet }
 import ./fields
 import ./land
 import ./lens { Lens }
-import ./microbes
+import ./microbes { Microbe }
 import ./patterns { clouds }
 import ./racers
 import ./sources
@@ -50,26 +50,21 @@ pub fn draw(
     sources.draw(edit pass, world.pool.sources, lens)
     pass.fill_with_alpha(:alpha, pixel => steam_color(pixel.position_2d(), layers, lens))
     if world.race is some(race) { racers.draw(edit pass, race, world.colony, lens) }
-    if journey is some(followed) { spotlight(edit pass, followed, layers, lens) }
+    if journey is some(followed) { spotlight(edit pass, followed, world, layers, lens) }
     if shows_rim {
       pass.fill_with_alpha(:premultiplied, pixel => land.rim_color(pixel.position_2d(), lens))
     }
   })
 }
 
-// Dims the crowd, and draws one cell and its trail over it.
-fn spotlight(edit pass: RenderPass, journey: Journey, layers: Layers, lens: Lens) {
+// Dims the crowd, and draws one cell, its trail and any new sister over it.
+fn spotlight(edit pass: RenderPass, journey: Journey, world: World, layers: Layers, lens: Lens) {
   pass.fill_with_alpha(:alpha, pixel => black.with_alpha(0.5 + (pixel.uv - 0.5).length() * 0.4))
   trail.draw(edit pass, journey, lens)
-  if journey.is_alive {
-    microbes.draw(
-      edit pass,
-      [microbes.enlarged(journey.cell, lens)],
-      layers.depths,
-      layers.carpet,
-      lens,
-    )
-  }
+  var large = List<Microbe>()
+  if journey.sister(world) is some(sister) { large.push(microbes.enlarged(sister, lens)) }
+  if journey.is_alive { large.push(microbes.enlarged(journey.cell, lens)) }
+  microbes.draw(edit pass, large, layers.depths, layers.carpet, lens)
 }
 
 fn steam_color(at: Vec2, layers: Layers, lens: Lens) -> Rgba {

@@ -9,10 +9,14 @@ import ./world { World, ticks_per_second }
 const most_legs = 300
 pub const ticks_per_reading = 6
 pub const most_readings = 200
+const seconds_with_sister = 5
 
 // A straight piece of the trail, along which the cell's opinion didn't change. The trail has a gap
 // wherever stirring carried the cell.
 pub data Leg { from: Place, to: Place, is_improving: Bool, ends_in_tumble: Bool = false }
+
+// A cell that's picked out until the world's clock reaches this tick.
+data Spotlit { id: Size, until_tick: Size }
 
 pub data Tally { ticks: Size = 0, tumbles: Size = 0 }
 
@@ -23,7 +27,7 @@ pub fn Tally.seconds_per_tumble(self) -> F64? {
 // `cell` and `water` are as they were last seen, and `water` is none under rock. `readings` are the
 // latest temperatures that the cell has swum in, and `readings_dropped` counts those before them.
 // `team` is the one that it was found racing in, and stays when it's no longer racing.
-// `can_divide` says whether the viewer may divide it.
+// `can_divide` says whether the viewer may divide it. `spotlit_sister` is its newest, for a while.
 pub type Journey {
   pub readonly cell: Cell,
   pub readonly water: Temperature?,
@@ -38,6 +42,7 @@ pub type Journey {
   pub readonly last_split: Split? = none,
   pub readonly can_divide: Bool = false,
   pub readonly is_colony_full: Bool = false,
+  spotlit_sister: Spotlit? = none,
 }
 
 fn Journey.new(cell: Cell, world: World) -> Journey {
@@ -106,7 +111,22 @@ fn Journey.see(edit self, seen: Cell, world: World) {
   @is_colony_full = world.colony.is_full()
 }
 
-pub fn Journey.record_split(edit self, split: Split) { @last_split = split }
+pub fn Journey.record_split(edit self, split: Split, world: World) {
+  @last_split = split
+  @spotlit_sister =
+    Spotlit { id: split.sister, until_tick: world.ticks + seconds_with_sister * ticks_per_second }
+}
+
+// The sister that it has just parted from, if she's alive. She may outlive it.
+pub fn Journey.sister(self, world: World) -> Cell? {
+  spotlit = try @spotlit_sister
+  if world.ticks < spotlit.until_tick { world.colony.find(spotlit.id) } else { none }
+}
+
+// Picking the same cell again starts its story afresh, but it hasn't stopped being followed.
+pub fn Journey.keep_sister_of(edit self, earlier: Journey) {
+  if earlier.cell.id == @cell.id { @spotlit_sister = earlier.spotlit_sister }
+}
 
 // This is called after each of the world's steps.
 pub fn Journey.observe(edit self, world: World) {
@@ -118,7 +138,7 @@ pub fn Journey.observe(edit self, world: World) {
   if @cell.stage == :swimming { @record_swim(seen) }
   @see(seen, world)
   if world.colony.splits.first_where(split => split.id == seen.id) is some(split) {
-    @record_split(split)
+    @record_split(split, world)
   }
 
   if seen.stage == :swimming and world.ticks % ticks_per_reading == 0 and @water is some(water) {

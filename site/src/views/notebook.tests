@@ -1,6 +1,9 @@
 // Dividing the followed cell, as the viewer sees it.
 import test_tabs { BrowserTab, becomes_true, css, wait }
-import ../looking { fits_in, middle_of, open_grown_spring, open_spring, point_at_tile }
+import ../looking {
+  colors_in_middle, fits_in, hue_of, is_bright_pigment, is_gray, middle_of, open_grown_spring,
+  open_spring, point_at_tile, watch,
+}
 
 with test_tabs
 
@@ -15,6 +18,7 @@ fn paused_on_a_swimmer() -> BrowserTab {
   tab = open_grown_spring()
   tab.click("Follow")
   expect becomes_true(20s, () => food(tab) == "12 crumbs")
+  wait(200ms)
   tab.click("Pause")
   wait(5s)
   tab
@@ -44,6 +48,48 @@ test "Divide works in a pause, can be pressed again at once, and isn't shaping" 
   tab.click("Start over")
   wait(300ms)
   expect not tab.is_visible("Throw away your pool?") and tab.count(css(".notebook")) == 0
+}
+
+// Whether there's a pale line about 29 pixels away, to the left, to the right and below.
+fn is_ringed(tab: BrowserTab, x: Int, y: Int) -> Bool {
+  [(-1, 0), (1, 0), (0, 1)].all(((across, down)) => {
+    List
+      .filled_by(
+        16,
+        step => tab.color_at(
+          css("canvas"),
+          F64(x + across * (21 + step)),
+          F64(y + down * (21 + step)),
+        ),
+      )
+      .any(color => is_gray(color) and color.b > 170)
+  })
+}
+
+// Says of each large Jade cell near the middle whether it has a ring. Every other cell is dimmed.
+fn large_cells(tab: BrowserTab) -> List<Bool> {
+  var found = List<(Int, Int)>()
+  for index, color in colors_in_middle(tab, 3) {
+    (x, y) = (230 + index % 60 * 3, 120 + index / 60 * 3)
+    is_new = found.all(other => (other.0 - x).abs() + (other.1 - y).abs() > 20)
+    if is_bright_pigment(color) and hue_of(color) == "jade" and is_new { found.push((x, y)) }
+  }
+
+  found.map(((x, y)) => is_ringed(tab, x, y)).sorted()
+}
+
+// A test's random numbers are always the same, so these twins are Jade, and don't swim side by
+// side.
+test "the sister is drawn large, with no ring, for five seconds that a pause doesn't use up" {
+  set_time_limit(10m)
+  tab = paused_on_a_swimmer()
+  tab.click("Divide")
+  wait(10s)
+  tab.click("Pause")
+  watch(tab, 1800ms)
+  expect large_cells(tab) == [false, true]
+  watch(tab, 3800ms)
+  expect large_cells(tab) == [true]
 }
 
 fn use_on_followed_cell(tab: BrowserTab, tool: Str) {
