@@ -2,13 +2,16 @@
 // the screen at any zoom, so lengths here are in CSS pixels.
 import gpu
 import graphics { RenderPass }
-import shading { Quad, Rgb, Rgba, Vec2, black, floor, modulo, smoothstep, srgb, vec2, white }
+import shading { Quad, Rgb, Rgba, Vec2, black, smoothstep, srgb, vec2, white }
 import ../rules/colony { Colony }
 import ../rules/race { Race, Team }
 import ./lens { Lens }
 
 // style.css has the same colors and shapes, for the key.
 const pink = srgb(0xff7ad9)
+
+// No mat and neither team has this color.
+const starting_green = srgb(0x7dff3c)
 
 data Mark { at: Vec2, team: Team }
 
@@ -41,12 +44,11 @@ fn mark_color(team: Team, at: Vec2, blur: F32) -> Rgba {
   outlined(pink * smoothstep(-blur, blur, from_edge + 1.2), from_edge, blur)
 }
 
-// A checkered flag, whose pole stands on the spot.
+// A plain flag, whose pole stands on the spot. Checks would mean the finish.
 fn flag_color(at: Vec2, blur: F32) -> Rgba {
   from_pole = from_box(at - vec2(0, -20), vec2(1, 20))
   from_cloth = from_box(at - vec2(9, -34), vec2(8, 6))
-  is_dark = from_pole > 0 and modulo(floor((at.x - 1) / 4) + floor(at.y / 4), 2) < 0.5
-  outlined(if is_dark { black } else { white }, min(from_pole, from_cloth), blur)
+  outlined(if from_pole > 0 { starting_green } else { white }, min(from_pole, from_cloth), blur)
 }
 
 fn from_box(at: Vec2, reach: Vec2) -> F32 { max(at.x.abs() - reach.x, at.y.abs() - reach.y) }

@@ -185,8 +185,10 @@ test "the racers and their flag stand out while the race runs, and the other swi
   crowd = colors_in_square(tab, 400.0, 205.0, 40)
   expect crowd.count(is_white) > 40 and crowd.count(is_pink) > 40
   expect before > 30 and speckles(tab) < before / 4
-  flag = colors_in_square(tab, 409.0, 171.0, 12)
-  expect flag.count(is_white) > 25 and flag.count(color => is_close(color, 0, 0, 0)) > 25
+
+  // The flag's cloth is all one green, and has a dark edge.
+  expect colors_in_square(tab, 409.0, 171.0, 10).all(color => is_close(color, 125, 255, 60))
+  expect colors_in_square(tab, 409.0, 171.0, 14).count(color => color.g < 110) >= 28
 
   tab.click("Close the race")
   watch(tab, 100ms)
