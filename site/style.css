@@ -162,6 +162,13 @@ main:has(.race) .title { display: none; }
   .tools button { flex: 0 1 auto; flex-direction: column; gap: 2px; width: 47px; min-width: 0; height: 50px; padding: 0; font-size: 11px; }
 }
 
+/* The spring's name wraps, and then a touch screen's wider icons give way to its longest word. */
+@media (max-width: 380px), (max-width: 440px) and (pointer: coarse) {
+  .settings .icon { flex-shrink: 1; min-width: 32px; }
+  .settings .springs { flex-shrink: 1000; gap: 2px; min-width: min-content; margin-right: 0; padding-inline: 7px 4px; font-size: 12px; }
+  .springs span { line-height: 1.15; text-align: left; white-space: normal; }
+}
+
 /* On a phone on its side, the panels go to the left and right, and leave the middle to the pool. */
 @media (max-height: 500px) and (orientation: landscape) {
   .title { display: none; }

@@ -1,5 +1,5 @@
 // When starting over asks first, and what each answer does.
-import test_tabs { BrowserTab, css, open_tab, wait }
+import test_tabs { BrowserTab, css, open_blank_tab, open_tab, wait }
 import ../looking { choose_spring, chosen_spring, open_spring, press_tile, reading_at }
 
 with test_tabs
@@ -110,5 +110,23 @@ test "an untouched pool starts over at once, time after time" {
   for spring in ["Moat", "Twins", "Twins"] {
     choose_spring(tab, spring)
     expect chosen_spring(tab) == spring
+  }
+}
+
+test "each spring's whole name shows in a narrow window, with a mouse or a touch screen" {
+  set_time_limit(10m)
+  tab = open_blank_tab()
+  if each(false, true) { tab.add_touch_screen() }
+  tab.visit("/")
+  for spring in ["Twins", "Flower", "Moat", "Still pond", "Great spring"] {
+    choose_spring(tab, spring)
+    for width in [320, 360, 381, 390, 441] {
+      tab.resize(width, 500)
+      (name, button) = (tab.bounding_box(css(".springs span")), tab.bounding_box(css(".springs")))
+      is_cut = tab.overflows_horizontally(css(".springs span"))
+        or tab.overflows_horizontally(css(".settings"))
+        or name.height > button.height
+      expect (chosen_spring(tab), width, is_cut) == (spring, width, false)
+    }
   }
 }
