@@ -38,6 +38,19 @@ pub fn Game.handle(edit self, request: Request) {
   claim if @start_line is not none { request is :press(:race, _) or old @start_line is not none }
   claim if request is :drag | :cancel | :release(_) { @start_line is none }
 
+  // Only Divide divides a cell. It's the followed one, and nothing else in the world changes.
+  claim before World.divide_cell(_, _) { request is :divide }
+  claim if request is :divide {
+    if old @journey is some(followed)
+        and old @world.colony.can_divide(followed.cell.id, old @world.pool) {
+      (old @world.colony).has_one_split_in(@world.colony, followed.cell.id)
+        and identical(@world.pool, old @world.pool)
+        and identical(@world.race, old @world.race)
+    } else {
+      identical(self, old self)
+    }
+  }
+
   match request {
     :start_over(spring) => self = Game { ..Game(spring), racers: @racers }
     :follow_wanderer => @follow_next(:with_memory)

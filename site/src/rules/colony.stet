@@ -283,6 +283,12 @@ fn Colony.divide(edit self, tick: Size) {
   claim @cells.size == min(old @size_after(@cells.size, tick), 32_000)
   claim every index in 0..old @cells.size { (old self).is_divided_in(@cells, index, tick) }
 
+  // Only a settled cell with 24 crumbs divides by itself, and it keeps at least 12.
+  claim every index, was in old @cells {
+    identical(@cells[index], was)
+      or (was.stage == :settled and was.food >= 24 and @cells[index].food >= 12)
+  }
+
   // Each daughter that swims off faces the way that her own throw of the dice gave.
   claim @luck == (old @luck).after(@cells.size - old @cells.size)
   claim every born in old @cells.size..@cells.size {
@@ -310,6 +316,12 @@ pub fn Colony.is_full(self) -> Bool { @cells.size >= most_cells }
 
 // Whether the viewer may divide the cell with this id.
 pub fn Colony.can_divide(self, id: Size, pool: Pool) -> Bool {
+  spec is_able = any cell in @cells {
+    cell.id == id and pool.basin.is_water(cell.at) and cell.stage != :buried and cell.food >= 2
+  }
+
+  claim result == (is_able and @cells.size < 32_000)
+
   cell = @find(id) else return false
   pool.basin.is_water(cell.at)
     and cell.stage != :buried
@@ -317,8 +329,44 @@ pub fn Colony.can_divide(self, id: Size, pool: Pool) -> Bool {
     and not @is_full()
 }
 
+// Whether `after` is this colony with one cell divided, and no other cell or plot changed.
+pub spec fn Colony.has_one_split_in(self, after: Colony, id: Int) -> Bool {
+  after.cells.size == @cells.size + 1
+    and identical(after.mats, @mats)
+    and every index, was in @cells {
+      if was.id == id {
+        was.is_split_into(after.cells[index], after.cells[@cells.size])
+      } else {
+        identical(after.cells[index], was)
+      }
+    }
+}
+
 // Divides a cell without waiting until it's due. It's none if that's refused.
 pub fn Colony.divide_now(edit self, id: Size, pool: Pool) -> Split? {
+  claim (result is not none) == old @can_divide(id, pool)
+  claim if result is none {
+    identical(self, old self)
+  } else {
+    (old self).has_one_split_in(self, id)
+  }
+
+  // No food is made or lost, and no cell is left with none, which would kill it.
+  claim @cells.sum(food_of) == old @cells.sum(food_of)
+  claim if old @cells.all(cell => cell.food > 0) { @cells.all(cell => cell.food > 0) }
+
+  // The sister faces the way that a fresh throw of the dice gave, and the report is true.
+  claim if result is some(split) {
+    sister = @cells[old @cells.size]
+    sister.pilot.heading == steering.next_dice(old @luck).heading
+      and @luck == old @luck.after(1)
+      and (split.id, split.sister, split.given) == (id, sister.id, sister.food)
+      and split.kept + split.given == split.before
+      and every cell in @cells {
+        if cell.id == id { cell.food == split.kept }
+      }
+  }
+
   if not @can_divide(id, pool) { return none }
   @split(@cells.partition_point(other => other.id < id))
 }

@@ -112,9 +112,14 @@ fn Journey.see(edit self, seen: Cell, world: World) {
 }
 
 pub fn Journey.record_split(edit self, split: Split, world: World) {
+  // Its trail and its figures are kept.
+  claim identical(self, Journey { ..old self, last_split: split, spotlit_sister: @spotlit_sister })
+
   @last_split = split
-  @spotlit_sister =
-    Spotlit { id: split.sister, until_tick: world.ticks + seconds_with_sister * ticks_per_second }
+  @spotlit_sister = Spotlit {
+    id: split.sister,
+    until_tick: world.ticks + seconds_with_sister * ticks_per_second,
+  }
 }
 
 // The sister that it has just parted from, if she's alive. She may outlive it.
