@@ -1,5 +1,54 @@
 # Reviews
 
+## 2027-01-08, a second look
+Five bugs, of which the first can spoil a pool. I found no panic and no lost food. The code hasn't changed since the review below, so its two bugs still stand.
+
+Unless it says otherwise, each input starts from a fresh Great spring in a window of 1280 by 840, and places are in pixels.
+
+### Bugs
+**1. While a finger draws, a nudge of the mouse drags its stroke across the pool.**
+- *Input:* On a laptop with a touch screen, choose Rock, and leave the mouse at (300, 410). Put a finger at (800, 410), wait half a second, and slide it down by 40. Move the mouse by one pixel, with no button down, and lift the finger.
+- *Right answer:* A short wall where the finger went. Nothing was pressed anywhere else.
+- *What it did:* It built a wall 500 pixels long, from the finger to the mouse, and plugged the great vent. There's no Undo. A pen that only hovers does the same. Without the nudge, the vent stays.
+
+**2. Another gets stuck on a few racers once one team is mostly Home.**
+- *Input:* Run the spring for 30 seconds, and race Lemon from (800, 450). Pause 45 seconds into the race, choose Follow, and press Another again and again.
+- *Right answer:* Every racer that's Out comes up. README.md says that Follow and Another "take a team's racers in turn, however each is doing".
+- *What it did:* With 2 Out With memory and 46 Without, 40 picks went round the same four cells. In another race, with 1 and 67 Out, 24 picks gave the same two. At 25 seconds, it reached 14 of the 87 Without memory.
+
+**3. A channel can be drawn open while it's still shut.**
+- *Input:* Drag Rock from (820, 150) to (820, 760). Tap Dig at (755, 450), and at (872, 450).
+- *Right answer:* Either the picture shows the wall that's left, or cells can pass. README.md says that the picture has water and shore "where they belong".
+- *What it did:* It drew a gap of open water, about 45 pixels wide, and no cell crossed it in a minute. With the second tap at (862, 450), there were 1,622 crossings. In the shut gap the thermometer shows nothing, and a tap with Race at (815, 455) gets "Start a race in the water."
+
+**4. The keys stop moving the view once a button has been pressed.**
+- *Input:* Click Stir, and press `+`, `-`, `0` or the right arrow.
+- *Right answer:* The view moves, as it did before the click. README.md says, "The keys choose a tool, move the view and follow a wanderer or a racer."
+- *What it did:* Nothing, though the letters still choose tools. `+` is just as dead after a click on Pause, Memory or Zoom in, and at every control that Tab stops on. The keys come back after a click on the pool, which uses the tool there. Also, `?` lists none of these keys, though README.md says that it "lists the keys".
+
+**5. In Fast forward, the followed cell swims under a phone's notebook.**
+- *Input:* On a touch screen of 320 by 500, choose Fast forward and then Follow. Watch a few cells that head up the screen.
+- *Right answer:* The cell stays in sight. README.md says that at this size the panels "don't cover the followed cell".
+- *What it did:* The cell goes behind the notebook for a moment. With the rules and the view run alone, and the cell centered at first, that happened in 7 of 20 journeys, by up to 21 pixels. At the usual speed it happened in none.
+
+### For the owner to decide
+- **Should a long hold close a vent?** The hint says "hold to widen it", which is true only of a new one. I held the great vent for three seconds, and it closed when I let go. README.md says that a *tap* closes one.
+- **Should the second half of a double click reach the pool?** With Rock chosen, a double click on "Keep it" keeps the pool, and then drops an island in the middle of it. With Vent, a double click on Moat in the menu opens a vent in the new spring.
+- **Should tools work while the GPU is lost?** I drew a U with Rock, around the great vent, while the page said that it needs WebGPU. When the GPU came back, the U had become a straight wall between its ends, which plugged the vent.
+- **Should a held key repeat?** Holding P or M flips Pause or Memory at each repeat, so where it ends is chance.
+- **Should Follow prefer a racer to a dimmed swimmer?** Ten seconds into a race, I tapped a fifth of a tile from the middle of each racer, which is within its mark when zoomed out. Of 163 taps, 21 picked a bystander.
+- **Should the thermometer stay in the window?** It sits on top of the brush's circle. With Dig at 1280 by 720, three presses of `+` put it above the window, with the pointer in the middle.
+
+### What I tried
+I drove the built page in Chromium itself, with its own mouse, touch, pen and key events. I repeated bugs 1, 2 and 4 in a test's tab. The counts of crossings, journeys and taps are from the rules alone. These were all right:
+
+- **Menus and dialogs:** A click on the pool that dismisses the spring's menu or the guide uses no tool. Shortcuts do nothing behind "Throw away your pool?" or the menu of species.
+- **Divide:** 13 crumbs went to 7, 4, 2 and 1, with one more swimmer each time. Escape still worked once the button was disabled.
+- **Fingers:** A late second finger that lands on a panel and slides over the pool leaves the stroke alone. A phone with three pixels to the point draws the cell, its trail and its sister properly.
+- **Time and memory:** With drawing off, flicks across the whole window with Stir, Seed, Dig and Rock took at most 55 ms a frame. Four minutes of Fast forward left the JavaScript heap at about 9 MB throughout.
+
+Touch and pen were emulated, and the GPU was Chromium's software one.
+
 ## 2027-01-08, after the Divide button
 Two small bugs. Neither is in Divide, and I found no panic, no lost food and no lost pool.
 
