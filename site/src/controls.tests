@@ -1,6 +1,8 @@
 // What fingers and the mouse do to the pool.
 import test_tabs { BrowserTab, TestColor, css, wait }
-import ./looking { color_of_tile, open_spring, point_at_tile, reading_at, shows_vent, watch }
+import ./looking {
+  color_of_tile, is_asking, open_spring, point_at_tile, press_tile, reading_at, shows_vent, watch,
+}
 import ./rules/luck { Luck }
 import ./rules/tools { Tool }
 
@@ -157,4 +159,36 @@ test "a mouse's drag begins at once, and a finger's once it can't be a pinch" {
   expect tab.count(css(".thermometer")) == 1
   wait(400ms)
   expect tab.count(css(".brush")) == 1 and tab.count(css(".thermometer")) == 0
+}
+
+// The great vent and the trickle are still at work, and there's nothing for Start over to ask
+// about.
+fn expect_untouched_spring(tab: BrowserTab) {
+  expect reading_at(tab, 55.0, 41.0) == "96.0 °C" and reading_at(tab, 102.0, 54.0) == "4.0 °C"
+  tab.click("Start over")
+  expect not is_asking(tab)
+}
+
+test "a long hold leaves a source as it was, with a mouse or a finger, and in a pause" {
+  set_time_limit(10m)
+  tab = open_spring()
+  wait(200ms)
+  for time in [3s, 800ms] {
+    press_tile(tab, 55.0, 41.0, time: time)
+    expect_untouched_spring(tab)
+  }
+
+  touch(tab, 275.0, 205.0)
+  wait(800ms)
+  tab.finger_up()
+  expect_untouched_spring(tab)
+
+  tab.click("Pause")
+  press_tile(tab, 55.0, 41.0, time: 3s)
+  tab.click("Pause")
+  expect_untouched_spring(tab)
+
+  tab.click("Trickle")
+  press_tile(tab, 102.0, 54.0, time: 3s)
+  expect_untouched_spring(tab)
 }

@@ -44,6 +44,11 @@ pub fn chosen_spring(tab: BrowserTab) -> Text { tab.texts(css(".springs")).join(
 
 pub fn hint(tab: BrowserTab) -> Text { tab.texts(css(".hint")).join("") }
 
+pub fn is_asking(tab: BrowserTab) -> Bool {
+  wait(300ms)
+  tab.is_visible("Throw away your pool?")
+}
+
 pub fn color_of_tile(tab: BrowserTab, x: F64, y: F64) -> TestColor {
   tab.color_at(css("canvas"), x * 5.0, y * 5.0)
 }

@@ -1,13 +1,8 @@
 // When starting over asks first, and what each answer does.
-import test_tabs { BrowserTab, css, open_blank_tab, open_tab, wait }
-import ../looking { choose_spring, chosen_spring, open_spring, press_tile, reading_at }
+import test_tabs { css, open_blank_tab, open_tab, wait }
+import ../looking { choose_spring, chosen_spring, is_asking, open_spring, press_tile, reading_at }
 
 with test_tabs
-
-fn is_asking(tab: BrowserTab) -> Bool {
-  wait(300ms)
-  tab.is_visible("Throw away your pool?")
-}
 
 test "choosing a spring asks first, and Escape keeps the pool, the spring and the cell" {
   set_time_limit(10m)
