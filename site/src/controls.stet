@@ -30,6 +30,7 @@ var is_tracking = false
 var zoom_goal: F64? = none
 var fingers = Pointers()
 var is_panning = false
+var pressed_at = 0.0
 
 // The world is too large to keep in a var, so handlers leave requests for the task that has it.
 var requests = Inbox()
@@ -143,6 +144,7 @@ pub fn lift(event: PointerEvent) { @requests.lift(event.id) }
 pub fn press(event: PointerEvent) {
   @pointer = place(event.x, event.y)
   @fingers.press(event)
+  @pressed_at = event.time_stamp
   @is_panning = event.button != 0 or @fingers.count() > 1
   land(event)
   at = @viewport.place_at(event.x, event.y)
@@ -173,7 +175,10 @@ pub fn release(event: PointerEvent) {
   was_using_tool = @fingers.count() == 1 and not @is_panning
   if @tool == :follow and was_using_tool { start_tracking() }
   @fingers.lift(event)
-  @requests.add(:release(@viewport.place_at(event.x, event.y)))
+
+  // Frames can be slow or missing, so the press is timed by its own events.
+  seconds_down = (event.time_stamp - @pressed_at) / 1000.0
+  @requests.add(:release(@viewport.place_at(event.x, event.y), seconds_down))
 }
 
 pub fn cancel(event: PointerEvent) {

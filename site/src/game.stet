@@ -3,6 +3,7 @@
 import ./inbox { Request }
 import ./rules/journey { Journey }
 import ./rules/map { Place }
+import ./rules/pool { Pool }
 import ./rules/race { Team }
 import ./rules/species { Species }
 import ./rules/springs { Spring }
@@ -34,9 +35,15 @@ pub fn Game.handle(edit self, request: Request) {
   claim request is :start_over(_) or World.new never called
 
   // Only the end of a press with Race starts one, and not once it has been dragged or canceled.
-  claim before World.start_race(_, _, _) { request is :release(_) and old @start_line is not none }
+  claim before World.start_race(_, _, _) {
+    request is :release(_, _) and old @start_line is not none
+  }
+
   claim if @start_line is not none { request is :press(:race, _) or old @start_line is not none }
-  claim if request is :drag | :cancel | :release(_) { @start_line is none }
+  claim if request is :drag | :cancel | :release(_, _) { @start_line is none }
+
+  // However a press ends, it takes no source away once it has lasted over half a second.
+  claim before Pool.close_newest(_) { request is :release(_, seconds_down) and seconds_down <= 0.5 }
 
   // Only Divide divides a cell. It's the followed one, and nothing else in the world changes.
   claim before World.divide_cell(_, _) { request is :divide }
@@ -68,9 +75,9 @@ pub fn Game.handle(edit self, request: Request) {
       @start_line = none
     }
     :hold(at, seconds) => @hold(at, seconds)
-    :release(at) => {
+    :release(at, seconds_down) => {
       @hold(at, 0.0)
-      if @stroke.take() is some(stroke) { stroke.finish(edit @world) }
+      if @stroke.take() is some(stroke) { stroke.finish(seconds_down, edit @world) }
       if @picked.take() is some(id) { @follow_picked(id) }
       if @start_line.take() is some(spot) { @refusal = @world.start_race(@racers, spot) }
     }

@@ -25,7 +25,7 @@ test "a pinch doesn't lose the cell that's being followed" {
   before = game.journey?.cell.id
   game.handle(:press(:follow, great_vent))
   game.handle(:cancel)
-  game.handle(:release(great_vent))
+  game.handle(:release(great_vent, 0.3))
   expect before is not none and game.journey?.cell.id == before
 }
 
@@ -35,7 +35,7 @@ test "a tap follows the swimmer that it came down on, though it has swum on sinc
     else panic("nobody is swimming")
   game.handle(:press(:follow, aimed_at.at))
   game.advance(1.0, true)
-  game.handle(:release(aimed_at.at))
+  game.handle(:release(aimed_at.at, 0.3))
   expect game.journey?.cell.id == aimed_at.id
 }
 
@@ -47,7 +47,7 @@ test "a pinch on land leaves no hollow behind" {
 }
 
 fn Game.tap(edit self, tool: Tool, at: Place) {
-  for request in [Request.press(tool, at), :release(at)] { @handle(request) }
+  for request in [Request.press(tool, at), :release(at, 0.3)] { @handle(request) }
 }
 
 test "15 trickles in the eastern bay don't close the great vent" {
@@ -99,7 +99,7 @@ test "a press that's canceled leaves everything as it was, whatever the tool and
     // The sources build up to 16.
     spot = place(20.0 + F64(round) * 3.0, if round % 2 == 0 { 25.0 } else { 60.0 })
     game.handle(:press(if round % 3 == 0 { :trickle } else { :vent }, spot))
-    game.handle(:release(spot))
+    game.handle(:release(spot, 0.3))
     game.advance(0.2, true)
   }
 
@@ -109,7 +109,7 @@ test "a press that's canceled leaves everything as it was, whatever the tool and
 fn Game.followed(self) -> Journey { @journey else panic("nobody is being followed") }
 
 fn Game.drag(edit self, tool: Tool, from: Place, to: Place) {
-  for request in [Request.press(tool, from), :drag, :release(to)] { @handle(request) }
+  for request in [Request.press(tool, from), :drag, :release(to, 0.3)] { @handle(request) }
 }
 
 fn trail_length(game: Game) -> F64 {
@@ -215,7 +215,7 @@ fn is_shaped_by(tool: Tool, from: Place, to: Place?, is_canceled: Bool) -> Bool 
     game.hold(end, 0.1)
   }
 
-  game.handle(if is_canceled { :cancel } else { :release(to else from) })
+  game.handle(if is_canceled { :cancel } else { :release(to else from, 0.3) })
   game.advance(0.1, true)
   game.world.pool.is_shaped
 }
@@ -277,7 +277,7 @@ test "a refused tap, a drag and a pinch leave the cells and the race as they wer
   game.tap(:race, place(70.0, 41.0))
   expect game.refusal == :comfortable(:lemon)
   game.drag(:race, lukewarm, each(lukewarm, open_water))
-  for request in [Request.press(:race, lukewarm), :cancel, :release(lukewarm)] {
+  for request in [Request.press(:race, lukewarm), :cancel, :release(lukewarm, 0.3)] {
     game.handle(request)
   }
 

@@ -11,7 +11,7 @@ pub type Request =
   | press(Tool, Place)
   | drag
   | hold(Place, seconds: F64)
-  | release(Place)
+  | release(Place, seconds_down: F64)
   | cancel
   | follow_wanderer
   | follow_another
@@ -42,7 +42,7 @@ pub fn Inbox.add(edit self, request: Request) {
     identical(@ready, old @ready) and identical(@held, old @held + [request])
   }
 
-  claim if request is :release(_) | :cancel {
+  claim if request is :release(_, _) | :cancel {
     identical(@ready, old @ready + old @held + [request]) and @held.is_empty()
   }
 
@@ -57,7 +57,7 @@ pub fn Inbox.add(edit self, request: Request) {
 
   match request {
     :drag | :hold(_, _) if not @held.is_empty() => return @held.push(request)
-    :press(_, _) | :release(_) | :cancel => @let_through()
+    :press(_, _) | :release(_, _) | :cancel => @let_through()
     else => {}
   }
 
@@ -111,7 +111,7 @@ pub fn Inbox.land(edit self, finger: Int, time: F64) -> Bool {
 pub fn Inbox.lift(edit self, finger: Int) { @landings.retain(other => other.finger != finger) }
 
 pub fn Inbox.has_stroke_ready(self) -> Bool {
-  @ready.any(request => request is :press(_, _) | :drag | :hold(_, _) | :release(_) | :cancel)
+  @ready.any(request => request is :press(_, _) | :drag | :hold(_, _) | :release(_, _) | :cancel)
 }
 
 // Every finger that landed before `heard_until` has been reported.

@@ -26,7 +26,7 @@ test "a stroke comes out whole once a quarter of a second has passed" {
 
 test "a stroke comes out whole as soon as it ends" {
   var inbox = stroking(:rock)
-  ending = each(Request.release(spot), Request.cancel)
+  ending = each(Request.release(spot, 0.3), Request.cancel)
   inbox.add(ending)
   expect inbox.collect(1010.0) == whole_stroke(:rock) + [ending]
 }

@@ -39,7 +39,7 @@ fn use(edit world: World, tool: Tool, from: Place, to: Place) {
   var stroke = Stroke.begin(tool, from, edit world)
   if to != from { stroke.start_dragging(edit world) }
   stroke.hold(to, 0.0, edit world)
-  stroke.finish(edit world)
+  stroke.finish(0.3, edit world)
 }
 
 test "a race adds 200 fresh spores at one spot, and both teams set off every way" {

@@ -122,7 +122,7 @@ fn dab(tool: Tool, at: Place, stride: Place, edit world: World) {
 }
 
 // A tap makes one dab of a brush, or closes a source that was already there.
-pub fn Stroke.finish(self, edit world: World) {
+pub fn Stroke.finish(self, seconds_down: F64, edit world: World) {
   claim hides_no_work(old world.pool, world.pool)
   spec taps_source = @grip == :old_source and not @has_moved
   claim if @tool != :rock and not taps_source {
@@ -134,6 +134,9 @@ pub fn Stroke.finish(self, edit world: World) {
   }
 
   claim if @grip == :nothing { identical(world, old world) }
+
+  // Letting go after a long hold closes nothing, and isn't shaping.
+  claim if @grip != :brush and seconds_down > 0.5 { identical(world, old world) }
 
   if @has_moved { return }
   match @grip {

@@ -7,7 +7,7 @@ fn drag(edit world: World, tool: Tool, from: Place, to: Place, seconds: F64 = 0.
   var stroke = Stroke.begin(tool, from, edit world)
   if to != from { stroke.start_dragging(edit world) }
   stroke.hold(to, seconds, edit world)
-  stroke.finish(edit world)
+  stroke.finish(seconds, edit world)
 }
 
 test "a press opens a source, holding widens it, a drag moves it, and a tap closes it" {

@@ -123,7 +123,7 @@ test "the plots and the sources stay in order, however the tools are used" {
     for _ in 0..8 { world.step() }
     stroke.start_dragging(edit world)
     stroke.hold(from + (place(hand.fraction(), hand.fraction()) - 0.5) * 60.0, 0.3, edit world)
-    stroke.finish(edit world)
+    stroke.finish(0.3, edit world)
     expect world.plots_match_cells()
     expect world.pool.sources.all(source => world.pool.basin.is_water(source.at))
   }
