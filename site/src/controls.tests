@@ -1,7 +1,8 @@
 // What fingers and the mouse do to the pool.
-import test_tabs { BrowserTab, TestColor, css, wait }
+import test_tabs { BrowserTab, TestColor, css, open_tab, wait }
 import ./looking {
-  color_of_tile, is_asking, open_spring, point_at_tile, press_tile, reading_at, shows_vent, watch,
+  hint, color_of_tile, is_asking, open_spring, point_at_tile, press_tile, reading_at, shows_vent,
+  watch,
 }
 import ./rules/luck { Luck }
 import ./rules/tools { Tool }
@@ -191,4 +192,56 @@ test "a long hold leaves a source as it was, with a mouse or a finger, and in a 
   tab.click("Trickle")
   press_tile(tab, 102.0, 54.0, time: 3s)
   expect_untouched_spring(tab)
+}
+
+test "a hold is timed by the clock, though the frames are slow or the GPU is lost" {
+  set_time_limit(10m)
+  tab = open_spring()
+  wait(200ms)
+  tab.lose_gpu(missing_for: 2s)
+  wait(200ms)
+  press_tile(tab, 55.0, 41.0, time: 600ms)
+  wait(5s)
+  expect_untouched_spring(tab)
+  tab.set_frame_rate(2)
+  press_tile(tab, 55.0, 41.0, time: 600ms)
+  wait(1s)
+  tab.set_frame_rate(10)
+  wait(1s)
+  expect_untouched_spring(tab)
+}
+
+test "a press of 0.3 seconds closes the great vent, even in Fast forward" {
+  set_time_limit(10m)
+  tab = open_spring()
+  tab.click("Fast forward")
+  wait(1s)
+  press_tile(tab, 55.0, 41.0, time: 300ms)
+  watch(tab, 100ms)
+  expect not shows_vent(tab, 55.0, 41.0)
+  tab.click("Start over")
+  expect is_asking(tab)
+}
+
+test "a long hold can still move an old vent, and widens a new one" {
+  set_time_limit(10m)
+  tab = open_spring()
+  point_at_tile(tab, 55.0, 41.0)
+  tab.pointer_down()
+  wait(2s)
+  point_at_tile(tab, 65.0, 41.0)
+  tab.pointer_up()
+  press_tile(tab, 40.0, 60.0, time: 2s)
+  watch(tab, 100ms)
+  expect shows_vent(tab, 65.0, 41.0) and not shows_vent(tab, 55.0, 41.0)
+
+  // A vent that hadn't widened would reach only four tiles.
+  expect shows_vent(tab, 40.0, 60.0) and reading_at(tab, 44.5, 60.0) == "95.9 °C"
+}
+
+test "both hints say that it's a new source that widens" {
+  tab = open_tab("/")
+  expect hint(tab).contains("hold to widen a new one")
+  tab.click("Trickle")
+  expect hint(tab).contains("hold to widen a new trickle")
 }

@@ -18,6 +18,9 @@ pub table Tool | label: Str | reach: F64 {
 // How fast a new source widens while it's held, in tiles a second.
 const widening = 3.0
 
+// A source that's held for any more seconds than this hasn't been tapped.
+const longest_tap = 0.5
+
 // A source that's in the hand is always the pool's newest. A refused press has nothing in it.
 type Grip = brush | new_source | old_source | nothing
 
@@ -121,10 +124,11 @@ fn dab(tool: Tool, at: Place, stride: Place, edit world: World) {
   world.judge_race()
 }
 
-// A tap makes one dab of a brush, or closes a source that was already there.
+// An undragged press makes one dab of a brush, or, if it was quick, closes a source that was
+// already there. `seconds_down` is in real time.
 pub fn Stroke.finish(self, seconds_down: F64, edit world: World) {
   claim hides_no_work(old world.pool, world.pool)
-  spec taps_source = @grip == :old_source and not @has_moved
+  spec taps_source = @grip == :old_source and not @has_moved and seconds_down <= 0.5
   claim if @tool != :rock and not taps_source {
     identical(world.pool.sources, old world.pool.sources)
   }
@@ -141,7 +145,7 @@ pub fn Stroke.finish(self, seconds_down: F64, edit world: World) {
   if @has_moved { return }
   match @grip {
     :brush => dab(@tool, @at, Place.zero(), edit world)
-    :old_source => world.pool.close_newest()
+    :old_source => if seconds_down <= longest_tap { world.pool.close_newest() }
     :new_source | :nothing => {}
   }
 }

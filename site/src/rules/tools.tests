@@ -23,6 +23,16 @@ test "a press opens a source, holding widens it, a drag moves it, and a tap clos
   expect world.pool.sources == before
 }
 
+test "an old source closes if it's let go at half a second, and not a moment later" {
+  (tool, at) = each((Tool.vent, great_vent), (Tool.trickle, place(102.0, 54.0)))
+  var quick = World(:great, 1), slow = World(:great, 1)
+  before = copy slow.pool.sources
+  drag(edit quick, tool, at, at, seconds: 0.5)
+  expect quick.pool.sources == before.filter(source => source.at != at) and quick.pool.is_shaped
+  drag(edit slow, tool, at, at, seconds: 0.501)
+  expect slow.pool.sources.sorted_by(source => source.at.x) == before and not slow.pool.is_shaped
+}
+
 test "holding widens a new source to 9 tiles at most" {
   var world = World(:still, 1)
   drag(edit world, :vent, open_water, open_water, seconds: 60.0)

@@ -7,8 +7,8 @@ import ../rules/world { Refusal }
 import ../session
 
 table hint(tool: Tool) -> Str {
-  :vent    => "Press to open a hot vent, and hold to widen it. Drag a vent to move it, or tap to close it."
-  :trickle => "Press to let in cold water, and hold for more. Drag a trickle to move it, or tap to stop it."
+  :vent    => "Press to open a hot vent, and hold to widen a new one. Drag a vent to move it, or tap to close it."
+  :trickle => "Press to let in cold water, and hold to widen a new trickle. Drag one to move it, or tap to stop it."
   :dig     => "Drag across the shore to dig a bay, a channel or a new pool."
   :rock    => "Drag through the water to build islands and walls."
   :stir    => "Drag through the rings to tear them up, and watch the cells sort themselves out."
