@@ -245,3 +245,40 @@ test "both hints say that it's a new source that widens" {
   tab.click("Trickle")
   expect hint(tab).contains("hold to widen a new trickle")
 }
+
+// A finger builds a short wall at x = 80. Returns which spots are land, from the mouse to past it.
+fn shore_after_short_wall(tab: BrowserTab, is_nudged: Bool) -> List<Bool> {
+  point_at_tile(tab, 30.0, 41.0)
+  touch(tab, 400.0, 205.0)
+  wait(500ms)
+  slide(tab, 400.0, 225.0)
+  if is_nudged { tab.point_at(css("canvas"), 151.0, 205.0) }
+  wait(200ms)
+  tab.finger_up()
+  List.filled_by(14, step => reading_at(tab, 30.0 + F64(step) * 4.5, 41.5) is none)
+}
+
+test "a nudge of the mouse doesn't drag a finger's wall across the pool" {
+  set_time_limit(10m)
+  tab = open_spring()
+  tab.click("Rock")
+  wait(200ms)
+  expect shore_after_short_wall(tab, each(false, true)) == List.filled_by(14, step => step == 11)
+  expect reading_at(tab, 55.0, 41.0) == "96.0 °C"
+  expect reading_at(tab, 30.0, 41.0) is not none and reading_at(tab, 45.0, 42.0) is not none
+}
+
+test "a nudge of the mouse doesn't pull a vent from under a finger" {
+  set_time_limit(10m)
+  tab = open_spring()
+  point_at_tile(tab, 30.0, 41.0)
+  touch(tab, 275.0, 205.0)
+  wait(400ms)
+  slide(tab, 325.0, 205.0)
+  tab.point_at(css("canvas"), 151.0, 205.0)
+  watch(tab, 1s)
+  expect shows_vent(tab, 65.0, 41.0)
+  tab.finger_up()
+  watch(tab, 100ms)
+  expect shows_vent(tab, 65.0, 41.0)
+}
