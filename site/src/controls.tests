@@ -282,3 +282,63 @@ test "a nudge of the mouse doesn't pull a vent from under a finger" {
   watch(tab, 100ms)
   expect shows_vent(tab, 65.0, 41.0)
 }
+
+// What a mouse can do without being pressed on the pool. `release` ends a press on a panel.
+type Meddling = move | leave | scroll | release
+
+fn meddle(tab: BrowserTab, meddling: Meddling, x: F64, y: F64) {
+  match meddling {
+    :move => point_at_tile(tab, x, y)
+    :leave => tab.point_at(css(".tools"), 3.0, 30.0)
+    :scroll => {
+      point_at_tile(tab, x, y)
+      tab.scroll_by(css("canvas"), 0.0, -600.0)
+    }
+    :release => {
+      tab.point_at(css(".tools"), 3.0, 30.0)
+      tab.pointer_down()
+      point_at_tile(tab, x, y)
+      tab.pointer_up()
+    }
+  }
+}
+
+// The pool from x = 10 to 70, which is too far from the eastern bay to show what's done there.
+fn picture_of_west(tab: BrowserTab) -> List<TestColor> {
+  watch(tab, 100ms)
+  List.filled_by(
+    20 * 8,
+    index => color_of_tile(tab, F64(10 + index % 20 * 3), F64(31 + index / 20 * 3)),
+  )
+}
+
+test "a finger's stroke works along its own path and nowhere else, whatever the mouse does" {
+  set_time_limit(10m)
+  tab = open_spring()
+  wait(2s)
+  tab.click("Pause")
+  var hand = Luck(2), faults = List<Text>(), before = picture_of_west(tab)
+  for meddling in Meddling.all {
+    (x, top) = (104.0 + hand.fraction() * 8.0, 42.0 + hand.fraction() * 4.0)
+    for tool in [Tool.vent, Tool.trickle, Tool.stir, Tool.seed, Tool.dig, Tool.rock] {
+      tab.click(tool.label)
+      touch(tab, x * 5.0, top * 5.0)
+      slide(tab, x * 5.0, (top + 4.0) * 5.0)
+
+      // The stroke may or may not still be held back for a second finger.
+      wait(Duration.from_ms(Int(hand.bits()) % 500))
+      meddle(tab, meddling, 25.0 + hand.fraction() * 35.0, 33.0 + hand.fraction() * 16.0)
+      wait(100ms)
+      slide(tab, x * 5.0, (top + 16.0) * 5.0)
+      tab.finger_up()
+    }
+
+    // Dig has cleared the path, so only Rock's stroke can have filled its end.
+    if reading_at(tab, x, top + 16.0) is not none { faults.push("{meddling.name} cut it short") }
+    after = picture_of_west(tab)
+    if after != before { faults.push("{meddling.name} led it astray") }
+    before = after
+  }
+
+  expect faults == []
+}
