@@ -1,6 +1,5 @@
 // The page: the pool fills the window, and everything else floats over it.
 import browser
-import extra/gestures
 import extra/zoomable/buttons
 import widgets/dialog
 import widgets/tooltips { Tooltips }
@@ -127,7 +126,7 @@ view Pool() {
     on.pointermove={controls.move(event)}
     on.pointerup={controls.release(event)}
     on.pointercancel={controls.cancel(event)}
-    on.wheel.prevent={controls.move_view(gestures.wheel(event, always_zooms: true))}
+    on.wheel.prevent={controls.scroll(event)}
     on.contextmenu={event.prevent_default()}
     on.pointerleave={controls.leave()}
   ></canvas>

@@ -29,8 +29,12 @@ pub var pointer: Place? = none
 var is_tracking = false
 var zoom_goal: F64? = none
 var fingers = Pointers()
-var is_panning = false
-var pressed_at = 0.0
+
+// The pointer that began the stroke. `at` is in CSS pixels, and `since` is its press's time stamp.
+data Holder { id: Int, is_mouse: Bool, at: Place, since: F64 }
+
+// It's none between strokes. Any other pointer that's down is moving the view.
+var holder: Holder? = none
 
 // The world is too large to keep in a var, so handlers leave requests for the task that has it.
 var requests = Inbox()
@@ -125,7 +129,10 @@ pub fn glide_view(followed: Place?, seconds: F64) {
 
 // This is called on each frame, which has lasted `seconds`.
 pub fn take_requests(seconds: F64, heard_until: F64) -> List<Request> {
-  if place_under_pointer() is some(at) { @requests.add(:hold(at, seconds)) }
+  if @holder is some(holder) {
+    @requests.add(:hold(@viewport.place_at(holder.at.x, holder.at.y), seconds))
+  }
+
   @requests.collect(heard_until)
 }
 
@@ -135,7 +142,7 @@ pub fn place_under_pointer() -> Place? { @pointer.map(at => @viewport.place_at(a
 
 // A pinch may have a finger on a panel, so the whole page calls these two.
 pub fn land(event: PointerEvent) {
-  if event.touch and @requests.land(event.id, event.time_stamp) { @is_panning = true }
+  if event.touch and @requests.land(event.id, event.time_stamp) { @holder = none }
 }
 
 pub fn lift(event: PointerEvent) { @requests.lift(event.id) }
@@ -144,11 +151,20 @@ pub fn lift(event: PointerEvent) { @requests.lift(event.id) }
 pub fn press(event: PointerEvent) {
   @pointer = place(event.x, event.y)
   @fingers.press(event)
-  @pressed_at = event.time_stamp
-  @is_panning = event.button != 0 or @fingers.count() > 1
+  @holder = if event.button == 0 and @fingers.count() == 1 {
+    Holder {
+      id: event.id,
+      is_mouse: not (event.touch or event.pen),
+      at: place(event.x, event.y),
+      since: event.time_stamp,
+    }
+  } else {
+    none
+  }
+
   land(event)
   at = @viewport.place_at(event.x, event.y)
-  if @is_panning {
+  if @holder is none {
     @requests.add(:cancel)
   } else if event.touch {
     @requests.touch(@tool, at, event.time_stamp)
@@ -158,11 +174,16 @@ pub fn press(event: PointerEvent) {
 }
 
 pub fn move(event: PointerEvent) {
+  claim if old @holder?.id != event.id {
+    identical(@holder, old @holder) and Inbox.add never called
+  }
+
   @pointer = place(event.x, event.y)
 
   // There's no motion while the press may still be a tap.
   motion = @fingers.move(event) else return
-  if @is_panning { return move_view(motion) }
+  if @holder?.id != event.id { return move_view(motion) }
+  if edit @holder is some(holder) { holder.at = place(event.x, event.y) }
   @requests.add(:drag)
 
   // A flick can turn a corner between two frames.
@@ -172,18 +193,36 @@ pub fn move(event: PointerEvent) {
 }
 
 pub fn release(event: PointerEvent) {
-  was_using_tool = @fingers.count() == 1 and not @is_panning
-  if @tool == :follow and was_using_tool { start_tracking() }
+  claim if old @holder?.id != event.id {
+    identical(@holder, old @holder) and Inbox.add never called
+  }
+
   @fingers.lift(event)
+  ended = take_holder(event) else return
+  if @tool == :follow { start_tracking() }
 
   // Frames can be slow or missing, so the press is timed by its own events.
-  seconds_down = (event.time_stamp - @pressed_at) / 1000.0
+  seconds_down = (event.time_stamp - ended.since) / 1000.0
   @requests.add(:release(@viewport.place_at(event.x, event.y), seconds_down))
 }
 
 pub fn cancel(event: PointerEvent) {
+  claim if old @holder?.id != event.id {
+    identical(@holder, old @holder) and Inbox.add never called
+  }
+
   @fingers.cancel(event)
-  @requests.add(:cancel)
+  if take_holder(event) is not none { @requests.add(:cancel) }
+}
+
+// Only the pointer that began a stroke can end it.
+fn take_holder(event: PointerEvent) -> Holder? {
+  if @holder?.id == event.id { @holder.take() } else { none }
+}
+
+// The wheel zooms about the mouse, which would slide the pool under any other pointer's stroke.
+pub fn scroll(event: PointerEvent) {
+  if @holder?.is_mouse != false { move_view(gestures.wheel(event, always_zooms: true)) }
 }
 
 pub fn leave() { @pointer = none }
