@@ -2,7 +2,7 @@
 import test_tabs { BrowserTab, becomes_true, css, wait }
 import ../looking {
   colors_in_middle, fits_in, hue_of, is_bright_pigment, is_gray, middle_of, open_grown_spring,
-  open_spring, point_at_tile, watch,
+  open_spring, point_at_tile, press_tile, watch,
 }
 
 with test_tabs
@@ -160,4 +160,37 @@ test "the notebook's buttons need no scrolling, in a large window or a small one
     expect food(tab) == left.with_noun("crumb", "crumbs")
     expect tab.bounding_boxes(css(".notebook header button")) == places
   }
+}
+
+const no_memory = "It has no memory, so it can't tell better from worse."
+const better = "Better than a moment ago, so it tends to run on."
+const no_better = "No better than a moment ago, so it will soon tumble."
+
+// The different things that the notebook says of its cell in the next four seconds.
+fn feelings(tab: BrowserTab) -> List<Text> {
+  var said = Set<Text>()
+  for _ in 0..20 {
+    wait(200ms)
+    said.add(tab.texts(css(".feeling")).join(""))
+  }
+
+  said.keys().sorted()
+}
+
+test "with Memory off, the notebook says that a cell has none, unless it's racing with one" {
+  set_time_limit(10m)
+  tab = open_spring()
+  tab.click("Memory")
+  tab.click("Follow")
+  expect feelings(tab) == [no_memory]
+  tab.click("Memory")
+  expect feelings(tab) == [better, no_better]
+
+  tab.click("Memory")
+  tab.click("Race")
+  wait(6s)
+  press_tile(tab, 86.0, 45.0)
+  tab.click("Follow")
+  expect feelings(tab) == [better, no_better]
+  expect tab.texts(css(".notebook .racing")) == ["With memory"] and not tab.is_checked("Memory")
 }
