@@ -22,3 +22,44 @@ test "a racer is said to have no memory only while it's racing without one" {
   seen.catch_up(world)
   expect status(seen) == "No better than a moment ago, so it will soon tumble."
 }
+
+// `gains` counts the ticks in a row at which its water has got better.
+data Watched { seen: Journey, gains: Int = 0 }
+
+fn discomfort(seen: Journey) -> Int {
+  seen.cell.species.discomfort(seen.water else panic("it's under rock"))
+}
+
+// This goes by the water, and not by the rule for who has a memory.
+test "no swimmer is said to be no better while its water keeps getting better" {
+  set_time_limit(120s)
+  var world = World(:great, 1)
+  world.has_memory = each(true, false)
+  expect world.start_race(:lemon, map.place(86.0, 45.0)) is none
+
+  // There are twenty ordinary cells and twenty racers, who become ordinary halfway through.
+  cells = world.colony.cells
+  var watched = (cells[..20] + cells[cells.size - 20..]).map(cell => Watched {
+    seen: journey.of_cell(world, cell.id) else panic("it has died"),
+  })
+
+  var long_gains = 0, falsehoods = 0
+  for tick in 0..300 {
+    if tick == 150 { world.close_race() }
+    world.step()
+    for edit one in watched {
+      before = discomfort(one.seen)
+      one.seen.observe(world)
+      one.gains = if discomfort(one.seen) < before { one.gains + 1 } else { 0 }
+      if one.gains >= 10 {
+        long_gains += 1
+        if status(one.seen).starts_with("No better") { falsehoods += 1 }
+      }
+
+      // Nor is a cell that has just used its memory said to have none.
+      expect not (one.seen.cell.pilot.is_improving and status(one.seen).contains("no memory"))
+    }
+  }
+
+  expect long_gains > 300 and falsehoods == 0
+}
