@@ -97,7 +97,7 @@ pub fn Colony.drop_spore(edit self, species: Species, at: Place, pool: Pool) {
 }
 
 // A racer goes by its team, and any other cell by the switch.
-fn remembers(id: Size, has_memory: Bool, race: Race?) -> Bool {
+pub fn remembers(id: Size, has_memory: Bool, race: Race?) -> Bool {
   spec side = if race is some(latest) { latest.team_of(id) } else { none }
   claim result == (side == :with_memory or (side is none and has_memory))
 

@@ -1,6 +1,6 @@
 // The story of one cell. It only watches, so a cell that's followed behaves like any other.
 import ./cell { Cell }
-import ./colony { Split }
+import ./colony { Split, remembers }
 import ./map { Place }
 import ./race { Team }
 import ./temperature { Temperature, degree }
@@ -27,6 +27,7 @@ pub fn Tally.seconds_per_tumble(self) -> F64? {
 // `cell` and `water` are as they were last seen, and `water` is none under rock. `readings` are the
 // latest temperatures that the cell has swum in, and `readings_dropped` counts those before them.
 // `team` is the one that it was found racing in, and stays when it's no longer racing.
+// `has_memory` goes by that team while it's racing, and otherwise by the switch.
 // `can_divide` says whether the viewer may divide it. `spotlit_sister` is its newest, for a while.
 pub type Journey {
   pub readonly cell: Cell,
@@ -34,6 +35,7 @@ pub type Journey {
   pub readonly is_alive: Bool = true,
   pub readonly team: Team? = none,
   pub readonly is_racing: Bool = false,
+  pub readonly has_memory: Bool = true,
   pub readonly legs: List<Leg> = [],
   pub readonly readings: List<Temperature> = [],
   pub readonly readings_dropped: Size = 0,
@@ -107,6 +109,7 @@ pub fn Journey.catch_up(edit self, world: World) {
 fn Journey.see(edit self, seen: Cell, world: World) {
   (@cell, @water) = (seen, world.pool.water_at(seen.at))
   @is_racing = world.team_of(seen.id) is not none
+  @has_memory = remembers(seen.id, world.has_memory, world.race)
   @can_divide = world.colony.can_divide(seen.id, world.pool)
   @is_colony_full = world.colony.is_full()
 }

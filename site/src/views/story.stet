@@ -12,8 +12,7 @@ pub fn status(seen: Journey) -> Str {
     :settled if is_comfortable => "Home! It has settled into the mat."
     :settled => "The water has changed, and it will soon let go."
     :swimming if is_comfortable => "Comfortable, and looking for a place to settle."
-    :swimming if seen.is_racing and seen.team == :without_memory =>
-      "It has no memory, so it can't tell better from worse."
+    :swimming if not seen.has_memory => "It has no memory, so it can't tell better from worse."
     :swimming if cell.pilot.is_improving => "Better than a moment ago, so it tends to run on."
     :swimming => "No better than a moment ago, so it will soon tumble."
   }

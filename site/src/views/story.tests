@@ -12,7 +12,7 @@ test "a cell that rock has covered isn't said to be at home" {
   expect status(seen) == "Rock has covered it, and it can't feed."
 }
 
-test "a racer is said to have no memory only while it's racing without one" {
+test "with Memory on, a racer is said to have no memory only while it's racing without one" {
   var world = World(:great, 1)
   expect world.start_race(:lemon, map.place(80.0, 41.0)) is none
   id = journey.next_racer(world, :without_memory, none) else panic("nobody is racing")
