@@ -2,6 +2,7 @@ import ./rules/cell { Cell, Stage }
 import ./rules/census { Census }
 import ./rules/luck { Luck }
 import ./rules/map { place }
+import ./rules/temperature { degree }
 import ./rules/tools { Tool }
 
 const great_vent = place(55.0, 41.0)
@@ -344,6 +345,45 @@ test "a racer under rock is followed only if its team has none in the water" {
   for _ in 0..20 {
     game.handle(:follow_another)
     expect game.followed().is_racing and (game.followed().water is not none) == is_any_free
+  }
+}
+
+// Chooses Follow, and presses Another this many times.
+fn Game.browse(edit self, presses: Size) -> List<Journey> {
+  var shown = List<Journey>()
+  for request in [Request.follow_wanderer] + List.filled(presses, Request.follow_another) {
+    @handle(request)
+    shown.push(@followed())
+  }
+
+  shown
+}
+
+fn different_cells(shown: [Journey]) -> Int { Set.of(shown.map(one => one.cell.id)).size }
+
+test "late in a race, Another shows every racer Without memory, and the teams still alternate" {
+  set_time_limit(120s)
+  var game = Game { world: World(:great, 1) }
+  game.advance(30.0, true)
+  game.tap(:race, place(80.0, 45.0))
+  game.advance(45.0, true)
+  (few, many) = (count_out(game, :with_memory), count_out(game, :without_memory))
+  expect 0 < few < 10 and many > 30
+  shown = game.browse(2 * many - 1)
+  expect shown.map(one => one.team) == List.filled_by(2 * many, pick => some(Team.all[pick % 2]))
+  expect different_cells(shown.filter(one => one.team == :without_memory)) == many
+  expect different_cells(shown.filter(one => one.team == :with_memory)) == few
+}
+
+test "in a pause, ten presses of Another show eleven different cells, each far from home" {
+  set_time_limit(120s)
+  var game = Game { world: World(:great, 1) }
+  game.advance(each(0.0, 30.0), true)
+  shown = game.browse(10)
+  expect different_cells(shown) == 11
+  for one in shown {
+    water = one.water else panic("it's under rock")
+    expect one.cell.stage == :swimming and one.cell.species.discomfort(water) > 25 * degree
   }
 }
 
