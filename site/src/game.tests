@@ -387,6 +387,59 @@ test "in a pause, ten presses of Another show eleven different cells, each far f
   }
 }
 
+// Presses Follow or Another, and checks its pick against `log`, which has every cell that has been
+// followed, in order. Returns whether it was a racer that had come up before.
+fn Game.pick_in_turn(edit self, request: Request, log: [Size]) -> Bool {
+  (current, world) = (copy @journey, copy @world)
+  @handle(request)
+  expect @world == world
+  picked = @followed()
+  last_seen = log.find_last_where(id => id == picked.cell.id)
+  out = world.race?.racers(world.colony) else []
+  if out.is_empty() {
+    if last_seen is some(then) { expect Set.of(log[then + 1..]).size >= 10 }
+    return false
+  }
+
+  is_second = request == :follow_another and current?.team == :with_memory
+  due: Team = if is_second { :without_memory } else { :with_memory }
+  expect picked.is_racing and (picked.team == due or out.all(racer => racer.team != due))
+  in_water = out
+    .filter(racer => picked.team == racer.team and world.pool.basin.is_water(racer.cell.at))
+    .map(racer => racer.cell.id)
+  if picked.water is none {
+    expect in_water.all(id => current?.cell.id == id)
+    return false
+  }
+
+  then = last_seen else return false
+  expect in_water.all(id => log[then..].has(id))
+  true
+}
+
+test "Follow and Another take cells in turn, whatever happens between their presses" {
+  set_time_limit(120s)
+  var game = Game { world: World(:great, 1) }, hand = Luck(4), log = List<Size>(), repeats = 0
+  for step in 0..900 {
+    // The race is called off for the last third.
+    if step == 50 { game.tap(:race, place(74.0, 41.0)) }
+    if step == 600 { game.handle(:close_race) }
+    spot = place(70.0, 36.0) + place(hand.fraction(), hand.fraction()) * 10.0
+    match hand.bits() % 40 {
+      0..=2 => game.advance(0.5, true)
+      3 => game.tap(if hand.fraction() < 0.3 { :rock } else { :dig }, spot)
+      4 => game.handle(:stop_following)
+      5 | 6 => game.tap(:follow, spot)
+      7..=10 => if game.pick_in_turn(:follow_wanderer, log) { repeats += 1 }
+      else => if game.pick_in_turn(:follow_another, log) { repeats += 1 }
+    }
+
+    if game.journey is some(followed) { log.push(followed.cell.id) }
+  }
+
+  expect repeats > 100
+}
+
 // The spring has run for 30 seconds. The cell has been followed for the last two, and now has this
 // much food.
 fn following_one_with(food: Int, stage: Stage) -> Game {
