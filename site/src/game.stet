@@ -1,7 +1,7 @@
 // A world as it's being played: its clock, the stroke that the viewer is making, and the cell that
 // they're following.
 import ./inbox { Request }
-import ./rules/journey { Journey }
+import ./rules/journey { History, Journey }
 import ./rules/map { Place }
 import ./rules/pool { Pool }
 import ./rules/race { Team }
@@ -21,6 +21,7 @@ pub type Game {
   pub readonly part_of_tick: F64 = 0.0,
   pub readonly journey: Journey? = none,
   pub readonly refusal: Refusal? = none,
+  history: History = History(),
   stroke: Stroke? = none,
   picked: Size? = none,
   start_line: Place? = none,
@@ -44,6 +45,15 @@ pub fn Game.handle(edit self, request: Request) {
 
   // However a press ends, it takes no source away once it has lasted over half a second.
   claim before Pool.close_newest(_) { request is :release(_, seconds_down) and seconds_down <= 0.5 }
+
+  // Picking a cell to follow, or leaving it, changes no cell and throws none of the dice.
+  claim if request is :follow_wanderer | :follow_another | :stop_following | :press(:follow, _) {
+    identical(@world, old @world)
+  }
+
+  claim if request is :release(_, _) and old @stroke is none and old @start_line is none {
+    identical(@world, old @world)
+  }
 
   // Only Divide divides a cell. It's the followed one, and nothing else in the world changes.
   claim before World.divide_cell(_, _) { request is :divide }
@@ -89,6 +99,7 @@ pub fn Game.handle(edit self, request: Request) {
 }
 
 fn Game.follow_picked(edit self, id: Size) {
+  @history.add(id, @world)
   earlier = replace(edit @journey, journey.of_cell(@world, id)) else return
   if edit @journey is some(followed) { followed.keep_sister_of(earlier) }
 }
@@ -96,10 +107,12 @@ fn Game.follow_picked(edit self, id: Size) {
 // Follows a racer if any is Out, and otherwise a wanderer. The last racer keeps its trail.
 fn Game.follow_next(edit self, team: Team) {
   current = @journey?.cell.id
-  match journey.next_racer(@world, team, current) {
+  match journey.next_racer(@world, team, current, history: @history) {
     some(id) => if current != id { @journey = journey.of_cell(@world, id) }
-    none => @journey = journey.of_wanderer(@world, current)
+    none => @journey = journey.of_wanderer(@world, current, history: @history)
   }
+
+  if @journey is some(followed) { @history.add(followed.cell.id, @world) }
 }
 
 fn Game.divide_followed(edit self) {

@@ -387,6 +387,32 @@ test "in a pause, ten presses of Another show eleven different cells, each far f
   }
 }
 
+test "with only a few swimmers, Another goes round them all" {
+  var game = Game { world: World(:great, 1) }
+  game.world.pool.fill(great_vent, 200.0)
+  game.world.pool.dig(great_vent, 1.7)
+  count = game.world.colony.cells.count(cell => game.world.pool.basin.is_water(cell.at))
+  expect 3 <= count <= 10
+  shown = game.browse(2 * count - 1)
+  expect different_cells(shown[..count]) == count and different_cells(shown[count..]) == count
+}
+
+test "a pool turns out the same whether or not its cells are followed" {
+  set_time_limit(120s)
+  var watched = racing_from(lukewarm), left_alone = racing_from(lukewarm)
+  for second in 0..12 {
+    if second == 6 {
+      watched.handle(:close_race)
+      left_alone.handle(:close_race)
+    }
+
+    if second % 3 == 2 { watched.tap(:follow, open_water) } else { _ = watched.browse(second) }
+    watched.advance(1.0, second % 2 == 0)
+    left_alone.advance(1.0, second % 2 == 0)
+    expect watched.world == left_alone.world
+  }
+}
+
 // Presses Follow or Another, and checks its pick against `log`, which has every cell that has been
 // followed, in order. Returns whether it was a racer that had come up before.
 fn Game.pick_in_turn(edit self, request: Request, log: [Size]) -> Bool {

@@ -10,6 +10,7 @@ const most_legs = 300
 pub const ticks_per_reading = 6
 pub const most_readings = 200
 const seconds_with_sister = 5
+const wanderers_skipped = 10
 
 // A straight piece of the trail, along which the cell's opinion didn't change. The trail has a gap
 // wherever stirring carried the cell.
@@ -67,15 +68,35 @@ pub fn of_cell(world: World, id: Size) -> Journey? {
   Journey(try world.colony.cells.first_where(cell => cell.id == id), world)
 }
 
-// Picks a swimmer that's far from home, with a fair chance of getting there.
-pub fn of_wanderer(world: World, other_than: Size?) -> Journey? {
+// The cells that have been followed, latest first. It keeps the last ten, and any that's racing.
+pub type History { ids: List<Size> = [] }
+
+pub fn History.new() -> History { History {} }
+
+pub fn History.add(edit self, id: Size, world: World) {
+  var kept: List<Size> = [id]
+  for other in @ids {
+    is_needed = kept.size < wanderers_skipped or world.team_of(other) is not none
+    if other != id and is_needed { kept.push(other) }
+  }
+
+  @ids = kept
+}
+
+// It's 0 for the latest cell, and highest for one that isn't remembered.
+fn History.age_of(self, id: Size) -> Int { @ids.find(id) else Int.max_value() }
+
+// Picks a swimmer that's far from home, with a fair chance of getting there. If there are only the
+// last ten to pick from, they're taken in turn.
+pub fn of_wanderer(world: World, other_than: Size?, history: History = History()) -> Journey? {
   others = swimmers(world).filter(cell => other_than != cell.id)
-  Journey(try others.max_by(cell => promise(cell, world)), world)
+  best = others.max_by(cell => (min(history.age_of(cell.id), wanderers_skipped), promise(cell, world)))
+  Journey(try best, world)
 }
 
 // The id of a racer that's Out, from this team if it has one. Racers are taken in turn, so that
 // neither team is shown at its best, and those under rock come last.
-pub fn next_racer(world: World, team: Team, current: Size?) -> Size? {
+pub fn next_racer(world: World, team: Team, current: Size?, history: History = History()) -> Size? {
   race = try world.race
   race.racers(world.colony)
     .min_by(
@@ -83,7 +104,7 @@ pub fn next_racer(world: World, team: Team, current: Size?) -> Size? {
         racer.team != team,
         current == racer.cell.id,
         not world.pool.basin.is_water(racer.cell.at),
-        racer.cell.id < (current else 0),
+        -history.age_of(racer.cell.id),
       )
     )?.cell.id
 }

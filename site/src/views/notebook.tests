@@ -194,3 +194,19 @@ test "with Memory off, the notebook says that a cell has none, unless it's racin
   expect feelings(tab) == [better, no_better]
   expect tab.texts(css(".notebook .racing")) == ["With memory"] and not tab.is_checked("Memory")
 }
+
+test "in a pause, each of ten presses of Another brings the notebook a new cell" {
+  set_time_limit(10m)
+  tab = open_spring()
+  wait(2s)
+  tab.click("Pause")
+  var names = Set<Text>()
+  for button in ["Follow"] + List.filled(10, "Another") {
+    tab.click(button)
+    wait(300ms)
+    names.add(tab.texts(css(".notebook h2"))[0])
+    expect tab.texts(css(".feeling"))[0].contains("than a moment ago")
+  }
+
+  expect names.size == 11
+}
