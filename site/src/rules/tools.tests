@@ -103,6 +103,17 @@ test "a quick drag digs an unbroken channel, or builds an unbroken wall" {
   }
 }
 
+test "cells cross a wall once it has been dug through, and not while a sliver is left" {
+  set_time_limit(120s)
+  (second_tap, is_open) = each((place(87.2, 45.0), false), (place(86.2, 45.0), true))
+  var world = World(:great, 1)
+  drag(edit world, :rock, place(82.0, 15.0), place(82.0, 76.0))
+  for at in [place(75.5, 45.0), second_tap] { drag(edit world, :dig, at, at) }
+  east = world.colony.cells.filter(cell => cell.at.x > 82.0).map(cell => cell.id)
+  for _ in 0..300 { world.step() }
+  expect east.filter_map(id => world.colony.find(id)).any(cell => cell.at.x < 81.0) == is_open
+}
+
 test "a drag that's interrupted keeps all that it has dug, from where it began" {
   var world = World(:great, 1)
   var stroke = Stroke.begin(:dig, place(90.0, 10.0), edit world)
