@@ -1,4 +1,5 @@
 // The terraces of pale sinter around the pool, stained by its overflow.
+import graphics { Texture }
 import shading {
   Rgb, Rgba, Vec2, black, exp, floor, fract, noise, smoothstep, sqrt, srgb, vec2, white,
 }
@@ -14,6 +15,27 @@ const rust = srgb(0x94552b)
 
 // The low sun is beyond the top left corner.
 pub const toward_sun = vec2(-0.6, -0.8)
+
+// How much of the pixel at this place is drawn as water. It's 0 if there's any land in it at all,
+// so no wall is too thin to show, and rises to 1 over the next pixel.
+pub fn wetness(depths: Texture, at: Vec2, pixel: F32) -> F32 {
+  depth = fields.reading(depths, at).value
+  if depth <= 0 { return 0 }
+  if depth > pixel * 4 { return 1 }
+
+  // Depths are blended between the tiles' centers, so a pixel's least is at its edges or in line
+  // with a center.
+  (low, high) = (at - pixel / 2, at + pixel / 2)
+  center = (at.map(floor) + 0.5).max(low).min(high)
+  var least = depth
+  for y in [low.y, center.y, high.y] {
+    for x in [low.x, center.x, high.x] {
+      least = min(least, fields.reading(depths, vec2(x, y)).value)
+    }
+  }
+
+  smoothstep(0, max((depth - least) * 2, 0.0001), least)
+}
 
 // `inland` is the distance from the shore, and `downhill` points to the water.
 pub fn color(at: Vec2, inland: F32, downhill: Vec2, pixel: F32) -> Rgb {

@@ -8,9 +8,9 @@ import ../rules/tools { Tool }
 
 with test_tabs
 
-// Sinter is a warm gray. The water is greener, and a mat has a much stronger color.
+// Land is a warm gray, pale or dark. The water is greener, and a mat has a much stronger color.
 fn looks_like_land(color: TestColor) -> Bool {
-  color.r > color.g > color.b and color.b * 2 > color.r and color.r > 90
+  color.r > color.g > color.b and color.b * 2 > color.r
 }
 
 fn tap_pixel(tab: BrowserTab, x: F64, y: F64) {
@@ -51,7 +51,9 @@ test "a wall that's dug thin shows unbroken among the mats, until it's dug throu
   tab.click("Vent")
   tab.point_at(css("canvas"), 815.0, 455.0)
   watch(tab, 1s)
-  expect 35 < gap_in_wall(tab) < 50 and tab.count(css(".thermometer")) == 1
+
+  // The real gap is 58 pixels, and a swimmer may overlap its ends.
+  expect 55 <= gap_in_wall(tab) <= 61 and tab.count(css(".thermometer")) == 1
 }
 
 // These places are in pixels, five to a tile.
@@ -85,10 +87,11 @@ fn breakthrough(shape: Basin, hole: Place, outward: Place) -> Place {
 fn misdrawn(tab: BrowserTab, shape: Basin, middle: Place) -> (Int, Int) {
   var hidden = 0, invented = 0
   for index in 0..17 * 17 {
-    pixel = place(middle.x.floor() + F64(index % 17 - 8), middle.y.floor() + F64(index / 17 - 8))
+    pixel =
+      middle.map(along => along.floor() + 0.5) + place(F64(index % 17 - 8), F64(index / 17 - 8))
     if looks_like_land(tab.color_at(css("canvas"), pixel.x, pixel.y)) {
-      if not has_land(shape, pixel + 0.5, 5.0) { invented += 1 }
-    } else if has_land(shape, pixel + 0.5, 0.9) {
+      if not has_land(shape, pixel, 5.0) { invented += 1 }
+    } else if has_land(shape, pixel, 0.9) {
       hidden += 1
     }
   }

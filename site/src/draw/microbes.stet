@@ -99,8 +99,8 @@ pub fn draw(
     (vertex, _) => {
       microbe = try sent.items().get(vertex / 6)
 
-      // New rock hides the cells that it has covered.
-      if fields.reading(depths, vec2(microbe.x, microbe.y)).value < -0.2 { return none }
+      // New rock hides the cells that it has covered. The slack is only for the GPU's rounding.
+      if fields.reading(depths, vec2(microbe.x, microbe.y)).value < -0.02 { return none }
       uv = corners[vertex % 6]
       opacity = min(microbe.opacity, 1 - carpet.cover(vec2(microbe.x, microbe.y)) * fading)
       some((lens.camera.project(microbe.corner(uv)), Corner { uv, microbe, opacity }))

@@ -47,7 +47,7 @@ pub fn draw(
       lens,
       fading: microbes.fading_over_mats(lens),
     )
-    sources.draw(edit pass, world.pool.sources, lens)
+    sources.draw(edit pass, world.pool.sources, layers.depths, lens)
     pass.fill_with_alpha(:alpha, pixel => steam_color(pixel.position_2d(), layers, lens))
     if world.race is some(race) { racers.draw(edit pass, race, world.colony, lens) }
     if journey is some(followed) { spotlight(edit pass, followed, world, layers, lens) }
@@ -78,13 +78,16 @@ fn steam_color(at: Vec2, layers: Layers, lens: Lens) -> Rgba {
 fn ground_color(at: Vec2, layers: Layers, lens: Lens) -> Rgb {
   basin = fields.reading(layers.depths, at)
 
-  // The shore is drawn a little ragged, always on the land's side so that it covers no swimmer.
+  // The ground's colors follow a ragged line, but the water ends just where a swimmer has to stop.
   depth = basin.value - fields.distance_outside(at) + clouds(at * 0.7) * 0.9
-  wetness = smoothstep(-lens.pixel, lens.pixel, depth)
+  wetness = land.wetness(layers.depths, at, lens.pixel)
   var color = black
-  if wetness < 1 { color = land.color(at, -depth, basin.slope, lens.pixel) }
+  if wetness < 1 {
+    color = land.color(at, max(-depth, 0), basin.slope, lens.pixel)
+  }
+
   if wetness > 0 {
-    bank_shadow = smoothstep(0.6 - basin.slope.dot(land.toward_sun) * 0.9, -0.8, depth)
+    bank_shadow = smoothstep(0.6 - basin.slope.dot(land.toward_sun) * 0.9, -0.8, basin.value)
     color = color.mix(underwater_color(at, depth, layers, lens) * (1 - bank_shadow * 0.9), wetness)
   }
 

@@ -1,11 +1,12 @@
 // A vent is a glowing throat that bubbles, and a trickle is a white splash that sends out ripples.
 import gpu
-import graphics { RenderPass }
+import graphics { RenderPass, Texture }
 import math { tau }
 import shading {
   Quad, Rgba, Vec2, direction, exp, fract, random, sin, smoothstep, sqrt, srgb, vec2,
 }
 import ../rules/pool { Source }
+import ./land
 import ./lens { Lens }
 import ./patterns { clouds, wobble }
 
@@ -15,7 +16,7 @@ const foam = srgb(0xe6f7ff)
 
 data Mouth { at: Vec2, reach: F32, is_vent: Bool }
 
-pub fn draw(edit pass: RenderPass, sources: [Source], lens: Lens) {
+pub fn draw(edit pass: RenderPass, sources: [Source], depths: Texture, lens: Lens) {
   mouths = sources.map(source => Mouth {
     at: source.at.to_f32(),
     reach: F32(source.radius) + 2,
@@ -28,11 +29,13 @@ pub fn draw(edit pass: RenderPass, sources: [Source], lens: Lens) {
     mouth => Quad.square(mouth.at, mouth.reach),
     (pixel, mouth) => {
       at = pixel.uv * 2 - 1
-      if mouth.is_vent {
+      color = if mouth.is_vent {
         vent_color(at, lens.pixel / mouth.reach, lens.time)
       } else {
         trickle_color(at, lens.time)
       }
+
+      color * land.wetness(depths, pixel.position_2d(), lens.pixel)
     },
   )
 }

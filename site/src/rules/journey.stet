@@ -90,7 +90,8 @@ fn History.age_of(self, id: Size) -> Int { @ids.find(id) else Int.max_value() }
 // last ten to pick from, they're taken in turn.
 pub fn of_wanderer(world: World, other_than: Size?, history: History = History()) -> Journey? {
   others = swimmers(world).filter(cell => other_than != cell.id)
-  best = others.max_by(cell => (min(history.age_of(cell.id), wanderers_skipped), promise(cell, world)))
+  best =
+    others.max_by(cell => (min(history.age_of(cell.id), wanderers_skipped), promise(cell, world)))
   Journey(try best, world)
 }
 
