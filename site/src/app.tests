@@ -1,9 +1,9 @@
 import test_tabs { BrowserTab, becomes_true, css, open_tab, wait }
+import ./hands { choose_spring, lift_both, point_at_pixel, point_at_tile, press_tile, slide, touch }
 import ./looking {
-  bands_in, choose_spring, chosen_spring, color_of_tile, colors_along, colors_around,
-  colors_in_middle, colors_in_square, is_bright_pigment, is_close, is_gray, fits_in, hint, hue_of,
-  middle_of, open_spring, percent_comfortable, point_at_tile, press_tile, reading_at, shows_trickle,
-  shows_vent, watch,
+  bands_in, chosen_spring, color_of_tile, colors_along, colors_around, colors_in_middle,
+  colors_in_square, fits_in, hint, hue_of, is_bright_pigment, is_close, is_gray, middle_of,
+  open_spring, percent_comfortable, reading_at, shows_trickle, shows_vent, watch,
 }
 
 with test_tabs
@@ -166,12 +166,11 @@ test "a pinch zooms in, and leaves no vent behind" {
   set_time_limit(10m)
   tab = open_spring()
   wait(200ms)
-  tab.finger_down(css("canvas"), 375.0, 205.0, finger: 1)
+  touch(tab, 375.0, 205.0)
   wait(1s)
-  tab.finger_down(css("canvas"), 425.0, 205.0, finger: 2)
-  tab.finger_move(css("canvas"), 475.0, 205.0, finger: 2)
-  tab.finger_up(finger: 1)
-  tab.finger_up(finger: 2)
+  touch(tab, 425.0, 205.0, finger: 2)
+  slide(tab, 475.0, 205.0, finger: 2)
+  lift_both(tab)
   watch(tab, 100ms)
 
   // The great vent was 20 tiles to the left of the still finger, and now looks twice as far.
@@ -188,7 +187,7 @@ test "a drag moves a vent, and doesn't close it, however far the view is zoomed 
 
   // A tile is now 50 pixels wide, so these 40 are less than one.
   tab.pointer_down()
-  tab.point_at(css("canvas"), 315.0, 205.0)
+  point_at_pixel(tab, 315.0, 205.0)
   tab.pointer_up()
   watch(tab, 100ms)
   expect shows_vent(tab, 63.0, 41.0)
@@ -199,8 +198,8 @@ test "a tap closes a vent, though the finger slips a little" {
   tab = open_spring()
   watch(tab, 100ms)
   expect shows_vent(tab, 55.0, 41.0)
-  tab.finger_down(css("canvas"), 269.0, 205.0)
-  tab.finger_move(css("canvas"), 275.0, 205.0)
+  touch(tab, 269.0, 205.0)
+  slide(tab, 275.0, 205.0)
   tab.finger_up()
   watch(tab, 100ms)
   expect not shows_vent(tab, 55.0, 41.0)

@@ -1,26 +1,11 @@
 // What fingers and the mouse do to the pool.
 import test_tabs { BrowserTab, TestColor, css, open_tab, wait }
-import ./looking {
-  hint, color_of_tile, is_asking, open_spring, point_at_tile, press_tile, reading_at, shows_vent,
-  watch,
-}
+import ./hands { lift_both, point_at_pixel, point_at_tile, press_tile, slide, touch }
+import ./looking { color_of_tile, hint, is_asking, open_spring, reading_at, shows_vent, watch }
 import ./rules/luck { Luck }
 import ./rules/tools { Tool }
 
 with test_tabs
-
-fn touch(tab: BrowserTab, x: F64, y: F64, finger: Int = 1) {
-  tab.finger_down(css("canvas"), x, y, finger: finger)
-}
-
-fn slide(tab: BrowserTab, x: F64, y: F64, finger: Int = 1) {
-  tab.finger_move(css("canvas"), x, y, finger: finger)
-}
-
-fn lift_both(tab: BrowserTab) {
-  tab.finger_up(finger: 1)
-  tab.finger_up(finger: 2)
-}
 
 test "a pinch only zooms, though its first finger has slid over the vent with Rock" {
   set_time_limit(10m)
@@ -252,7 +237,7 @@ fn shore_after_short_wall(tab: BrowserTab, is_nudged: Bool) -> List<Bool> {
   touch(tab, 400.0, 205.0)
   wait(500ms)
   slide(tab, 400.0, 225.0)
-  if is_nudged { tab.point_at(css("canvas"), 151.0, 205.0) }
+  if is_nudged { point_at_pixel(tab, 151.0, 205.0) }
   wait(200ms)
   tab.finger_up()
   List.filled_by(14, step => reading_at(tab, 30.0 + F64(step) * 4.5, 41.5) is none)
@@ -275,7 +260,7 @@ test "a nudge of the mouse doesn't pull a vent from under a finger" {
   touch(tab, 275.0, 205.0)
   wait(400ms)
   slide(tab, 325.0, 205.0)
-  tab.point_at(css("canvas"), 151.0, 205.0)
+  point_at_pixel(tab, 151.0, 205.0)
   watch(tab, 1s)
   expect shows_vent(tab, 65.0, 41.0)
   tab.finger_up()

@@ -1,5 +1,6 @@
 // Helpers that open the page in a tab with a GPU, and look at what it shows.
-import test_tabs { BoundingBox, BrowserTab, TestColor, css, open_blank_tab, role, wait }
+import test_tabs { BoundingBox, BrowserTab, TestColor, css, open_blank_tab, wait }
+import ./hands { point_at_tile }
 
 // The window has the map's shape, at five pixels to a tile.
 pub fn open_spring() -> BrowserTab {
@@ -27,17 +28,6 @@ pub fn watch(tab: BrowserTab, time: Duration) {
   tab.set_gpu_drawing(true)
   wait(200ms)
   tab.set_gpu_drawing(false)
-}
-
-pub fn choose_spring(tab: BrowserTab, label: Str) {
-  tab.click(css(".springs"))
-  tab.click(label)
-  expect tab.is_focused(css(".springs"))
-}
-
-pub fn choose_racers(tab: BrowserTab, label: Str) {
-  tab.click(css(".racers"))
-  tab.click(role(:menuitemradio, label))
 }
 
 pub fn chosen_spring(tab: BrowserTab) -> Text { tab.texts(css(".springs")).join("") }
@@ -105,22 +95,11 @@ pub fn shows_trickle(tab: BrowserTab, x: F64, y: F64) -> Bool {
   colors_along(tab, x - 0.2, y, 2).all(color => color.r > 200 and color.b > 230)
 }
 
-pub fn point_at_tile(tab: BrowserTab, x: F64, y: F64) {
-  tab.point_at(css("canvas"), x * 5.0, y * 5.0)
-}
-
 // What the thermometer says over a tile. It's none on land.
 pub fn reading_at(tab: BrowserTab, x: F64, y: F64) -> Text? {
   point_at_tile(tab, x, y)
   wait(400ms)
   tab.texts(css(".thermometer")).first()
-}
-
-pub fn press_tile(tab: BrowserTab, x: F64, y: F64, time: Duration = 100ms) {
-  point_at_tile(tab, x, y)
-  tab.pointer_down()
-  wait(time)
-  tab.pointer_up()
 }
 
 // 3,600 pixels, this far apart, from a square in the middle of the window.

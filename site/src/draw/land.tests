@@ -1,5 +1,6 @@
 // The picture shows land just where a cell can't swim.
 import test_tabs { BrowserTab, TestColor, css, wait }
+import ../hands { point_at_pixel, press_pixel }
 import ../looking { hint, open_spring, watch }
 import ../rules/basin { Basin }
 import ../rules/map { Place, place }
@@ -11,12 +12,6 @@ with test_tabs
 // Land is a warm gray, pale or dark. The water is greener, and a mat has a much stronger color.
 fn looks_like_land(color: TestColor) -> Bool {
   color.r > color.g > color.b and color.b * 2 > color.r
-}
-
-fn tap_pixel(tab: BrowserTab, x: F64, y: F64) {
-  tab.point_at(css("canvas"), x, y)
-  tab.pointer_down()
-  tab.pointer_up()
 }
 
 // How many rows of pixels have no land where the wall was built.
@@ -34,22 +29,22 @@ test "a wall that's dug thin shows unbroken among the mats, until it's dug throu
   tab.resize(1280, 840)
   wait(20s)
   tab.click("Rock")
-  tab.point_at(css("canvas"), 820.0, 150.0)
+  point_at_pixel(tab, 820.0, 150.0)
   tab.pointer_down()
-  tab.point_at(css("canvas"), 820.0, 760.0)
+  point_at_pixel(tab, 820.0, 760.0)
   tab.pointer_up()
   tab.click("Dig")
-  tap_pixel(tab, 755.0, 450.0)
-  tap_pixel(tab, 872.0, 450.0)
+  press_pixel(tab, 755.0, 450.0)
+  press_pixel(tab, 872.0, 450.0)
   tab.click("Race")
-  tap_pixel(tab, 815.0, 455.0)
+  press_pixel(tab, 815.0, 455.0)
   watch(tab, 10s)
   expect gap_in_wall(tab) == 0 and hint(tab) == "Start a race in the water."
 
   tab.click("Dig")
-  tap_pixel(tab, 862.0, 450.0)
+  press_pixel(tab, 862.0, 450.0)
   tab.click("Vent")
-  tab.point_at(css("canvas"), 815.0, 455.0)
+  point_at_pixel(tab, 815.0, 455.0)
   watch(tab, 1s)
 
   // The real gap is 58 pixels, and a swimmer may overlap its ends.
@@ -107,26 +102,23 @@ test "the picture has the real shore, as walls that run three ways are dug away 
   tab.click("Pause")
   tab.click("Dig")
   hole = place(520.0, 120.0)
-  tap_pixel(tab, hole.x, hole.y)
+  press_pixel(tab, hole.x, hole.y)
   var shape = dug(Spring.great.pool().basin, hole), faults = List<Text>()
   ways = [place(1.0, 0.0), place(-1.0, -1.0), place(0.0, 1.0)]
   last_taps = ways.map(outward => breakthrough(shape, hole, outward))
   for left in [5, 2, 1, 0, -1] {
     for way, outward in ways {
       tap = last_taps[way] + outward * F64(left)
-      tap_pixel(tab, tap.x, tap.y)
+      press_pixel(tab, tap.x, tap.y)
       shape = dug(shape, tap)
     }
 
     // A wide vent's throat is dark, and reaches over the eastern wall.
     if left == 1 {
       tab.click("Vent")
-      tab.point_at(css("canvas"), hole.x + 18.0, hole.y)
-      tab.pointer_down()
-      wait(3s)
-      tab.pointer_up()
+      press_pixel(tab, hole.x + 18.0, hole.y, time: 3s)
       tab.click("Dig")
-      tab.point_at(css("canvas"), hole.x, hole.y)
+      point_at_pixel(tab, hole.x, hole.y)
     }
 
     watch(tab, 100ms)

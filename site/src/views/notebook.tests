@@ -1,8 +1,9 @@
 // Dividing the followed cell, as the viewer sees it.
 import test_tabs { BrowserTab, becomes_true, css, wait }
+import ../hands { press_pixel, press_tile, seed_full }
 import ../looking {
-  colors_in_middle, fits_in, hue_of, is_bright_pigment, is_gray, middle_of, open_grown_spring,
-  open_spring, point_at_tile, press_tile, watch,
+  colors_in_middle, fits_in, hue_of, is_asking, is_bright_pigment, is_gray, middle_of,
+  open_grown_spring, open_spring, watch,
 }
 
 with test_tabs
@@ -46,8 +47,7 @@ test "Divide works in a pause, can be pressed again at once, and isn't shaping" 
   tab.press("m")
   expect not tab.is_checked("Memory")
   tab.click("Start over")
-  wait(300ms)
-  expect not tab.is_visible("Throw away your pool?") and tab.count(css(".notebook")) == 0
+  expect not is_asking(tab) and tab.count(css(".notebook")) == 0
 }
 
 // Whether there's a pale line about 29 pixels away, to the left, to the right and below.
@@ -92,19 +92,13 @@ test "the sister is drawn large, with no ring, for five seconds that a pause doe
   expect large_cells(tab) == [true]
 }
 
-fn use_on_followed_cell(tab: BrowserTab, tool: Str) {
-  tab.click(tool)
-  tab.point_at(css("canvas"), 320.0, 210.0)
-  tab.pointer_down()
-  tab.pointer_up()
-  wait(300ms)
-}
-
 test "Divide is disabled while the cell is under rock, and after it has died" {
   set_time_limit(10m)
   tab = paused_on_a_swimmer()
   for tool in ["Rock", "Dig", "Rock"] {
-    use_on_followed_cell(tab, tool)
+    tab.click(tool)
+    press_pixel(tab, 320.0, 210.0)  // The followed cell is in the middle.
+    wait(300ms)
     expect tab.is_disabled("Divide") == (tool == "Rock")
   }
 
@@ -117,22 +111,15 @@ test "in a pool that has been seeded full, Divide is disabled, and the notebook 
   set_time_limit(10m)
   crowded = "The pool is too crowded for it to divide."
   tab = open_spring()
-  tab.click("Pause")
-  tab.click("Seed")
-  point_at_tile(tab, 30.0, 45.0)
-  tab.pointer_down()
-  for sweep in 0..45 {
-    point_at_tile(tab, if sweep % 2 == 0 { 108.0 } else { 30.0 }, 45.0)
-    wait(100ms)
-  }
-
-  tab.pointer_up()
+  seed_full(tab)
   tab.click("Follow")
   wait(300ms)
   expect swimmers(tab) == 32_000 and tab.is_disabled("Divide") and tab.is_visible(crowded)
 
   // Rock starves enough cells to make room.
-  use_on_followed_cell(tab, "Rock")
+  tab.click("Rock")
+  press_pixel(tab, 320.0, 210.0)
+  wait(300ms)
   tab.click("Pause")
   expect becomes_true(10s, () => not tab.is_visible(crowded))
 }

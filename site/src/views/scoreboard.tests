@@ -1,8 +1,9 @@
 // The race, as the viewer sees it.
 import test_tabs { BrowserTab, TestColor, becomes_true, css, open_tab, role, wait }
+import ../hands { choose_racers, point_at_tile, press_tile, seed_full, slide, touch }
 import ../looking {
-  choose_racers, colors_in_square, fits_in, hint, is_close, open_grown_spring, open_spring,
-  point_at_tile, press_tile, square_around, watch,
+  colors_in_square, fits_in, hint, is_asking, is_close, open_grown_spring, open_spring,
+  square_around, watch,
 }
 
 with test_tabs
@@ -148,17 +149,17 @@ test "a drag and a pinch start no race, and a finger's tap does" {
   point_at_tile(tab, 86.0, 41.0)
   tab.pointer_up()
   for delay in [100ms, 1s] {
-    tab.finger_down(css("canvas"), 400.0, 205.0, finger: 1)
+    touch(tab, 400.0, 205.0)
     wait(delay)
-    tab.finger_down(css("canvas"), 450.0, 205.0, finger: 2)
+    touch(tab, 450.0, 205.0, finger: 2)
     tab.finger_up(finger: 2)
     tab.finger_up(finger: 1)
   }
 
   wait(500ms)
   expect rows(tab, ".standings") == []
-  tab.finger_down(css("canvas"), 400.0, 205.0)
-  tab.finger_move(css("canvas"), 404.0, 205.0)
+  touch(tab, 400.0, 205.0)
+  slide(tab, 404.0, 205.0)
   tab.finger_up()
   wait(300ms)
   expect rows(tab, ".standings") == starting_line
@@ -229,8 +230,7 @@ test "the notebook names each team in turn, while the race goes on behind it" {
   expect clock(tab) == "0.0 s" and rows(tab, ".standings") == starting_line
   expect rows(tab, ".results") == []
   tab.click("Start over")
-  wait(300ms)
-  expect not tab.is_visible("Throw away your pool?") and tab.count(css(".race table")) == 0
+  expect not is_asking(tab) and tab.count(css(".race table")) == 0
 }
 
 // Where a tile is in a window of this size, with the whole pool in view.
@@ -248,7 +248,7 @@ test "a race can be started and watched in a large window or a small one" {
   choose_racers(tab, "Jade")
   wait(200ms)
   (x, y) = on_screen(80.0, 41.0, width, height)
-  tab.finger_down(css("canvas"), x, y)
+  touch(tab, x, y)
   tab.finger_up()
   watch(tab, 5s)
   expect tab.texts(css(".race .heading"))[0].starts_with("Jade from")
@@ -314,16 +314,7 @@ test "How it works explains the race, and lists its key" {
 test "a pool that has been seeded full is too crowded for a race" {
   set_time_limit(10m)
   tab = open_spring()
-  tab.click("Pause")
-  tab.click("Seed")
-  point_at_tile(tab, 30.0, 45.0)
-  tab.pointer_down()
-  for sweep in 0..45 {
-    point_at_tile(tab, if sweep % 2 == 0 { 108.0 } else { 30.0 }, 45.0)
-    wait(100ms)
-  }
-
-  tab.pointer_up()
+  seed_full(tab)
   tab.click("Race")
   wait(300ms)
   full = tab.texts(css(".legend p"))

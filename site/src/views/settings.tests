@@ -1,6 +1,7 @@
 // When starting over asks first, and what each answer does.
 import test_tabs { css, open_blank_tab, open_tab, wait }
-import ../looking { choose_spring, chosen_spring, is_asking, open_spring, press_tile, reading_at }
+import ../hands { choose_spring, lift_both, point_at_pixel, press_pixel, press_tile, slide, touch }
+import ../looking { chosen_spring, is_asking, open_spring, reading_at }
 
 with test_tabs
 
@@ -11,9 +12,7 @@ test "choosing a spring asks first, and Escape keeps the pool, the spring and th
   wait(200ms)
 
   // This is the eastern bay.
-  tab.point_at(css("canvas"), 860.0, 400.0)
-  tab.pointer_down()
-  tab.pointer_up()
+  press_pixel(tab, 860.0, 400.0)
   tab.click("Follow")
   wait(500ms)
   followed = tab.texts(css(".notebook h2"))
@@ -27,7 +26,7 @@ test "choosing a spring asks first, and Escape keeps the pool, the spring and th
 
   tab.click("Stop following")
   wait(6s)
-  tab.point_at(css("canvas"), 860.0, 400.0)
+  point_at_pixel(tab, 860.0, 400.0)
   wait(400ms)
   expect tab.texts(css(".thermometer")) == ["96.0 °C"]
   tab.click(css(".springs"))
@@ -79,12 +78,11 @@ test "a press that a pinch undid leaves nothing to ask about" {
   tab = open_spring()
   tab.click(tool)
   wait(200ms)
-  tab.finger_down(css("canvas"), 400.0, 205.0, finger: 1)
-  tab.finger_move(css("canvas"), 388.0, 205.0, finger: 1)
+  touch(tab, 400.0, 205.0)
+  slide(tab, 388.0, 205.0)
   wait(delay)
-  tab.finger_down(css("canvas"), 450.0, 205.0, finger: 2)
-  tab.finger_up(finger: 1)
-  tab.finger_up(finger: 2)
+  touch(tab, 450.0, 205.0, finger: 2)
+  lift_both(tab)
   tab.click("Start over")
   expect not is_asking(tab)
 }
