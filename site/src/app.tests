@@ -1,9 +1,12 @@
 import test_tabs { BrowserTab, becomes_true, css, open_tab, wait }
-import ./hands { choose_spring, lift_both, point_at_pixel, point_at_tile, press_tile, slide, touch }
+import ./hands {
+  choose_spring, lift_both, point_at_pixel, point_at_tile, press_pixel, press_tile, slide, touch,
+}
 import ./looking {
-  bands_in, chosen_spring, color_of_tile, colors_along, colors_around, colors_in_middle,
-  colors_in_square, fits_in, hint, hue_of, is_bright_pigment, is_close, is_gray, middle_of,
-  open_spring, percent_comfortable, reading_at, shows_trickle, shows_vent, watch,
+  bands_in, chosen_spring, chosen_tool, color_of_tile, colors_along, colors_around,
+  colors_in_middle, colors_in_square, fits_in, hint, hue_of, is_bright_pigment, is_close, is_gray,
+  is_switched_on, middle_of, open_large_spring, open_spring, percent_comfortable, reading_at,
+  reading_at_pixel, shows_trickle, shows_vent, watch,
 }
 
 with test_tabs
@@ -331,7 +334,7 @@ test "the world can be paused, hurried, robbed of its memory and started over" {
 test "the keys choose tools, and open the guide" {
   tab = open_tab("/")
   tab.press("r")
-  expect tab.texts(css(".tools [aria-pressed=true]")) == ["Rock"]
+  expect chosen_tool(tab) == "Rock"
   tab.press("m")
   expect not tab.is_checked("Memory")
   expect tab.is_disabled("Zoom out")
@@ -347,7 +350,7 @@ test "T chooses the trickle, even just after a spring has been chosen" {
   tab = open_tab("/")
   choose_spring(tab, "Moat")
   tab.press("t")
-  expect tab.texts(css(".tools [aria-pressed=true]")) == ["Trickle"]
+  expect chosen_tool(tab) == "Trickle"
   expect chosen_spring(tab) == "Moat"
 }
 
@@ -441,4 +444,60 @@ test "in any window, the panels fit, and keep off the followed cell, the tools a
   }
 
   expect misplaced == []
+}
+
+// In a pause the water doesn't change, so these readings change only if the view does.
+fn water_in_view(tab: BrowserTab) -> List<Text?> {
+  [(520.0, 420.0), (760.0, 420.0), (640.0, 300.0), (640.0, 540.0)].map(
+    ((x, y)) => reading_at_pixel(tab, x, y)
+  )
+}
+
+test "choosing Race brings back the whole pool, unless the viewer has moved the view" {
+  set_time_limit(10m)
+  tab = open_large_spring()
+  tab.click("Pause")
+  whole_pool = water_in_view(tab)
+  tab.click("Follow")
+  wait(6s)
+  press_pixel(tab, 640.0, 420.0)
+  wait(6s)
+  (cell, centered) = (tab.texts(css(".notebook h2")), water_in_view(tab))
+  tab.press("right")
+  moved = water_in_view(tab)
+  wait(6s)
+  expect moved != centered and water_in_view(tab) == moved
+  expect cell.size == 1 and tab.texts(css(".notebook h2")) == cell
+
+  tab.click("Race")
+  wait(6s)
+  expect tab.count(css(".notebook")) == 0
+  expect water_in_view(tab) == moved and not tab.is_disabled("Zoom out")
+
+  tab.click("Follow")
+  wait(6s)
+  tab.click("Race")
+  wait(8s)
+  expect water_in_view(tab) == whole_pool and tab.is_disabled("Zoom out")
+}
+
+test "V, D, S, E and F choose their tools, Escape closes the notebook, and P and Q are switches" {
+  set_time_limit(10m)
+  tab = open_large_spring()
+  for (key, tool) in [("d", "Dig"), ("v", "Vent"), ("s", "Stir"), ("e", "Seed"), ("f", "Follow")] {
+    tab.press(key)
+    wait(300ms)
+    expect chosen_tool(tab) == tool
+      and tab.count(css(".notebook")) == if key == "f" { 1 } else { 0 }
+  }
+
+  tab.press("escape")
+  wait(300ms)
+  expect tab.count(css(".notebook")) == 0 and chosen_tool(tab) == "Follow"
+  for (key, button) in [("p", "Pause"), ("q", "Fast forward")] {
+    for is_on in [true, false] {
+      tab.press(key)
+      expect is_switched_on(tab, button) == is_on
+    }
+  }
 }

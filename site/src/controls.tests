@@ -1,7 +1,10 @@
 // What fingers and the mouse do to the pool.
 import test_tabs { BrowserTab, TestColor, css, open_tab, wait }
-import ./hands { lift_both, point_at_pixel, point_at_tile, press_tile, slide, touch }
-import ./looking { color_of_tile, hint, is_asking, open_spring, reading_at, shows_vent, watch }
+import ./hands { lift_both, point_at_pixel, point_at_tile, press_pixel, press_tile, slide, touch }
+import ./looking {
+  chosen_tool, color_of_tile, hint, is_asking, open_large_spring, open_spring, reading_at,
+  reading_at_pixel, shows_vent, watch,
+}
 import ./rules/luck { Luck }
 import ./rules/tools { Tool }
 
@@ -326,4 +329,93 @@ test "a finger's stroke works along its own path and nowhere else, whatever the 
   }
 
   expect faults == []
+}
+
+// Each team's Out. It's empty until a race has begun.
+fn racers_out(tab: BrowserTab) -> List<Text> {
+  wait(300ms)
+  tab.texts(css(".standings td:nth-child(3)"))
+}
+
+fn degrees_at_pixel(tab: BrowserTab, x: F64, y: F64) -> F64 {
+  reading = reading_at_pixel(tab, x, y) else panic("it's land")
+  reading.cut(' ').0.to_float() else panic("it's no number")
+}
+
+test "a press keeps the tool that it began with, though a key chooses another" {
+  set_time_limit(10m)
+  tab = open_large_spring()
+  tab.click("Pause")
+  tab.click("Race")
+  point_at_pixel(tab, 800.0, 410.0)
+  tab.pointer_down()
+  wait(3s)
+  expect racers_out(tab) == []
+  tab.press("r")
+  tab.pointer_up()
+  expect racers_out(tab) == ["100", "100"] and reading_at_pixel(tab, 800.0, 410.0) is not none
+
+  expect chosen_tool(tab) == "Rock"
+  tab.pointer_down()
+  tab.press("c")
+  tab.pointer_up()
+  expect reading_at_pixel(tab, 800.0, 410.0) is none and racers_out(tab) == ["100", "100"]
+  expect chosen_tool(tab) == "Race"
+}
+
+test "a vent goes back if the browser cancels the touch that moved it" {
+  set_time_limit(10m)
+  tab = open_large_spring()
+  touch(tab, 550.0, 410.0)
+  wait(400ms)
+  slide(tab, 750.0, 410.0)
+  wait(2s)
+  expect tab.texts(css(".thermometer")) == ["96.0 °C"]
+  tab.cancel_touch()
+  wait(10s)
+  expect reading_at_pixel(tab, 550.0, 410.0) == "96.0 °C"
+  expect degrees_at_pixel(tab, 750.0, 410.0) < 60.0
+  tab.click("Start over")
+  expect not is_asking(tab)
+}
+
+test "a touch that the browser cancels starts no race, but keeps the wall that it has built" {
+  set_time_limit(10m)
+  tab = open_large_spring()
+  tab.click("Race")
+  touch(tab, 800.0, 410.0)
+  wait(400ms)
+  tab.cancel_touch()
+  expect racers_out(tab) == []
+
+  tab.click("Rock")
+  touch(tab, 800.0, 410.0)
+  wait(400ms)
+  slide(tab, 800.0, 500.0)
+  tab.cancel_touch()
+  for y in [410.0, 500.0] { expect reading_at_pixel(tab, 800.0, y) is none }
+  tab.click("Start over")
+  expect is_asking(tab)
+}
+
+test "the right button uses no tool" {
+  set_time_limit(10m)
+  tab = open_large_spring()
+  tab.click("Rock")
+  tab.right_click(css("canvas"))  // This clicks its middle.
+  expect reading_at_pixel(tab, 640.0, 420.0) is not none
+  tab.click("Start over")
+  expect not is_asking(tab)
+}
+
+test "a trickle opens on top of a vent, and a second tap closes only the trickle" {
+  set_time_limit(10m)
+  tab = open_large_spring()
+  tab.click("Trickle")
+  press_pixel(tab, 550.0, 410.0)
+  wait(3s)
+  expect 50.0 < degrees_at_pixel(tab, 550.0, 410.0) < 60.0
+  press_pixel(tab, 550.0, 410.0)
+  wait(3s)
+  expect reading_at_pixel(tab, 550.0, 410.0) == "96.0 °C"
 }

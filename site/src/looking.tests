@@ -1,6 +1,6 @@
 // Helpers that open the page in a tab with a GPU, and look at what it shows.
 import test_tabs { BoundingBox, BrowserTab, TestColor, css, open_blank_tab, wait }
-import ./hands { point_at_tile }
+import ./hands { point_at_pixel }
 
 // The window has the map's shape, at five pixels to a tile.
 pub fn open_spring() -> BrowserTab {
@@ -10,6 +10,14 @@ pub fn open_spring() -> BrowserTab {
   tab.set_frame_rate(10)
   tab.visit("/")
   tab.set_gpu_drawing(false)
+  tab
+}
+
+// The window is 1280 by 840, at ten pixels to a tile, so only the helpers for pixels suit it.
+pub fn open_large_spring() -> BrowserTab {
+  tab = open_spring()
+  tab.resize(1280, 840)
+  wait(200ms)
   tab
 }
 
@@ -31,6 +39,14 @@ pub fn watch(tab: BrowserTab, time: Duration) {
 }
 
 pub fn chosen_spring(tab: BrowserTab) -> Text { tab.texts(css(".springs")).join("") }
+
+pub fn chosen_tool(tab: BrowserTab) -> Text {
+  tab.texts(css(".tools [aria-pressed=true]")).join("")
+}
+
+pub fn is_switched_on(tab: BrowserTab, button: Str) -> Bool {
+  tab.attribute(button, "aria-pressed") == "true"
+}
 
 pub fn hint(tab: BrowserTab) -> Text { tab.texts(css(".hint")).join("") }
 
@@ -95,11 +111,16 @@ pub fn shows_trickle(tab: BrowserTab, x: F64, y: F64) -> Bool {
   colors_along(tab, x - 0.2, y, 2).all(color => color.r > 200 and color.b > 230)
 }
 
-// What the thermometer says over a tile. It's none on land.
-pub fn reading_at(tab: BrowserTab, x: F64, y: F64) -> Text? {
-  point_at_tile(tab, x, y)
+// What the thermometer says over a pixel. It's none on land.
+pub fn reading_at_pixel(tab: BrowserTab, x: F64, y: F64) -> Text? {
+  point_at_pixel(tab, x, y)
   wait(400ms)
   tab.texts(css(".thermometer")).first()
+}
+
+// The same, over a tile.
+pub fn reading_at(tab: BrowserTab, x: F64, y: F64) -> Text? {
+  reading_at_pixel(tab, x * 5.0, y * 5.0)
 }
 
 // 3,600 pixels, this far apart, from a square in the middle of the window.

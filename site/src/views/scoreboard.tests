@@ -2,7 +2,7 @@
 import test_tabs { BrowserTab, TestColor, becomes_true, css, open_tab, role, wait }
 import ../hands { choose_racers, point_at_tile, press_tile, seed_full, slide, touch }
 import ../looking {
-  colors_in_square, fits_in, hint, is_asking, is_close, open_grown_spring, open_spring,
+  chosen_tool, colors_in_square, fits_in, hint, is_asking, is_close, open_grown_spring, open_spring,
   square_around, watch,
 }
 
@@ -12,11 +12,11 @@ test "C chooses Race and opens its panel, which stays until it's closed" {
   tab = open_tab("/")
   expect tab.count(css(".race")) == 0
   tab.press("c")
-  expect tab.texts(css(".tools [aria-pressed=true]")) == ["Race"]
+  expect chosen_tool(tab) == "Race"
   expect tab.texts(css(".racers")) == ["Lemon"]
   choose_racers(tab, "Azure")
   tab.press("r")
-  expect tab.texts(css(".tools [aria-pressed=true]")) == ["Rock"]
+  expect chosen_tool(tab) == "Rock"
   expect tab.texts(css(".racers")) == ["Azure"]
   tab.click("Close the race")
   expect tab.count(css(".race")) == 0

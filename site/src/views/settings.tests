@@ -1,7 +1,12 @@
 // When starting over asks first, and what each answer does.
 import test_tabs { css, open_blank_tab, open_tab, wait }
-import ../hands { choose_spring, lift_both, point_at_pixel, press_pixel, press_tile, slide, touch }
-import ../looking { chosen_spring, is_asking, open_spring, reading_at }
+import ../hands {
+  choose_racers, choose_spring, lift_both, point_at_pixel, press_pixel, press_tile, slide, touch,
+}
+import ../looking {
+  chosen_spring, chosen_tool, hint, is_asking, is_switched_on, open_large_spring, open_spring,
+  reading_at,
+}
 
 with test_tabs
 
@@ -104,6 +109,22 @@ test "an untouched pool starts over at once, time after time" {
     choose_spring(tab, spring)
     expect chosen_spring(tab) == spring
   }
+}
+
+test "starting over clears a refused race's hint, and keeps the viewer's five choices" {
+  set_time_limit(10m)
+  tab = open_large_spring()
+  for button in ["Pause", "Fast forward", "Memory", "Race"] { tab.click(button) }
+  choose_racers(tab, "Jade")
+  usual = hint(tab)
+  press_pixel(tab, 1200.0, 300.0)
+  wait(200ms)
+  expect hint(tab) == "Start a race in the water."
+  tab.click("Start over")
+  expect not is_asking(tab) and usual.starts_with("Tap the water") and hint(tab) == usual
+  expect is_switched_on(tab, "Pause") and is_switched_on(tab, "Fast forward")
+  expect not tab.is_checked("Memory") and chosen_tool(tab) == "Race"
+  expect tab.texts(css(".racers")) == ["Jade"]
 }
 
 test "each spring's whole name shows in a narrow window, with a mouse or a touch screen" {
