@@ -1,11 +1,10 @@
 import ./rules/cell { Cell, Stage }
 import ./rules/census { Census }
+import ./rules/helpers { dry_land, great_vent, lukewarm, open_water }
 import ./rules/luck { Luck }
 import ./rules/map { place }
 import ./rules/temperature { degree }
 import ./rules/tools { Tool }
-
-const great_vent = place(55.0, 41.0)
 
 fn following_a_wanderer() -> Game {
   var game = Game { world: World(:great, 1) }
@@ -203,9 +202,6 @@ test "a source closes only if it's tapped with its own tool, or covered with roc
   expect presses_when_full > 50
 }
 
-const open_water = place(85.0, 50.0)
-const dry_land = place(10.0, 50.0)
-
 // `to` is none for a tap. A canceled press is the first finger of a slow pinch.
 fn is_shaped_by(tool: Tool, from: Place, to: Place?, is_canceled: Bool) -> Bool {
   var game = Game { world: World(:great, 1) }
@@ -251,8 +247,6 @@ test "a pool stays shaped through a pinch, or if the new vent is closed, until i
   game.handle(:start_over(:moat))
   expect not game.world.pool.is_shaped
 }
-
-const lukewarm = place(80.0, 41.0)
 
 test "a tap with Race releases the chosen species, and isn't shaping" {
   var game = Game { world: World(:great, 1) }

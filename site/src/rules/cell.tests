@@ -23,7 +23,7 @@ test "a run is straight, and the shore stops it without turning it" {
   expect basin.is_water(swimmer.at) and not basin.is_water(swimmer.at + place(0.1, 0.0))
 }
 
-fn open_water() -> Basin {
+fn small_pond() -> Basin {
   var basin = Basin()
   basin.dig(middle, 10.0)
   basin
@@ -32,7 +32,7 @@ fn open_water() -> Basin {
 test "a run covers a tenth of a tile at every tick, whether things get better, worse or neither" {
   (start, change) = (each(30, 60, 80) * degree, each(-1, 0, 1) * degree / 10)
   var swimmer = Cell(1, :lemon, middle, 0, start)
-  basin = open_water()
+  basin = small_pond()
   for tick in 1..=40 {
     swimmer.swim(start + change * tick, Dice { roll: 255, heading: 99 }, basin)
     expect (swimmer.at - middle - place(0.1 * F64(tick), 0.0)).length() < 1e-9

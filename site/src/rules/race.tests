@@ -1,14 +1,8 @@
+import ./helpers { dry_land, great_vent, lukewarm, run, use }
 import ./luck { Luck }
 import ./map { place }
-import ./tools { Stroke, Tool }
+import ./tools { Tool }
 import ./world { World }
-
-// The water here is about 41 degrees, and Lemon's ring is ten tiles to the west.
-const lukewarm = place(80.0, 41.0)
-
-fn run(edit world: World, seconds: Int) {
-  for _ in 0..seconds * ticks_per_second { world.step() }
-}
 
 fn grown_spring() -> World {
   var world = World(:great, 1)
@@ -33,13 +27,6 @@ fn figures(world: World) -> List<(Int, Int, Int)> {
     score = race_in(world).score(team)
     (Int(score.home()), Int(score.out), Int(score.starved))
   })
-}
-
-fn use(edit world: World, tool: Tool, from: Place, to: Place) {
-  var stroke = Stroke.begin(tool, from, edit world)
-  if to != from { stroke.start_dragging(edit world) }
-  stroke.hold(to, 0.0, edit world)
-  stroke.finish(0.3, edit world)
 }
 
 test "a race adds 200 fresh spores at one spot, and both teams set off every way" {
@@ -103,7 +90,7 @@ test "a tap on land or in comfortable water is refused, and the running race goe
   var world = grown_spring()
   start(edit world, :lemon, lukewarm)
   before = copy world
-  expect world.start_race(:lemon, place(10.0, 50.0)) == :on_land
+  expect world.start_race(:lemon, dry_land) == :on_land
   expect world.start_race(:lemon, place(-500.0, 900.0)) == :on_land
   expect world.start_race(:lemon, place(70.0, 41.0)) == :comfortable(:lemon)
   expect world == before
@@ -123,7 +110,7 @@ test "racers that rock has covered all starve within 7 seconds, which stops the 
 test "racers that are stirred through good water are Home, though no time passes" {
   var world = World(:great, 1)
   start(edit world, :amber, lukewarm)
-  use(edit world, :stir, lukewarm, place(55.0, 41.0))
+  use(edit world, :stir, lukewarm, great_vent)
   racer = world.colony.find(race_in(world).first_id) else panic("it has died")
   expect world.pool.heat.at(racer.at) > 54 * temperature.degree
   expect figures(world) == [(100, 0, 0), (100, 0, 0)] and race_in(world).is_over()

@@ -1,25 +1,16 @@
+import ./helpers { dry_land, great_vent, open_water, use }
 import ./map { place }
-
-const great_vent = place(55.0, 41.0)
-const open_water = place(85.0, 50.0)
-
-fn drag(edit world: World, tool: Tool, from: Place, to: Place, seconds: F64 = 0.0) {
-  var stroke = Stroke.begin(tool, from, edit world)
-  if to != from { stroke.start_dragging(edit world) }
-  stroke.hold(to, seconds, edit world)
-  stroke.finish(seconds, edit world)
-}
 
 test "a press opens a source, holding widens it, a drag moves it, and a tap closes it" {
   (tool, kind) = each((Tool.vent, Kind.vent), (Tool.trickle, Kind.trickle))
   var world = World(:great, 1)
   before = world.pool.sources
-  drag(edit world, tool, open_water, open_water, seconds: 1.0)
+  use(edit world, tool, open_water, open_water, seconds: 1.0)
   expect world.pool.sources == before + [Source { kind, at: open_water, radius: 5.0 }]
   nearby = place(80.0, 55.0)
-  drag(edit world, tool, open_water, nearby, seconds: 1.0)
+  use(edit world, tool, open_water, nearby, seconds: 1.0)
   expect world.pool.sources == before + [Source { kind, at: nearby, radius: 5.0 }]
-  drag(edit world, tool, nearby, nearby)
+  use(edit world, tool, nearby, nearby)
   expect world.pool.sources == before
 }
 
@@ -27,21 +18,21 @@ test "an old source closes if it's let go at half a second, and not a moment lat
   (tool, at) = each((Tool.vent, great_vent), (Tool.trickle, place(102.0, 54.0)))
   var quick = World(:great, 1), slow = World(:great, 1)
   before = copy slow.pool.sources
-  drag(edit quick, tool, at, at, seconds: 0.5)
+  use(edit quick, tool, at, at, seconds: 0.5)
   expect quick.pool.sources == before.filter(source => source.at != at) and quick.pool.is_shaped
-  drag(edit slow, tool, at, at, seconds: 0.501)
+  use(edit slow, tool, at, at, seconds: 0.501)
   expect slow.pool.sources.sorted_by(source => source.at.x) == before and not slow.pool.is_shaped
 }
 
 test "holding widens a new source to 9 tiles at most" {
   var world = World(:still, 1)
-  drag(edit world, :vent, open_water, open_water, seconds: 60.0)
+  use(edit world, :vent, open_water, open_water, seconds: 60.0)
   expect world.pool.sources.map(source => source.radius) == [9.0]
 }
 
 test "a source can't be dragged ashore" {
   var world = World(:great, 1)
-  drag(edit world, :vent, great_vent, place(2.0, 2.0))
+  use(edit world, :vent, great_vent, place(2.0, 2.0))
   expect world.pool.sources.any(source => source.at == great_vent)
 }
 
@@ -56,7 +47,7 @@ test "a canceled press neither opens a vent nor closes one" {
 fn row_of_vents() -> World {
   var world = World(:still, 1)
   for x in 30..=105 by 5 {
-    drag(edit world, :vent, place(F64(x), 41.0), place(F64(x), 41.0))
+    use(edit world, :vent, place(F64(x), 41.0), place(F64(x), 41.0))
   }
 
   world
@@ -66,9 +57,9 @@ test "a seventeenth source is refused, whether it's tapped, held or dragged, in 
   var world = row_of_vents()
   before = copy world
   for tool in [Tool.vent, Tool.trickle] {
-    for from in [place(61.0, 55.0), place(10.0, 50.0)] {
+    for from in [place(61.0, 55.0), dry_land] {
       for (to, seconds) in [(from, 0.0), (from, 1.0), (place(70.0, 30.0), 1.0)] {
-        drag(edit world, tool, from, to, seconds: seconds)
+        use(edit world, tool, from, to, seconds: seconds)
         expect world.pool == before.pool and world.colony == before.colony
       }
     }
@@ -77,11 +68,11 @@ test "a seventeenth source is refused, whether it's tapped, held or dragged, in 
 
 test "one of 16 sources can be moved, and closing or plugging one makes room for another" {
   var world = row_of_vents()
-  drag(edit world, :vent, place(30.0, 41.0), place(32.0, 45.0))
+  use(edit world, :vent, place(30.0, 41.0), place(32.0, 45.0))
   expect world.pool.sources.last()?.at == place(32.0, 45.0) and world.pool.is_full()
-  drag(edit world, each(Tool.vent, Tool.rock), place(60.0, 41.0), place(60.0, 41.0))
+  use(edit world, each(Tool.vent, Tool.rock), place(60.0, 41.0), place(60.0, 41.0))
   expect not world.pool.sources.any(source => source.at.x == 60.0)
-  drag(edit world, :trickle, place(61.0, 55.0), place(61.0, 55.0))
+  use(edit world, :trickle, place(61.0, 55.0), place(61.0, 55.0))
   expect world.pool.sources.last() == Source { kind: :trickle, at: place(61.0, 55.0) }
 }
 
@@ -95,8 +86,8 @@ test "a canceled press dries up no source, even when there are 16" {
 
 test "a quick drag digs an unbroken channel, or builds an unbroken wall" {
   var world = World(:great, 1)
-  drag(edit world, :dig, place(70.0, 12.0), place(120.0, 12.0))
-  drag(edit world, :rock, place(70.0, 50.0), place(120.0, 50.0))
+  use(edit world, :dig, place(70.0, 12.0), place(120.0, 12.0))
+  use(edit world, :rock, place(70.0, 50.0), place(120.0, 50.0))
   for x in 70..=120 {
     expect world.pool.basin.is_water(place(F64(x), 12.0))
     expect not world.pool.basin.is_water(place(F64(x), 50.0))
@@ -107,8 +98,8 @@ test "cells cross a wall once it has been dug through, and not while a sliver is
   set_time_limit(120s)
   (second_tap, is_open) = each((place(87.2, 45.0), false), (place(86.2, 45.0), true))
   var world = World(:great, 1)
-  drag(edit world, :rock, place(82.0, 15.0), place(82.0, 76.0))
-  for at in [place(75.5, 45.0), second_tap] { drag(edit world, :dig, at, at) }
+  use(edit world, :rock, place(82.0, 15.0), place(82.0, 76.0))
+  for at in [place(75.5, 45.0), second_tap] { use(edit world, :dig, at, at) }
   east = world.colony.cells.filter(cell => cell.at.x > 82.0).map(cell => cell.id)
   for _ in 0..300 { world.step() }
   expect east.filter_map(id => world.colony.find(id)).any(cell => cell.at.x < 81.0) == is_open
@@ -126,8 +117,8 @@ test "a drag that's interrupted keeps all that it has dug, from where it began" 
 test "seeding adds every species under the brush, and nothing on land" {
   var world = World(:great, 1)
   before = world.colony.cells.size
-  drag(edit world, :seed, place(5.0, 5.0), place(5.0, 5.0))
-  drag(edit world, :seed, open_water, open_water)
+  use(edit world, :seed, place(5.0, 5.0), place(5.0, 5.0))
+  use(edit world, :seed, open_water, open_water)
   added = world.colony.cells[before..]
   expect added.size == 21 and Set.of(added.map(cell => cell.species)).size == 7
   expect added.all(cell => (cell.at - open_water).length() <= 4.0)
@@ -136,7 +127,7 @@ test "seeding adds every species under the brush, and nothing on land" {
 test "taps at the map's edge don't pile up vents, and those beyond it open none" {
   var world = World(:still, 1)
   for (x, count) in [(-9.0, 0), (1.0, 1), (1.0, 0)] {
-    drag(edit world, :vent, place(x, 40.0), place(x, 40.0))
+    use(edit world, :vent, place(x, 40.0), place(x, 40.0))
     expect world.pool.sources.size == count
   }
 }
@@ -144,10 +135,10 @@ test "taps at the map's edge don't pile up vents, and those beyond it open none"
 test "closing a vent near the map's edge leaves the wall beside it standing" {
   var world = World(:still, 1)
   (corner, wall) = (place(3.6, 40.0), place(8.5, 40.0))
-  drag(edit world, :dig, place(5.0, 40.0), place(30.0, 40.0))
-  drag(edit world, :vent, place(25.0, 40.0), corner)
-  drag(edit world, :rock, place(8.5, 30.0), place(8.5, 50.0))
+  use(edit world, :dig, place(5.0, 40.0), place(30.0, 40.0))
+  use(edit world, :vent, place(25.0, 40.0), corner)
+  use(edit world, :rock, place(8.5, 30.0), place(8.5, 50.0))
   expect world.pool.sources.size == 1 and not world.pool.basin.is_water(wall)
-  drag(edit world, :vent, corner, corner)
+  use(edit world, :vent, corner, corner)
   expect world.pool.sources.is_empty() and not world.pool.basin.is_water(wall)
 }

@@ -1,9 +1,6 @@
+import ./helpers { dry_land, great_vent, lukewarm, run, use }
 import ./mats
-import ./tools { Stroke, Tool }
-
-fn World.run(edit self, seconds: Int) {
-  for _ in 0..seconds * ticks_per_second { @step() }
-}
+import ./tools { Tool }
 
 fn World.percent_at_home(self, species: Species) -> Int {
   kin = @colony.cells.filter(cell => cell.species == species)
@@ -13,7 +10,7 @@ fn World.percent_at_home(self, species: Species) -> Int {
 test "scattered swimmers gather at their favorite temperatures, and stay in the water" {
   var world = World(:great, 1)
   before = Species.all.map(species => world.percent_at_home(species))
-  world.run(30)
+  run(edit world, 30)
   for index, species in Species.all { expect world.percent_at_home(species) > 2 * before[index] }
   expect world.colony.cells.all(cell => world.pool.basin.is_water(cell.at))
 }
@@ -35,7 +32,7 @@ test "mats form in rings, from the hottest species outward, and last" {
   set_time_limit(300s)
   var world = World(:great, 2)
   for _ in 0..3 {
-    world.run(50)
+    run(edit world, 50)
     expect Species.all.all(species => world.count_settled(species) > 300)
     expect world.plots_match_cells()
     settled = world.colony.cells.filter(cell => cell.stage == :settled)
@@ -51,22 +48,22 @@ test "mats form in rings, from the hottest species outward, and last" {
 test "the hot rings starve when the vent closes, and come back when it opens" {
   set_time_limit(300s)
   var world = World(:great, 3)
-  world.run(20)
-  vent = world.pool.close(:vent, place(55.0, 41.0)) else panic("the vent has moved")
+  run(edit world, 20)
+  vent = world.pool.close(:vent, great_vent) else panic("the vent has moved")
 
   // A full store lasts about two minutes. After that, only the latest spores are left.
-  world.run(180)
+  run(edit world, 180)
   expect world.count_settled(:jade) == 0
   expect world.colony.cells.count(cell => cell.species == :jade) < 250
   expect world.plots_match_cells()
   world.pool.open(vent)
-  world.run(60)
+  run(edit world, 60)
   expect world.count_settled(:jade) > 500
 }
 
 test "stirring tears up the mats under the hand, and carries their cells along unharmed" {
   var world = World(:great, 4)
-  world.run(20)
+  run(edit world, 20)
   (spot, before) = (place(28.0, 41.0), copy world.colony.cells)
   world.stir(spot, 7.0, place(-4.0, 0.0))
   expect world.colony.mats.plots[mats.plot_under(spot)].thickness == 0
@@ -85,9 +82,9 @@ test "stirring tears up the mats under the hand, and carries their cells along u
 test "the water clears soon after a new vent has uprooted the rings" {
   set_time_limit(300s)
   var world = World(:great, 5)
-  world.run(25)
+  run(edit world, 25)
   world.pool.open(pool.Source { kind: :vent, at: place(90.0, 45.0), radius: 5.0 })
-  world.run(45)
+  run(edit world, 45)
   expect world.colony.cells.count(cell => cell.stage == :swimming) < 7000
 }
 
@@ -95,8 +92,8 @@ test "with no memory, far fewer swimmers find their way home" {
   var clever = World(:great, 6), forgetful = World(:great, 6)
   forgetful.has_memory = false
   founders = clever.colony.cells.size
-  clever.run(20)
-  forgetful.run(20)
+  run(edit clever, 20)
+  run(edit forgetful, 20)
   expect 2 * clever.colony.cells.count(cell => cell.id < founders and cell.stage != :swimming)
     > 3 * forgetful.colony.cells.count(cell => cell.id < founders and cell.stage != :swimming)
 }
@@ -104,7 +101,7 @@ test "with no memory, far fewer swimmers find their way home" {
 test "every spring but the still pond grows all the warm rings" {
   spring = each(Spring.twins, Spring.flower, Spring.moat, Spring.still)
   var world = World(spring, 7)
-  world.run(15)
+  run(edit world, 15)
   for species in Species.all.filter(species => species != :frost) {
     expect if spring == :still {
       world.count_settled(species) == 0
@@ -119,11 +116,8 @@ test "the plots and the sources stay in order, however the tools are used" {
   var world = World(:great, 9), hand = Luck(9)
   for turn in 0..84 {
     from = place(hand.fraction() * 150.0 - 11.0, hand.fraction() * 100.0 - 8.0)
-    var stroke = Stroke.begin(Tool.all[turn % Tool.all.size], from, edit world)
-    for _ in 0..8 { world.step() }
-    stroke.start_dragging(edit world)
-    stroke.hold(from + (place(hand.fraction(), hand.fraction()) - 0.5) * 60.0, 0.3, edit world)
-    stroke.finish(0.3, edit world)
+    to = from + (place(hand.fraction(), hand.fraction()) - 0.5) * 60.0
+    use(edit world, Tool.all[turn % Tool.all.size], from, to, seconds: 0.3, ticks: 8)
     expect world.plots_match_cells()
     expect world.pool.sources.all(source => world.pool.basin.is_water(source.at))
   }
@@ -132,7 +126,6 @@ test "the plots and the sources stay in order, however the tools are used" {
 test "a race starts among 31,800 cells but no more, and crowding is the last reason given" {
   set_time_limit(120s)
   var world = World(:great, 1)
-  lukewarm = place(80.0, 41.0)
   while world.colony.cells.size < 31_800 { world.colony.drop_spore(:jade, lukewarm, world.pool) }
   var roomy = copy world
   expect roomy.start_race(:lemon, lukewarm) is none and roomy.colony.cells.size == 32_000
@@ -141,6 +134,6 @@ test "a race starts among 31,800 cells but no more, and crowding is the last rea
   before = copy world
   expect world.start_race(:lemon, lukewarm) == :crowded
   expect world.start_race(:coral, lukewarm) == :comfortable(:coral)
-  expect world.start_race(:lemon, place(10.0, 50.0)) == :on_land
+  expect world.start_race(:lemon, dry_land) == :on_land
   expect world == before
 }
