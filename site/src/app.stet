@@ -12,10 +12,10 @@ import ./rules/colony { Colony }
 import ./rules/heat { Heat }
 import ./rules/luck { Luck }
 import ./rules/pool
+import ./rules/press { Press }
 import ./rules/race { Race }
 import ./rules/springs { Spring }
 import ./rules/steering { Pilot }
-import ./rules/tools { Stroke }
 import ./rules/world { World }
 import ./session
 import ./viewport { most_zoom }
@@ -46,20 +46,20 @@ claim never uses Colony.divide except [World.step]
 claim never uses Colony.divide_now except [World.divide_cell]
 claim never uses World.divide_cell except [Game.handle]
 
-// Only a stroke changes the sources once a spring has been made, and it claims when one may close.
-claim never uses pool.Pool.open except [Spring.pool, Stroke.begin]
-claim never uses pool.Pool.close except [Stroke.begin]
-claim never uses pool.Pool.close_newest except [Stroke.finish]
-claim never uses pool.Pool.restore except [Stroke.cancel]
+// Only a press changes the sources once a spring has been made, and it claims when one may close.
+claim never uses pool.Pool.open except [Spring.pool, Press.begin]
+claim never uses pool.Pool.close except [Press.begin]
+claim never uses pool.Pool.close_newest except [Press.finish]
+claim never uses pool.Pool.restore except [Press.cancel]
 
 claim never uses pool.Pool.fill except [
   Spring.pool,
-  Stroke.start_dragging,
-  Stroke.hold,
-  Stroke.finish,
+  Press.start_dragging,
+  Press.hold,
+  Press.finish,
 ]
 
-// A shaped pool stays so, unless the stroke that shaped it is undone.
+// A shaped pool stays so, unless the press that shaped it is undone.
 claim never uses pool.Pool.call_unshaped except [Spring.pool]
 
 // A race is made only with its racers, and its clock is the pool's.

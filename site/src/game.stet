@@ -1,30 +1,26 @@
-// A world as it's being played: its clock, the stroke that the viewer is making, and the cell that
+// A world as it's being played: its clock, the press that the viewer is making, and the cell that
 // they're following.
 import ./inbox { Request }
 import ./rules/journey { History, Journey }
 import ./rules/map { Place }
 import ./rules/pool { Pool }
+import ./rules/press { Press }
 import ./rules/race { Team }
 import ./rules/species { Species }
 import ./rules/springs { Spring }
-import ./rules/tools { Stroke }
 import ./rules/world { Refusal, World, ticks_per_second }
 
 pub const first_racers = Species.lemon
 
-// `part_of_tick` is the time that has passed since the last tick, in ticks. `picked` is the id of
-// the swimmer that the Follow tool has come down on. It isn't followed until the press ends, since
-// that may turn out to be a pinch. `start_line` is where the Race tool has come down, and waits in
-// the same way. `racers` is the species that it will release, and `refusal` is for its last tap.
+// `part_of_tick` is the time that has passed since the last tick, in ticks. `racers` is the species
+// that the Race tool will release, and `refusal` is for its last tap.
 pub type Game {
   pub readonly world: World,
   pub readonly part_of_tick: F64 = 0.0,
   pub readonly journey: Journey? = none,
   pub readonly refusal: Refusal? = none,
   history: History = History(),
-  stroke: Stroke? = none,
-  picked: Size? = none,
-  start_line: Place? = none,
+  press: Press? = none,
   racers: Species = first_racers,
 }
 
@@ -32,16 +28,18 @@ pub fn Game.new(spring: Spring) -> Game {
   Game { world: World(spring, u32(Random.below(1_000_000))) }
 }
 
+spec fn Game.has_race_tap(self) -> Bool { @press is some(press) and press.is_race_tap() }
+
+spec fn Game.has_hands_on(self) -> Bool { @press is some(press) and press.is_hands_on() }
+
 pub fn Game.handle(edit self, request: Request) {
   claim request is :start_over(_) or World.new never called
 
   // Only the end of a press with Race starts one, and not once it has been dragged or canceled.
-  claim before World.start_race(_, _, _) {
-    request is :release(_, _) and old @start_line is not none
-  }
+  claim before World.start_race(_, _, _) { request is :release(_, _) and old @has_race_tap() }
 
-  claim if @start_line is not none { request is :press(:race, _) or old @start_line is not none }
-  claim if request is :drag | :cancel | :release(_, _) { @start_line is none }
+  claim if @has_race_tap() { request is :press(:race, _) or old @has_race_tap() }
+  claim if request is :drag | :cancel | :release(_, _) { not @has_race_tap() }
 
   // However a press ends, it takes no source away once it has lasted over half a second.
   claim before Pool.close_newest(_) { request is :release(_, seconds_down) and seconds_down <= 0.5 }
@@ -51,7 +49,7 @@ pub fn Game.handle(edit self, request: Request) {
     identical(@world, old @world)
   }
 
-  claim if request is :release(_, _) and old @stroke is none and old @start_line is none {
+  claim if request is :release(_, _) and not old @has_hands_on() and not old @has_race_tap() {
     identical(@world, old @world)
   }
 
@@ -77,24 +75,21 @@ pub fn Game.handle(edit self, request: Request) {
     :divide => @divide_followed()
     :choose_racers(species) => (@racers, @refusal) = (species, none)
     :close_race => @world.close_race()
-    :press(:race, at) => @start_line = at
-    :press(:follow, at) => @picked = journey.nearest_swimmer(@world, at)
-    :press(tool, at) => @stroke = Stroke.begin(tool, at, edit @world)
-    :drag => {
-      if edit @stroke is some(stroke) { stroke.start_dragging(edit @world) }
-      @start_line = none
-    }
-    :hold(at, seconds) => @hold(at, seconds)
-    :release(at, seconds_down) => {
-      @hold(at, 0.0)
-      if @stroke.take() is some(stroke) { stroke.finish(seconds_down, edit @world) }
-      if @picked.take() is some(id) { @follow_picked(id) }
-      if @start_line.take() is some(spot) { @refusal = @world.start_race(@racers, spot) }
-    }
-    :cancel => {
-      if @stroke.take() is some(stroke) { stroke.cancel(edit @world) }
-      (@picked, @start_line) = (none, none)
-    }
+    :press(tool, at) => @press = Press.begin(tool, at, edit @world)
+    :drag => if edit @press is some(press) { press.start_dragging(edit @world) }
+    :hold(at, seconds) => if edit @press is some(press) { press.hold(at, seconds, edit @world) }
+    :release(at, seconds_down) => @release(at, seconds_down)
+    :cancel => if @press.take() is some(press) { press.cancel(edit @world) }
+  }
+}
+
+fn Game.release(edit self, at: Place, seconds_down: F64) {
+  var press = @press.take() else return
+  press.hold(at, 0.0, edit @world)
+  match press.finish(seconds_down, edit @world) {
+    :done => {}
+    :follow(id) => @follow_picked(id)
+    :race_from(spot) => @refusal = @world.start_race(@racers, spot)
   }
 }
 
@@ -119,10 +114,6 @@ fn Game.divide_followed(edit self) {
   if edit @journey is some(followed) and @world.divide_cell(followed.cell.id) is some(split) {
     followed.record_split(split, @world)
   }
-}
-
-fn Game.hold(edit self, at: Place, seconds: F64) {
-  if edit @stroke is some(stroke) { stroke.hold(at, seconds, edit @world) }
 }
 
 pub fn Game.advance(edit self, seconds: F64, has_memory: Bool) {

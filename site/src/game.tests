@@ -78,12 +78,12 @@ test "a press that's canceled leaves everything as it was, whatever the tool and
     for tool in Tool.all {
       (was, at) = (copy game, anywhere(game, edit hand))
       game.handle(:press(tool, at))
-      game.hold(at, hand.fraction())
+      game.handle(:hold(at, hand.fraction()))
 
       // Only a brush keeps what it did once it's dragged.
       if tool is :vent | :trickle | :follow and round % 2 == 0 {
         game.handle(:drag)
-        game.hold(anywhere(game, edit hand), 0.1)
+        game.handle(:hold(anywhere(game, edit hand), 0.1))
       }
 
       game.handle(:cancel)
@@ -206,10 +206,10 @@ test "a source closes only if it's tapped with its own tool, or covered with roc
 fn is_shaped_by(tool: Tool, from: Place, to: Place?, is_canceled: Bool) -> Bool {
   var game = Game { world: World(:great, 1) }
   game.handle(:press(tool, from))
-  game.hold(from, 0.3)
+  game.handle(:hold(from, 0.3))
   if to is some(end) {
     game.handle(:drag)
-    game.hold(end, 0.1)
+    game.handle(:hold(end, 0.1))
   }
 
   game.handle(if is_canceled { :cancel } else { :release(to else from, 0.3) })

@@ -1,6 +1,7 @@
 // Helpers for tests that use a world without the page.
 import ./map { Place, place }
-import ./tools { Stroke, Tool }
+import ./press { Press }
+import ./tools { Tool }
 import ./world { World, ticks_per_second }
 
 // These are places in the Great spring.
@@ -25,9 +26,9 @@ pub fn use(
   seconds: F64 = 0.0,
   ticks: Size = 0,
 ) {
-  var stroke = Stroke.begin(tool, from, edit world)
+  var press = Press.begin(tool, from, edit world)
   for _ in 0..ticks { world.step() }
-  if to != from { stroke.start_dragging(edit world) }
-  stroke.hold(to, seconds, edit world)
-  stroke.finish(seconds, edit world)
+  if to != from { press.start_dragging(edit world) }
+  press.hold(to, seconds, edit world)
+  press.finish(seconds, edit world)
 }
