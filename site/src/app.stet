@@ -3,6 +3,7 @@ import browser
 import extra/zoomable/buttons
 import widgets/dialog
 import widgets/tooltips { Tooltips }
+import ./camera
 import ./commands
 import ./controls
 import ./game { Game }
@@ -52,12 +53,7 @@ claim never uses pool.Pool.close except [Press.begin]
 claim never uses pool.Pool.close_newest except [Press.finish]
 claim never uses pool.Pool.restore except [Press.cancel]
 
-claim never uses pool.Pool.fill except [
-  Spring.pool,
-  Press.start_dragging,
-  Press.hold,
-  Press.finish,
-]
+claim never uses pool.Pool.fill except [Spring.pool, Press.start_dragging, Press.hold, Press.finish]
 
 // A shaped pool stays so, unless the press that shaped it is undone.
 claim never uses pool.Pool.call_unshaped except [Spring.pool]
@@ -94,7 +90,7 @@ view Page() {
     if controls.pointer is some(at) {
       <Thermometer at={at} water={session.water_under_pointer}/>
     }
-    <header class="title" class.faded={controls.viewport.zoom.scale > 1.3 or controls.tool == :dig}>
+    <header class="title" class.faded={camera.viewport.zoom.scale > 1.3 or controls.tool == :dig}>
       <h1>"Rings Around the Spring"</h1>
       <p>
         "No microbe here knows which way is warmer. Each only notices whether things are getting better."
@@ -133,13 +129,13 @@ view Pool() {
 }
 
 view ZoomButtons() {
-  live scale = controls.viewport.zoom.scale
+  live scale = camera.viewport.zoom.scale
 
   <div class="zoom">
     <buttons.Buttons
       can_zoom_in={@scale < most_zoom}
       can_zoom_out={@scale > 1.0}
-      on.zoom={controls.zoom_by(value)}
+      on.zoom={camera.zoom_by(value)}
     />
   </div>
 }

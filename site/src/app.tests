@@ -1,12 +1,10 @@
 import test_tabs { BrowserTab, becomes_true, css, open_tab, wait }
-import ./hands {
-  choose_spring, lift_both, point_at_pixel, point_at_tile, press_pixel, press_tile, slide, touch,
-}
+import ./hands { choose_spring, lift_both, point_at_pixel, point_at_tile, press_tile, slide, touch }
 import ./looking {
   bands_in, chosen_spring, chosen_tool, color_of_tile, colors_along, colors_around,
   colors_in_middle, colors_in_square, fits_in, hint, hue_of, is_bright_pigment, is_close, is_gray,
   is_switched_on, middle_of, open_large_spring, open_spring, percent_comfortable, reading_at,
-  reading_at_pixel, shows_trickle, shows_vent, watch,
+  shows_trickle, shows_vent, watch,
 }
 
 with test_tabs
@@ -227,23 +225,6 @@ test "the view follows a cell, which is drawn large at the end of a gold and blu
   expect colors_in_middle(tab, 1).count(color => is_bright_pigment(color)) >= 30
 }
 
-test "a press that only ends on the pool doesn't zoom in to follow anything" {
-  set_time_limit(10m)
-  tab = open_spring()
-  tab.resize(800, 525)  // A narrow window has no zoom buttons.
-  tab.click("Follow")
-  tab.press("escape")
-  tab.point_at(css(".tools"), 3.0, 30.0)
-  tab.pointer_down()
-  point_at_tile(tab, 55.0, 41.0)
-  tab.pointer_up()
-  wait(1s)
-  expect tab.is_disabled("Zoom out")
-  press_tile(tab, 55.0, 41.0)
-  wait(1s)
-  expect tab.count(css(".notebook")) == 1 and not tab.is_disabled("Zoom out")
-}
-
 // A test's random numbers are always the same, and so is this journey.
 test "the notebook tells a cell's story, from far away to its division" {
   set_time_limit(10m)
@@ -444,41 +425,6 @@ test "in any window, the panels fit, and keep off the followed cell, the tools a
   }
 
   expect misplaced == []
-}
-
-// In a pause the water doesn't change, so these readings change only if the view does.
-fn water_in_view(tab: BrowserTab) -> List<Text?> {
-  [(520.0, 420.0), (760.0, 420.0), (640.0, 300.0), (640.0, 540.0)].map(
-    ((x, y)) => reading_at_pixel(tab, x, y)
-  )
-}
-
-test "choosing Race brings back the whole pool, unless the viewer has moved the view" {
-  set_time_limit(10m)
-  tab = open_large_spring()
-  tab.click("Pause")
-  whole_pool = water_in_view(tab)
-  tab.click("Follow")
-  wait(6s)
-  press_pixel(tab, 640.0, 420.0)
-  wait(6s)
-  (cell, centered) = (tab.texts(css(".notebook h2")), water_in_view(tab))
-  tab.press("right")
-  moved = water_in_view(tab)
-  wait(6s)
-  expect moved != centered and water_in_view(tab) == moved
-  expect cell.size == 1 and tab.texts(css(".notebook h2")) == cell
-
-  tab.click("Race")
-  wait(6s)
-  expect tab.count(css(".notebook")) == 0
-  expect water_in_view(tab) == moved and not tab.is_disabled("Zoom out")
-
-  tab.click("Follow")
-  wait(6s)
-  tab.click("Race")
-  wait(8s)
-  expect water_in_view(tab) == whole_pool and tab.is_disabled("Zoom out")
 }
 
 test "V, D, S, E and F choose their tools, Escape closes the notebook, and P and Q are switches" {

@@ -1,6 +1,7 @@
 // The keyboard's shortcuts.
 import extra/gestures
 import widgets/shortcuts { Command, Listener }
+import ./camera
 import ./controls
 import ./rules/tools { Tool }
 
@@ -25,8 +26,8 @@ pub const all: List<Command<Action>> = [
 var listener = Listener()
 
 pub fn press(event: KeyEvent) {
-  window = controls.viewport.window
-  if gestures.key(event, window.x, window.y) is some(motion) { controls.move_view(motion) }
+  window = camera.viewport.window
+  if gestures.key(event, window.x, window.y) is some(motion) { camera.move(motion) }
   chosen = @listener.press(event, all) else return
   match chosen {
     :choose(tool) => controls.choose(tool)

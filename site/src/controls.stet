@@ -1,13 +1,13 @@
 // What the viewer has chosen, and what they've asked for since the last frame.
-import extra/gestures { Motion, Pointers }
+import extra/gestures { Pointers }
 import widgets/dialog
+import ./camera
 import ./game { first_racers }
 import ./inbox { Inbox, Request }
 import ./rules/map { Place, place }
 import ./rules/species { Species }
 import ./rules/springs { Spring }
 import ./rules/tools { Tool }
-import ./viewport { Viewport }
 
 const fast_speed = 3.0
 
@@ -20,14 +20,10 @@ pub var is_fast = false
 pub var shows_guide = false
 pub var shows_race = false
 pub live speed = if @is_paused { 0.0 } else if @is_fast { fast_speed } else { 1.0 }
-pub var viewport = Viewport()
 
 // Where the pointer is, in CSS pixels, while it's over the pool.
 pub var pointer: Place? = none
 
-// The view glides after a followed cell, until the viewer pans or zooms it themselves.
-var is_tracking = false
-var zoom_goal: F64? = none
 var fingers = Pointers()
 
 // The pointer that began the stroke. `at` is in CSS pixels, and `since` is its press's time stamp.
@@ -83,7 +79,7 @@ pub fn choose(chosen: Tool) {
 
 // The notebook may be in the panel's place. A view that the viewer has moved is left where it is.
 fn prepare_race() {
-  if @is_tracking { stop_following() } else { @requests.add(:stop_following) }
+  if camera.is_tracking { stop_following() } else { @requests.add(:stop_following) }
   choose_racers(@racers)
   show_race()
 }
@@ -102,43 +98,33 @@ pub fn close_race() {
 
 fn follow_wanderer() {
   @requests.add(:follow_wanderer)
-  start_tracking()
+  camera.start_tracking()
 }
 
 pub fn follow_another() {
   @requests.add(:follow_another)
-  start_tracking()
+  camera.start_tracking()
 }
 
 pub fn divide() { @requests.add(:divide) }
 
-fn start_tracking() {
-  (@is_tracking, @zoom_goal) = (true, some(@viewport.close_up()))
-}
-
 pub fn stop_following() {
   @requests.add(:stop_following)
-  (@is_tracking, @zoom_goal) = (false, some(1.0))
+  camera.show_whole_pool()
 }
 
-// The view holds still during a stroke, or the world would slide under the tool.
-pub fn glide_view(followed: Place?, seconds: F64) {
-  if @fingers.count() > 0 { return }
-  @viewport.glide(if @is_tracking { followed } else { none }, @zoom_goal, seconds)
-}
+pub fn is_any_down() -> Bool { @fingers.count() > 0 }
 
 // This is called on each frame, which has lasted `seconds`.
 pub fn take_requests(seconds: F64, heard_until: F64) -> List<Request> {
   if @holder is some(holder) {
-    @requests.add(:hold(@viewport.place_at(holder.at.x, holder.at.y), seconds))
+    @requests.add(:hold(camera.viewport.place_at(holder.at.x, holder.at.y), seconds))
   }
 
   @requests.collect(heard_until)
 }
 
-pub fn resize(width: F64, height: F64) { @viewport.resize(width, height) }
-
-pub fn place_under_pointer() -> Place? { @pointer.map(at => @viewport.place_at(at.x, at.y)) }
+pub fn place_under_pointer() -> Place? { @pointer.map(at => camera.viewport.place_at(at.x, at.y)) }
 
 // A pinch may have a finger on a panel, so the whole page calls these two.
 pub fn land(event: PointerEvent) {
@@ -163,7 +149,7 @@ pub fn press(event: PointerEvent) {
   }
 
   land(event)
-  at = @viewport.place_at(event.x, event.y)
+  at = camera.viewport.place_at(event.x, event.y)
   if @holder is none {
     @requests.add(:cancel)
   } else if event.touch {
@@ -182,13 +168,13 @@ pub fn move(event: PointerEvent) {
 
   // There's no motion while the press may still be a tap.
   motion = @fingers.move(event) else return
-  if @holder?.id != event.id { return move_view(motion) }
+  if @holder?.id != event.id { return camera.move(motion) }
   if edit @holder is some(holder) { holder.at = place(event.x, event.y) }
   @requests.add(:drag)
 
   // A flick can turn a corner between two frames.
   if event.touch {
-    @requests.add(:hold(@viewport.place_at(event.x, event.y), 0.0))
+    @requests.add(:hold(camera.viewport.place_at(event.x, event.y), 0.0))
   }
 }
 
@@ -199,11 +185,11 @@ pub fn release(event: PointerEvent) {
 
   @fingers.lift(event)
   ended = take_holder(event) else return
-  if @tool == :follow { start_tracking() }
+  if @tool == :follow { camera.start_tracking() }
 
   // Frames can be slow or missing, so the press is timed by its own events.
   seconds_down = (event.time_stamp - ended.since) / 1000.0
-  @requests.add(:release(@viewport.place_at(event.x, event.y), seconds_down))
+  @requests.add(:release(camera.viewport.place_at(event.x, event.y), seconds_down))
 }
 
 pub fn cancel(event: PointerEvent) {
@@ -222,17 +208,7 @@ fn take_holder(event: PointerEvent) -> Holder? {
 
 // The wheel zooms about the mouse, which would slide the pool under any other pointer's stroke.
 pub fn scroll(event: PointerEvent) {
-  if @holder?.is_mouse != false { move_view(gestures.wheel(event, always_zooms: true)) }
+  if @holder?.is_mouse != false { camera.move(gestures.wheel(event, always_zooms: true)) }
 }
 
 pub fn leave() { @pointer = none }
-
-pub fn move_view(motion: Motion) {
-  @viewport.move(motion)
-  @zoom_goal = none
-  if motion.dx != 0.0 or motion.dy != 0.0 { @is_tracking = false }
-}
-
-pub fn zoom_by(scale: F64) {
-  move_view(Motion { x: @viewport.window.x / 2.0, y: @viewport.window.y / 2.0, scale })
-}

@@ -2,6 +2,7 @@
 import browser
 import gpu
 import graphics
+import ./camera
 import ./controls
 import ./draw/lens { Lens }
 import ./draw/scene
@@ -60,7 +61,7 @@ task play {
     }
 
     if @has_gpu != true { continue }
-    controls.resize(F64(canvas.client_width), F64(canvas.client_height))
+    camera.resize(F64(canvas.client_width), F64(canvas.client_height))
     update(edit game, seconds)
     draw(canvas, game)
     until_report -= seconds
@@ -83,17 +84,19 @@ fn handle_requests(edit game: Game, seconds: F64, heard_until: F64) {
 
 fn update(edit game: Game, seconds: F64) {
   game.advance(seconds * controls.speed, controls.has_memory)
-  controls.glide_view(game.journey?.cell.at, seconds)
+
+  // The view keeps still during a press, or the world would slide under the tool.
+  if not controls.is_any_down() { camera.glide(game.journey?.cell.at, seconds) }
 }
 
 fn draw(canvas: HTMLCanvasElement, game: Game) {
   graphics.resize_to_display(canvas, most_pixels: 2_600_000)
-  camera = controls.viewport.camera()
+  in_view = camera.viewport.camera()
   lens = Lens {
-    camera,
-    pixel: camera.size.y / F32(max(canvas.height, 1)),
-    point: F32(1.0 / controls.viewport.pixels_per_tile()),
-    zoom: F32(controls.viewport.zoom.scale),
+    camera: in_view,
+    pixel: in_view.size.y / F32(max(canvas.height, 1)),
+    point: F32(1.0 / camera.viewport.pixels_per_tile()),
+    zoom: F32(camera.viewport.zoom.scale),
     time: F32(game.seconds()),
     part_of_tick: F32(game.part_of_tick),
   }

@@ -16,8 +16,8 @@ pub fn run(edit world: World, seconds: Int) {
   for _ in 0..seconds * ticks_per_second { world.step() }
 }
 
-// Makes a whole press, which lasts `seconds`, and is a drag unless it ends where it began. The world
-// takes `ticks` steps just after it has come down.
+// Makes a whole press, which lasts `seconds`, and is a drag unless it ends where it began. The
+// world takes `ticks` steps just after it has come down.
 pub fn use(
   edit world: World,
   tool: Tool,

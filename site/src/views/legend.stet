@@ -1,4 +1,5 @@
 // The key to the colors, and the thermometer at the pointer.
+import ../camera
 import ../controls
 import ../rules/census { Census }
 import ../rules/map { Place }
@@ -34,7 +35,7 @@ pub view Legend(counts: Census) {
 
 // The circle is the chosen tool's reach. `water` is none over land.
 pub view Thermometer(at: Place, water: Temperature?) {
-  live diameter = controls.tool.reach * 2.0 * controls.viewport.pixels_per_tile()
+  live diameter = controls.tool.reach * 2.0 * camera.viewport.pixels_per_tile()
 
   <div class="brush" style.left="{at.x}px" style.top="{at.y}px" style.width="{@diameter}px">
     if water is some(reading) {
