@@ -8,6 +8,7 @@ import ./commands
 import ./controls
 import ./game { Game }
 import ./inbox { Inbox }
+import ./pointers
 import ./rules/cell { Cell }
 import ./rules/colony { Colony }
 import ./rules/heat { Heat }
@@ -82,12 +83,12 @@ view Page() {
   <main
     class="dark"
     on.keydown={commands.press(event)}
-    on.pointerdown={controls.land(event)}
-    on.pointerup={controls.lift(event)}
-    on.pointercancel={controls.lift(event)}
+    on.pointerdown={pointers.land(event)}
+    on.pointerup={pointers.lift(event)}
+    on.pointercancel={pointers.lift(event)}
   >
     <Pool/>
-    if controls.pointer is some(at) {
+    if pointers.position is some(at) {
       <Thermometer at={at} water={session.water_under_pointer}/>
     }
     <header class="title" class.faded={camera.viewport.zoom.scale > 1.3 or controls.tool == :dig}>
@@ -118,13 +119,13 @@ view Pool() {
     role="img"
     aria-label="A hot spring seen from above, where colored microbes gather into rings."
     on.mount={session.show_on(element)}
-    on.pointerdown={controls.press(event)}
-    on.pointermove={controls.move(event)}
-    on.pointerup={controls.release(event)}
-    on.pointercancel={controls.cancel(event)}
-    on.wheel.prevent={controls.scroll(event)}
+    on.pointerdown={pointers.press(event)}
+    on.pointermove={pointers.move(event)}
+    on.pointerup={pointers.release(event)}
+    on.pointercancel={pointers.cancel(event)}
+    on.wheel.prevent={pointers.scroll(event)}
     on.contextmenu={event.prevent_default()}
-    on.pointerleave={controls.leave()}
+    on.pointerleave={pointers.leave()}
   ></canvas>
 }
 

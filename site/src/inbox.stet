@@ -110,7 +110,7 @@ pub fn Inbox.land(edit self, finger: Int, time: F64) -> Bool {
 
 pub fn Inbox.lift(edit self, finger: Int) { @landings.retain(other => other.finger != finger) }
 
-pub fn Inbox.has_stroke_ready(self) -> Bool {
+pub fn Inbox.has_press_ready(self) -> Bool {
   @ready.any(request => request is :press(_, _) | :drag | :hold(_, _) | :release(_, _) | :cancel)
 }
 

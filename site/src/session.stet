@@ -7,6 +7,8 @@ import ./controls
 import ./draw/lens { Lens }
 import ./draw/scene
 import ./game { Game }
+import ./pointers
+import ./requests
 import ./rules/census { Census }
 import ./rules/journey { Journey }
 import ./rules/race { Race, Result }
@@ -73,7 +75,8 @@ task play {
 }
 
 fn handle_requests(edit game: Game, seconds: F64, heard_until: F64) {
-  for request in controls.take_requests(seconds, heard_until) { game.handle(request) }
+  pointers.continue_press(seconds)
+  for request in requests.collect(heard_until) { game.handle(request) }
   controls.report_shaped(game.world.pool.is_shaped)
   @is_pool_full = game.world.pool.is_full()
   @refusal = game.refusal
@@ -86,7 +89,7 @@ fn update(edit game: Game, seconds: F64) {
   game.advance(seconds * controls.speed, controls.has_memory)
 
   // The view keeps still during a press, or the world would slide under the tool.
-  if not controls.is_any_down() { camera.glide(game.journey?.cell.at, seconds) }
+  if not pointers.is_any_down() { camera.glide(game.journey?.cell.at, seconds) }
 }
 
 fn draw(canvas: HTMLCanvasElement, game: Game) {
@@ -108,7 +111,7 @@ fn report(game: Game) {
   @followed = game.journey
   @counts = Census(game.world)
   (@race, @results) = (game.world.race, game.world.results())
-  @water_under_pointer = if controls.place_under_pointer() is some(at) {
+  @water_under_pointer = if pointers.place_under_pointer() is some(at) {
     game.world.pool.water_at(at)
   } else {
     none
