@@ -1,4 +1,4 @@
-// What the viewer has asked for since the last frame. A finger's stroke waits here until it's too
+// What the viewer has asked for since the last frame. A finger's press waits here until it's too
 // late for a second finger to make it a pinch. Times are events' own, in milliseconds.
 import ./rules/map { Place }
 import ./rules/species { Species }
@@ -7,6 +7,8 @@ import ./rules/tools { Tool }
 
 const pinch_time = 250.0
 
+// The first five are the steps of a press. `hold` says where its pointer is, and how much longer it
+// has been down.
 pub type Request =
   | press(Tool, Place)
   | drag
@@ -23,12 +25,13 @@ pub type Request =
 
 data Landing { finger: Int, time: F64 }
 
-// `held` is a finger's stroke so far, which began at `held_since`. `landings` are the fingers that
-// have lately come down, anywhere on the page, and are still there.
+// `ready` is for the next frame. `waiting` is a finger's press so far, which began at
+// `waiting_since`. `landings` are the fingers that have lately come down, anywhere on the page, and
+// are still there.
 pub type Inbox {
   ready: List<Request> = [],
-  held: List<Request> = [],
-  held_since: F64 = 0.0,
+  waiting: List<Request> = [],
+  waiting_since: F64 = 0.0,
   landings: List<Landing> = [],
 }
 
@@ -37,13 +40,13 @@ pub fn Inbox.new() -> Inbox { Inbox {} }
 pub fn Inbox.add(edit self, request: Request) {
   proved require request is not :start_over(_)
 
-  // A stroke that's held does nothing, however far it goes, and loses none of its path.
-  claim if request is :drag | :hold(_, _) and not old @held.is_empty() {
-    identical(@ready, old @ready) and identical(@held, old @held + [request])
+  // A press that's waiting does nothing, however far it goes, and loses none of its path.
+  claim if request is :drag | :hold(_, _) and not old @waiting.is_empty() {
+    identical(@ready, old @ready) and identical(@waiting, old @waiting + [request])
   }
 
   claim if request is :release(_, _) | :cancel {
-    identical(@ready, old @ready + old @held + [request]) and @held.is_empty()
+    identical(@ready, old @ready + old @waiting + [request]) and @waiting.is_empty()
   }
 
   claim if request is :follow_wanderer
@@ -52,11 +55,11 @@ pub fn Inbox.add(edit self, request: Request) {
       | :divide
       | :choose_racers(_)
       | :close_race {
-    identical(@ready, old @ready + [request]) and identical(@held, old @held)
+    identical(@ready, old @ready + [request]) and identical(@waiting, old @waiting)
   }
 
   match request {
-    :drag | :hold(_, _) if not @held.is_empty() => return @held.push(request)
+    :drag | :hold(_, _) if not @waiting.is_empty() => return @waiting.push(request)
     :press(_, _) | :release(_, _) | :cancel => @let_through()
     else => {}
   }
@@ -64,35 +67,35 @@ pub fn Inbox.add(edit self, request: Request) {
   @ready.push(request)
 }
 
-fn Inbox.let_through(edit self) { @ready.append(replace(edit @held, [])) }
+fn Inbox.let_through(edit self) { @ready.append(replace(edit @waiting, [])) }
 
-// A stroke that's held was meant for the old pool.
+// A press that's waiting was meant for the old pool.
 pub fn Inbox.start_over(edit self, spring: Spring) {
-  @held.clear()
+  @waiting.clear()
   @ready.push(:start_over(spring))
 }
 
-// Begins a finger's stroke.
+// Begins a finger's press.
 pub fn Inbox.touch(edit self, tool: Tool, at: Place, time: F64) {
   claim if tool != :follow {
     identical(@ready, old @ready)
-      and identical(@held_since, time)
-      and identical(@held, [Request.press(tool, at)])
+      and identical(@waiting_since, time)
+      and identical(@waiting, [Request.press(tool, at)])
   }
 
   // Follow has to pick its swimmer before that swims on, and does no more until it's lifted.
   if tool == :follow { return @add(:press(tool, at)) }
-  (@held, @held_since) = ([:press(tool, at)], time)
+  (@waiting, @waiting_since) = ([:press(tool, at)], time)
 }
 
-// Returns true if this finger makes a pinch, which ends the other's stroke before it has begun.
-// It does no harm to report a landing twice.
+// Returns true if this finger makes a pinch, which ends the other's press before it has begun.
+// A finger on the pool is reported twice, by the pool and then by the page, which does no harm.
 pub fn Inbox.land(edit self, finger: Int, time: F64) -> Bool {
   claim result == old @landings.any(other => other.finger != finger and time - other.time <= 250.0)
   claim if result {
-    @held.is_empty() and identical(@ready, old @ready + [Request.cancel])
+    @waiting.is_empty() and identical(@ready, old @ready + [Request.cancel])
   } else {
-    identical(@held, old @held) and identical(@ready, old @ready)
+    identical(@waiting, old @waiting) and identical(@ready, old @ready)
   }
 
   claim identical(@landings.last(), some(Landing { finger, time }))
@@ -101,7 +104,7 @@ pub fn Inbox.land(edit self, finger: Int, time: F64) -> Bool {
   is_pinch = not @landings.is_empty()
   @landings.push(Landing { finger, time })
   if is_pinch {
-    @held.clear()
+    @waiting.clear()
     @add(:cancel)
   }
 
@@ -116,12 +119,12 @@ pub fn Inbox.has_press_ready(self) -> Bool {
 
 // Every finger that landed before `heard_until` has been reported.
 pub fn Inbox.collect(edit self, heard_until: F64) -> List<Request> {
-  claim if heard_until - @held_since > 250.0 {
-    identical(result, old @ready + old @held)
+  claim if heard_until - @waiting_since > 250.0 {
+    identical(result, old @ready + old @waiting)
   } else {
-    identical(result, old @ready) and identical(@held, old @held)
+    identical(result, old @ready) and identical(@waiting, old @waiting)
   }
 
-  if heard_until - @held_since > pinch_time { @let_through() }
+  if heard_until - @waiting_since > pinch_time { @let_through() }
   replace(edit @ready, [])
 }
