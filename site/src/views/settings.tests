@@ -1,14 +1,34 @@
-// When starting over asks first, and what each answer does.
+// Pause, Fast forward, Memory and the choice of spring, and when starting over asks first.
 import test_tabs { css, open_blank_tab, open_tab, wait }
 import ../hands {
   choose_racers, choose_spring, lift_both, point_at_pixel, press_pixel, press_tile, slide, touch,
 }
 import ../looking {
   chosen_spring, chosen_tool, hint, is_asking, is_switched_on, open_large_spring, open_spring,
-  reading_at,
+  percent_comfortable, reading_at,
 }
 
 with test_tabs
+
+test "the world can be paused, hurried, robbed of its memory and started over" {
+  set_time_limit(10m)
+  tab = open_spring()
+  tab.click("Fast forward")
+  wait(8s)
+  tab.click("Pause")
+  wait(300ms)
+  (legend, with_memory) = (tab.texts(css(".legend p")), percent_comfortable(tab))
+  expect with_memory > 30
+  tab.click("Memory")
+  wait(2s)
+  expect tab.texts(css(".legend p")) == legend
+  tab.click("Pause")
+  wait(8s)
+  expect percent_comfortable(tab) < with_memory - 8
+  choose_spring(tab, "Still pond")
+  wait(500ms)
+  expect percent_comfortable(tab) == 0
+}
 
 test "choosing a spring asks first, and Escape keeps the pool, the spring and the cell" {
   set_time_limit(10m)
