@@ -1,11 +1,11 @@
 // A world as it's being played: its clock, the press that the viewer is making, and the cell that
 // they're following.
 import ./inbox { Request }
-import ./rules/journey { History, Journey }
+import ./rules/journey { Journey }
 import ./rules/map { Place }
+import ./rules/picking { History }
 import ./rules/pool { Pool }
 import ./rules/press { Press }
-import ./rules/race { Team }
 import ./rules/species { Species }
 import ./rules/springs { Spring }
 import ./rules/world { Refusal, World, ticks_per_second }
@@ -68,9 +68,8 @@ pub fn Game.handle(edit self, request: Request) {
 
   match request {
     :start_over(spring) => self = Game { ..Game(spring), racers: @racers }
-    :follow_wanderer => @follow_next(:with_memory)
-    :follow_another if @journey?.team == :with_memory => @follow_next(:without_memory)
-    :follow_another => @follow_next(:with_memory)
+    :follow_wanderer => @follow_next(picking.for_follow(@world, @journey, @history))
+    :follow_another => @follow_next(picking.for_another(@world, @journey, @history))
     :stop_following => @journey = none
     :divide => @divide_followed()
     :choose_racers(species) => (@racers, @refusal) = (species, none)
@@ -88,26 +87,27 @@ fn Game.release(edit self, at: Place, seconds_down: F64) {
   press.hold(at, 0.0, edit @world)
   match press.finish(seconds_down, edit @world) {
     :done => {}
-    :follow(id) => @follow_picked(id)
+    :follow(id) => @follow_tapped(id)
     :race_from(spot) => @refusal = @world.start_race(@racers, spot)
   }
 }
 
-fn Game.follow_picked(edit self, id: Size) {
+// A tap starts a new trail, even for the cell that's being followed.
+fn Game.follow_tapped(edit self, id: Size) {
   @history.add(id, @world)
   earlier = replace(edit @journey, journey.of_cell(@world, id)) else return
   if edit @journey is some(followed) { followed.keep_sister_of(earlier) }
 }
 
-// Follows a racer if any is Out, and otherwise a wanderer. The last racer keeps its trail.
-fn Game.follow_next(edit self, team: Team) {
-  current = @journey?.cell.id
-  match journey.next_racer(@world, team, current, history: @history) {
-    some(id) => if current != id { @journey = journey.of_cell(@world, id) }
-    none => @journey = journey.of_wanderer(@world, current, history: @history)
+// The last racer that's Out is picked again, and keeps its trail.
+fn Game.follow_next(edit self, picked: Size?) {
+  id = picked else {
+    @journey = none
+    return
   }
 
-  if @journey is some(followed) { @history.add(followed.cell.id, @world) }
+  @history.add(id, @world)
+  if @journey?.cell.id != id { @journey = journey.of_cell(@world, id) }
 }
 
 fn Game.divide_followed(edit self) {

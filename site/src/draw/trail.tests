@@ -1,9 +1,10 @@
+import ../rules/helpers { first_wanderer }
 import ../rules/map { place }
 import ../rules/world { World }
 
 test "the last dash ends at the cell, but doesn't stretch after one that's stirred away" {
   var world = World(:great, 1)
-  var followed = journey.of_wanderer(world, none) else panic("the pool is empty")
+  var followed = first_wanderer(world)
   world.step()
   followed.observe(world)
   (end, head) = (followed.cell.at, followed.head(0.5).to_f32())

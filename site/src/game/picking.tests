@@ -5,6 +5,7 @@ import ../rules/helpers { great_vent, lukewarm, open_water }
 import ../rules/journey { Journey }
 import ../rules/luck { Luck }
 import ../rules/map { place }
+import ../rules/picking { History }
 import ../rules/race { Team }
 import ../rules/temperature { degree }
 
@@ -83,6 +84,13 @@ test "with only a few swimmers, Another goes round them all" {
   expect 3 <= count <= 10
   shown = browse(edit game, 2 * count - 1)
   expect different_cells(shown[..count]) == count and different_cells(shown[count..]) == count
+}
+
+test "a dry pool has nobody to follow" {
+  var game = fresh_game()
+  pool_of(edit game).fill(place(60.0, 40.0), 200.0)
+  expect picking.next_wanderer(game.world, none, History()) is none
+  expect picking.nearest_swimmer(game.world, place(60.0, 40.0)) is none
 }
 
 test "Follow picks a racer with memory, and Another alternates, with a new cell each time" {

@@ -1,5 +1,7 @@
 // Helpers for tests that use a world without the page.
+import ./journey { Journey }
 import ./map { Place, place }
+import ./picking { History }
 import ./press { Press }
 import ./tools { Tool }
 import ./world { World, ticks_per_second }
@@ -31,4 +33,10 @@ pub fn use(
   if to != from { press.start_dragging(edit world) }
   press.hold(to, seconds, edit world)
   press.finish(seconds, edit world)
+}
+
+// The journey of the first cell that Follow would pick, outside a race.
+pub fn first_wanderer(world: World) -> Journey {
+  id = picking.next_wanderer(world, none, History()) else panic("the pool is empty")
+  journey.of_cell(world, id) else panic("it has died")
 }

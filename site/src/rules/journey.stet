@@ -3,14 +3,13 @@ import ./cell { Cell }
 import ./colony { Split, remembers }
 import ./map { Place }
 import ./race { Team }
-import ./temperature { Temperature, degree }
+import ./temperature { Temperature }
 import ./world { World, ticks_per_second }
 
 const most_legs = 300
 pub const ticks_per_reading = 6
 pub const most_readings = 200
 const seconds_with_sister = 5
-const wanderers_skipped = 10
 
 // A straight piece of the trail, along which the cell's opinion didn't change. The trail has a gap
 // wherever stirring carried the cell.
@@ -54,68 +53,8 @@ fn Journey.new(cell: Cell, world: World) -> Journey {
   journey
 }
 
-fn swimmers(world: World) -> List<Cell> {
-  world.colony.cells.filter(cell => cell.stage == :swimming and world.pool.basin.is_water(cell.at))
-}
-
-// Returns its id.
-pub fn nearest_swimmer(world: World, at: Place) -> Size? {
-  swimmers(world).min_by(cell => (cell.at - at).length())?.id
-}
-
 // It's none if the cell has died.
-pub fn of_cell(world: World, id: Size) -> Journey? {
-  Journey(try world.colony.cells.first_where(cell => cell.id == id), world)
-}
-
-// The cells that have been followed, latest first. It keeps the last ten, and any that's racing.
-pub type History { ids: List<Size> = [] }
-
-pub fn History.new() -> History { History {} }
-
-pub fn History.add(edit self, id: Size, world: World) {
-  var kept: List<Size> = [id]
-  for other in @ids {
-    is_needed = kept.size < wanderers_skipped or world.team_of(other) is not none
-    if other != id and is_needed { kept.push(other) }
-  }
-
-  @ids = kept
-}
-
-// It's 0 for the latest cell, and highest for one that isn't remembered.
-fn History.age_of(self, id: Size) -> Int { @ids.find(id) else Int.max_value() }
-
-// Picks a swimmer that's far from home, with a fair chance of getting there. If there are only the
-// last ten to pick from, they're taken in turn.
-pub fn of_wanderer(world: World, other_than: Size?, history: History = History()) -> Journey? {
-  others = swimmers(world).filter(cell => other_than != cell.id)
-  best =
-    others.max_by(cell => (min(history.age_of(cell.id), wanderers_skipped), promise(cell, world)))
-  Journey(try best, world)
-}
-
-// The id of a racer that's Out, from this team if it has one. Racers are taken in turn, so that
-// neither team is shown at its best, and those under rock come last.
-pub fn next_racer(world: World, team: Team, current: Size?, history: History = History()) -> Size? {
-  race = try world.race
-  race.racers(world.colony)
-    .min_by(
-      racer => (
-        racer.team != team,
-        current == racer.cell.id,
-        not world.pool.basin.is_water(racer.cell.at),
-        -history.age_of(racer.cell.id),
-      )
-    )?.cell.id
-}
-
-// Water that's near the ground's temperature has little slope to climb.
-fn promise(cell: Cell, world: World) -> (Bool, Int) {
-  water = world.pool.water_at(cell.at) else panic("a swimmer under rock was offered")
-  has_slope = min(water, cell.species.favorite * degree) > temperature.ground + 5 * degree
-  (has_slope, min(cell.food, 13) * 2 - (cell.species.discomfort(water) / degree - 34).abs())
-}
+pub fn of_cell(world: World, id: Size) -> Journey? { Journey(try world.colony.find(id), world) }
 
 // Where to draw the cell, this fraction of the way through a tick.
 pub fn Journey.head(self, part: F64) -> Place {
@@ -124,7 +63,7 @@ pub fn Journey.head(self, part: F64) -> Place {
 
 // This is called after the tools have been used, so that their work isn't taken for swimming.
 pub fn Journey.catch_up(edit self, world: World) {
-  seen = world.colony.cells.first_where(cell => cell.id == @cell.id) else return
+  seen = world.colony.find(@cell.id) else return
   @see(seen, world)
 }
 
@@ -160,7 +99,7 @@ pub fn Journey.keep_sister_of(edit self, earlier: Journey) {
 
 // This is called after each of the world's steps.
 pub fn Journey.observe(edit self, world: World) {
-  seen = world.colony.cells.first_where(cell => cell.id == @cell.id) else {
+  seen = world.colony.find(@cell.id) else {
     (@is_alive, @is_racing, @can_divide) = (false, false, false)
     return
   }

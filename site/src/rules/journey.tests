@@ -1,4 +1,7 @@
+import ./helpers { first_wanderer }
+import ./picking
 import ./steering
+import ./temperature { degree }
 
 fn follow(edit journey: Journey, edit world: World, is_over: fn(Journey) -> Bool) {
   for _ in 0..90 * ticks_per_second {
@@ -15,7 +18,7 @@ fn water_of(journey: Journey) -> Temperature { journey.water else panic("it's un
 test "a wanderer staggers home, settles and divides" {
   set_time_limit(120s)
   var world = World(:great, 1)
-  var journey = of_wanderer(world, none) else panic("the pool is empty")
+  var journey = first_wanderer(world)
   start = journey.cell.at
   expect journey.cell.species.discomfort(water_of(journey)) > 30 * degree
   follow(edit journey, edit world, seen => seen.last_split is not none)
@@ -33,7 +36,7 @@ test "a wanderer staggers home, settles and divides" {
 
 test "each stroke goes on the trail with the opinion that the cell had, and keeps it" {
   var world = World(:great, 1)
-  var journey = of_wanderer(world, none) else panic("the pool is empty")
+  var journey = first_wanderer(world)
   var strokes = List<Leg>()
   for _ in 0..5 * ticks_per_second {
     world.step()
@@ -55,7 +58,7 @@ fn distance(legs: [Leg], is_improving: Bool) -> F64 {
 // One cell can be lucky, so this follows forty.
 test "journeys show a tumble every 0.7 s while things improve, and every 0.27 s otherwise" {
   var world = World(:great, 1)
-  var journeys = swimmers(world)[..40].map(cell => Journey(cell, world))
+  var journeys = world.colony.cells[..40].map(cell => Journey(cell, world))
   for _ in 0..15 * ticks_per_second {
     world.step()
     for edit journey in journeys { journey.observe(world) }
@@ -77,7 +80,7 @@ fn pooled(tallies: [Tally]) -> F64 {
 test "a cell that rock covers starves, and its journey ends" {
   var world = World(:great, 1)
   spot = map.place(80.0, 50.0)
-  id = nearest_swimmer(world, spot) else panic("the pool is empty")
+  id = picking.nearest_swimmer(world, spot) else panic("the pool is empty")
   var journey = of_cell(world, id) else panic("it has died")
   expect (journey.cell.at - spot).length() < 1.5
   world.pool.fill(spot, 6.0)
@@ -87,23 +90,17 @@ test "a cell that rock covers starves, and its journey ends" {
 
 test "a cell that dies in the middle of a stroke is drawn lying still" {
   world = World(:great, 1)
-  var journey = of_wanderer(world, none) else panic("the pool is empty")
+  var journey = first_wanderer(world)
   journey.cell.swim(60 * degree, steering.Dice { roll: 255, heading: 0 }, world.pool.basin)
   expect journey.head(0.0) != journey.head(0.5)
   journey.is_alive = false
   expect journey.head(0.0) == journey.head(0.5)
 }
 
-test "a dry pool has nobody to follow" {
-  var world = World(:great, 1)
-  world.pool.fill(map.place(60.0, 40.0), 200.0)
-  expect of_wanderer(world, none) is none and nearest_swimmer(world, map.place(60.0, 40.0)) is none
-}
-
 test "the readings cover the last 40 seconds of swimming, and the ones before are counted" {
   set_time_limit(120s)
   var world = World(:still, 1)
-  var journey = of_wanderer(world, none) else panic("the pool is empty")
+  var journey = first_wanderer(world)
   follow(edit journey, edit world, seen => seen.readings_dropped == 5)
   expect journey.readings.size == 200
     and journey.otherwise.ticks + journey.improving.ticks == 41 * 30

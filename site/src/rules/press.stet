@@ -3,8 +3,8 @@
 //
 // A quick pinch never gets this far, except with Follow, but any press may turn out to be the first
 // finger of a slow one. So until it's dragged or let go, a press does nothing that can't be undone.
-import ./journey
 import ./map { Place }
+import ./picking
 import ./pool { Kind, Layout, Pool, Source }
 import ./tools { Brush, Tool }
 import ./world { World }
@@ -67,7 +67,7 @@ pub fn Press.begin(tool: Tool, at: Place, edit world: World) -> Press {
     :rock => :brush(:rock)
     :stir => :brush(:stir)
     :seed => :brush(:seed)
-    :follow => if journey.nearest_swimmer(world, at) is some(id) { :swimmer(id) } else { :nothing }
+    :follow => if picking.nearest_swimmer(world, at) is some(id) { :swimmer(id) } else { :nothing }
     :race => :start_line
   }
 

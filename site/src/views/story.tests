@@ -1,5 +1,6 @@
 import ../rules/helpers { lukewarm }
 import ../rules/map
+import ../rules/picking { History }
 import ../rules/world { World }
 
 test "a cell that rock has covered isn't said to be at home" {
@@ -16,7 +17,7 @@ test "a cell that rock has covered isn't said to be at home" {
 test "with Memory on, a racer is said to have no memory only while it's racing without one" {
   var world = World(:great, 1)
   expect world.start_race(:lemon, lukewarm) is none
-  id = journey.next_racer(world, :without_memory, none) else panic("nobody is racing")
+  id = picking.next_racer(world, :without_memory, none, History()) else panic("nobody is racing")
   var seen = journey.of_cell(world, id) else panic("it has died")
   expect status(seen) == "It has no memory, so it can't tell better from worse."
   world.close_race()
