@@ -50,8 +50,8 @@ claim never uses World.divide_cell except [Game.handle]
 
 // Only a press changes the sources once a spring has been made, and it claims when one may close.
 claim never uses pool.Pool.open except [Spring.pool, Press.begin]
-claim never uses pool.Pool.close except [Press.begin]
-claim never uses pool.Pool.close_newest except [Press.finish]
+claim never uses pool.Pool.pick_up except [Press.begin]
+claim never uses pool.Pool.close_in_hand except [Press.finish]
 claim never uses pool.Pool.restore except [Press.cancel]
 
 claim never uses pool.Pool.fill except [Spring.pool, Press.start_dragging, Press.hold, Press.finish]

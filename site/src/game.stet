@@ -42,7 +42,7 @@ pub fn Game.handle(edit self, request: Request) {
   claim if request is :drag | :cancel | :release(_, _) { not @has_race_tap() }
 
   // However a press ends, it takes no source away once it has lasted over half a second.
-  claim before Pool.close_newest(_) { request is :release(_, seconds_down) and seconds_down <= 0.5 }
+  claim before Pool.close_in_hand(_) { request is :release(_, seconds_down) and seconds_down <= 0.5 }
 
   // Picking a cell to follow, or leaving it, changes no cell and throws none of the dice.
   claim if request is :follow_wanderer | :follow_another | :stop_following | :press(:follow, _) {

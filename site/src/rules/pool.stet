@@ -13,6 +13,7 @@ pub data Source { kind: Kind, at: Place, radius: F64 = smallest_source }
 
 // `influences` follows from the basin and the sources. Changing either empties it, and the next
 // step works it out again. `is_shaped` says whether the viewer has made such a change.
+// The last of `sources` is the one in hand, which is whichever was last opened or picked up.
 pub type Pool {
   pub readonly basin: Basin = Basin(),
   pub readonly heat: Heat = Heat(),
@@ -113,45 +114,42 @@ pub fn Pool.restore(edit self, layout: Layout) {
   @influences.clear()
 }
 
-// Closes the nearest source of this kind whose mouth is at this place, and returns it.
-pub fn Pool.close(edit self, kind: Kind, at: Place) -> Source? {
+// The index of the nearest source of this kind whose mouth is at this place.
+fn Pool.find_source(self, kind: Kind, at: Place) -> Size? {
   within_reach = @sources.filter(
     source => source.kind == kind and (source.at - at).length() < 2.0 + source.radius * 0.4
   )
-  nearest = try within_reach.min_by(source => (source.at - at).length())
-  index = try @sources.find(nearest)
-  @begin_change()
-  @sources.remove(index)
+  @sources.find(try within_reach.min_by(source => (source.at - at).length()))
 }
 
-// Makes the source at this place the newest, just where it is. Returns false if there's none.
+// Takes the source at this place in hand, and leaves it where it is. Returns false if there's none.
 pub fn Pool.pick_up(edit self, kind: Kind, at: Place) -> Bool {
   claim identical(@basin, old @basin) and is_permutation(@sources, old @sources)
   claim if result { @is_shaped == old @is_shaped } else { identical(self, old self) }
 
-  was_shaped = @is_shaped
-  source = @close(kind, at) else return false
+  index = @find_source(kind, at) else return false
+  source = @sources.remove(index)
   @sources.push(source)
-  @is_shaped = was_shaped
+  @influences.clear()  // Their rounding depends on the sources' order.
   true
 }
 
-pub fn Pool.close_newest(edit self) {
+pub fn Pool.close_in_hand(edit self) {
   @begin_change()
   _ = @sources.pop()
 }
 
 // It stays where it is if the place is on land.
-pub fn Pool.move_newest(edit self, to: Place) {
-  newest = @sources.last() else return
-  if newest.at == to or not @basin.is_water(to) { return }
+pub fn Pool.move_in_hand(edit self, to: Place) {
+  source = @sources.last() else return
+  if source.at == to or not @basin.is_water(to) { return }
   @begin_change()
   @sources[@sources.size - 1].at = to
 }
 
-pub fn Pool.widen_newest(edit self, amount: F64) {
+pub fn Pool.widen_in_hand(edit self, amount: F64) {
   if @sources.is_empty() { return }
   @begin_change()
-  edit newest = @sources[@sources.size - 1]
-  newest.radius = min(newest.radius + amount, largest_source)
+  edit source = @sources[@sources.size - 1]
+  source.radius = min(source.radius + amount, largest_source)
 }

@@ -26,8 +26,10 @@ test "a trickle chills the water, which warms again once it's closed" {
   var pool = round_pool(:trickle)
   settle(edit pool)
   expect pool.heat.at(middle) < 5 * degree
-  expect pool.close(:vent, middle) is none and pool.close(:trickle, place(80.0, 42.0)) is none
-  expect pool.close(:trickle, middle) is not none
+  expect not pool.pick_up(:vent, middle)
+  expect not pool.pick_up(:trickle, place(80.0, 42.0))
+  expect pool.pick_up(:trickle, middle)
+  pool.close_in_hand()
   for _ in 0..2 { settle(edit pool) }
   expect pool.heat.at(middle) > 21 * degree
 }

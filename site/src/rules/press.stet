@@ -102,13 +102,13 @@ pub fn Press.hold(edit self, to: Place, seconds: F64, edit world: World) {
   claim if not @is_hands_on() { identical(world, old world) }
 
   if not @is_dragged {
-    if @grip is :new_source(_) { world.pool.widen_newest(seconds * widening) }
+    if @grip is :new_source(_) { world.pool.widen_in_hand(seconds * widening) }
     return
   }
 
   match @grip {
     :brush(brush) => brush.sweep(@at, to, edit world)
-    :new_source(_) | :old_source(_) => world.pool.move_newest(to)
+    :new_source(_) | :old_source(_) => world.pool.move_in_hand(to)
     :swimmer(_) | :start_line | :nothing => {}
   }
 
@@ -135,7 +135,7 @@ pub fn Press.finish(self, seconds_down: F64, edit world: World) -> ignorable Out
   is_tap = not @is_dragged
   match @grip {
     :brush(brush) => if is_tap { brush.dab(@at, Place.zero(), edit world) }
-    :old_source(_) => if is_tap and seconds_down <= longest_tap { world.pool.close_newest() }
+    :old_source(_) => if is_tap and seconds_down <= longest_tap { world.pool.close_in_hand() }
     :swimmer(id) => return :follow(id)
     :start_line => if is_tap { return :race_from(@at) }
     :new_source(_) | :nothing => {}

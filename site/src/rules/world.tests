@@ -49,7 +49,9 @@ test "the hot rings starve when the vent closes, and come back when it opens" {
   set_time_limit(300s)
   var world = World(:great, 3)
   run(edit world, 20)
-  vent = world.pool.close(:vent, great_vent) else panic("the vent has moved")
+  vent = copy world.pool.sources[0]
+  expect vent.at == great_vent and world.pool.pick_up(:vent, great_vent)
+  world.pool.close_in_hand()
 
   // A full store lasts about two minutes. After that, only the latest spores are left.
   run(edit world, 180)
