@@ -12,7 +12,7 @@ const fast_speed = 3.0
 pub var tool = Tool.vent
 pub var spring = Spring.great
 pub var racers = first_racers
-pub var has_memory = true
+pub var is_memory_on = true
 pub var is_paused = false
 pub var is_fast = false
 pub var shows_guide = false
@@ -22,7 +22,7 @@ pub live speed = if @is_paused { 0.0 } else if @is_fast { fast_speed } else { 1.
 // This is as of the last frame, so it leaves out any press that's still in the inbox.
 var is_pool_shaped = false
 
-pub fn toggle_memory() { @has_memory = not @has_memory }
+pub fn toggle_memory() { @is_memory_on = not @is_memory_on }
 
 pub fn toggle_pause() { @is_paused = not @is_paused }
 

@@ -42,7 +42,9 @@ pub fn Game.handle(edit self, request: Request) {
   claim if request is :drag | :cancel | :release(_, _) { not @has_race_tap() }
 
   // However a press ends, it takes no source away once it has lasted over half a second.
-  claim before Pool.close_in_hand(_) { request is :release(_, seconds_down) and seconds_down <= 0.5 }
+  claim before Pool.close_in_hand(_) {
+    request is :release(_, seconds_down) and seconds_down <= 0.5
+  }
 
   // Picking a cell to follow, or leaving it, changes no cell and throws none of the dice.
   claim if request is :follow_wanderer | :follow_another | :stop_following | :press(:follow, _) {
@@ -116,8 +118,8 @@ fn Game.divide_followed(edit self) {
   }
 }
 
-pub fn Game.advance(edit self, seconds: F64, has_memory: Bool) {
-  @world.has_memory = has_memory
+pub fn Game.advance(edit self, seconds: F64, is_memory_on: Bool) {
+  @world.is_memory_on = is_memory_on
   if edit @journey is some(followed) { followed.catch_up(@world) }
   @part_of_tick += seconds * ticks_per_second
   while @part_of_tick >= 1.0 {

@@ -86,7 +86,7 @@ fn handle_requests(edit game: Game, seconds: F64, heard_until: F64) {
 }
 
 fn update(edit game: Game, seconds: F64) {
-  game.advance(seconds * controls.speed, controls.has_memory)
+  game.advance(seconds * controls.speed, controls.is_memory_on)
 
   // The view keeps still during a press, or the world would slide under the tool.
   if not pointers.is_any_down() { camera.glide(game.journey?.cell.at, seconds) }

@@ -72,10 +72,10 @@ test "a journey has each stroke that its cell swims and no other, whatever the t
 
 test "a racer's trail has gold only if its team has memory, whatever the switch says" {
   var game = racing_from(place(86.0, 45.0))
-  has_memory = each(true, false)
+  is_memory_on = each(true, false)
   for (request, is_gold) in [(Request.follow_wanderer, true), (Request.follow_another, false)] {
     game.handle(request)
-    game.advance(2.0, has_memory)
+    game.advance(2.0, is_memory_on)
     expect journey_of(game).is_racing
     expect journey_of(game).legs.any(leg => leg.is_improving) == is_gold
   }

@@ -96,31 +96,31 @@ pub fn Colony.drop_spore(edit self, species: Species, at: Place, pool: Pool) {
   @cells.push(spore)
 }
 
-// A racer goes by its team, and any other cell by the switch.
-pub fn remembers(id: Size, has_memory: Bool, race: Race?) -> Bool {
+// Whether this cell has a memory. A racer goes by its team, and any other cell by the switch.
+pub fn remembers(id: Size, is_memory_on: Bool, race: Race?) -> Bool {
   spec side = if race is some(latest) { latest.team_of(id) } else { none }
-  claim result == (side == :with_memory or (side is none and has_memory))
+  claim result == (side == :with_memory or (side is none and is_memory_on))
 
-  running = race else return has_memory
-  team = running.team_of(id) else return has_memory
+  running = race else return is_memory_on
+  team = running.team_of(id) else return is_memory_on
   team == :with_memory
 }
 
 // What a tick of swimming makes of a cell. Each swimmer in turn gets the next throw of the dice,
 // untouched, and the water just where it is.
-spec fn Colony.after_swim(self, index: Int, pool: Pool, has_memory: Bool, race: Race?) -> Cell {
+spec fn Colony.after_swim(self, index: Int, pool: Pool, is_memory_on: Bool, race: Race?) -> Cell {
   require 0 <= index < @cells.size
 
   cell = @cells[index]
   if not is_swimming(cell) { return cell }
   dice = steering.next_dice(@luck.after(@cells[..index].count(is_swimming)))
-  cell.swum(pool.heat.at(cell.at), dice, pool.basin, remembers(cell.id, has_memory, race))
+  cell.swum(pool.heat.at(cell.at), dice, pool.basin, remembers(cell.id, is_memory_on, race))
 }
 
-pub fn Colony.swim(edit self, pool: Pool, has_memory: Bool, race: Race? = none) {
+pub fn Colony.swim(edit self, pool: Pool, is_memory_on: Bool, race: Race?) {
   claim @cells.size == old @cells.size
   claim every index, cell in @cells {
-    identical(cell, old @after_swim(index, pool, has_memory, race))
+    identical(cell, old @after_swim(index, pool, is_memory_on, race))
   }
 
   claim @luck == old @luck.after(old @cells.count(is_swimming))
@@ -134,9 +134,9 @@ pub fn Colony.swim(edit self, pool: Pool, has_memory: Bool, race: Race? = none) 
     if cell.stage != :swimming { continue }
     dice = Dice.throw(edit @luck)
     water = pool.heat.at(cell.at)
-    if not remembers(cell.id, has_memory, race) { cell.forget(water) }
+    if not remembers(cell.id, is_memory_on, race) { cell.forget(water) }
     cell.swim(water, dice, pool.basin)
-    prove identical(cell, old @after_swim(done, pool, has_memory, race))
+    prove identical(cell, old @after_swim(done, pool, is_memory_on, race))
   }
 }
 

@@ -23,8 +23,8 @@ test "a tumble gives the same heading, whichever side the vent is on" {
   (left, right) = (pool_with_vent_at(45.0), pool_with_vent_at(83.0))
   var one = row_of_spores(left), other = row_of_spores(right), compared = 0
   for _ in 0..60 {
-    one.swim(left, true)
-    other.swim(right, true)
+    one.swim(left, true, none)
+    other.swim(right, true, none)
     for index, cell in one.cells {
       twin = other.cells[index]
       if cell.run_ticks > 0 or twin.run_ticks > 0 { continue }
@@ -41,7 +41,7 @@ test "a swimmer feels the water where it is, and not where it's going" {
   var colony = row_of_spores(pool)
   for _ in 0..20 {
     before = copy colony.cells
-    colony.swim(pool, true)
+    colony.swim(pool, true, none)
     for index, was in before {
       felt = (pool.heat.at(was.at) - 60 * degree).abs()
       pilot = colony.cells[index].pilot
@@ -56,7 +56,7 @@ test "swimmers tumble as often at home as away, and whichever way they face" {
   var colony = row_of_spores(pool), groups = Map<(Bool, Bool, u8), List<Bool>>()
   for _ in 0..1500 {
     before = copy colony.cells
-    colony.swim(pool, true)
+    colony.swim(pool, true, none)
     for index, was in before {
       cell = colony.cells[index]
       is_home = was.species.is_comfortable(pool.heat.at(was.at))
@@ -78,7 +78,7 @@ test "with no memory, nothing ever seems to improve" {
   pool = pool_with_vent_at(45.0)
   var colony = row_of_spores(pool)
   for _ in 0..20 {
-    colony.swim(pool, false)
+    colony.swim(pool, false, none)
     expect colony.cells.all(cell => not cell.pilot.is_improving)
   }
 }
@@ -262,7 +262,7 @@ test "every cell has two turns a second" {
 test "a swimmer can be divided at once, down to its last crumb, and no other cell changes" {
   pool = pool_with_vent_at(45.0)
   var colony = row_of_spores(pool)
-  colony.swim(pool, true)
+  colony.swim(pool, true, none)
   for (before, kept, given) in [(13, 7, 6), (7, 4, 3), (4, 2, 2), (2, 1, 1)] {
     was = copy colony
     count = was.cells.size

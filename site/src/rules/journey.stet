@@ -70,7 +70,7 @@ pub fn Journey.catch_up(edit self, world: World) {
 fn Journey.see(edit self, seen: Cell, world: World) {
   (@cell, @water) = (seen, world.pool.water_at(seen.at))
   @is_racing = world.team_of(seen.id) is not none
-  @has_memory = remembers(seen.id, world.has_memory, world.race)
+  @has_memory = remembers(seen.id, world.is_memory_on, world.race)
   @can_divide = world.colony.can_divide(seen.id, world.pool)
   @is_colony_full = world.colony.is_full()
 }

@@ -51,7 +51,7 @@ test "a race adds 200 fresh spores at one spot, and both teams set off every way
 test "memory wins whatever the switch says, and then the figures freeze" {
   set_time_limit(300s)
   var world = grown_spring()
-  world.has_memory = each(true, false)
+  world.is_memory_on = each(true, false)
   start(edit world, :lemon, lukewarm)
   (clever, forgetful) = finish(edit world)
   expect clever.home() >= 90 and 7 * 30 <= (clever.halfway() else 0) <= 18 * 30
@@ -129,7 +129,7 @@ test "a team's 50th is the 50th to get home, whatever its place in the team" {
 test "a racer that's Out goes by its team, and every other cell by the switch" {
   set_time_limit(120s)
   var world = World(:great, 1), improved = Set<(Int, Bool)>()
-  world.has_memory = each(true, false)
+  world.is_memory_on = each(true, false)
   first = world.colony.next_id
   start(edit world, :lemon, place(73.0, 41.0))
   for _ in 0..5 * ticks_per_second {
@@ -150,7 +150,7 @@ test "a racer that's Out goes by its team, and every other cell by the switch" {
   }
 
   // These are With memory's racers, those of each team that are Home, and the other cells.
-  obeying = if world.has_memory { [(0, false), (1, false), (2, false)].list() } else { [] }
+  obeying = if world.is_memory_on { [(0, false), (1, false), (2, false)].list() } else { [] }
   expect improved == Set.of(obeying + [(0, true)])
 }
 
@@ -235,15 +235,16 @@ test "once a race is over or called off, its racers obey the switch" {
     else => start(edit world, :lemon, lukewarm)
   }
 
-  for has_memory in [true, false] {
-    world.has_memory = has_memory
+  for is_memory_on in [true, false] {
+    world.is_memory_on = is_memory_on
     for _ in 0..5 { world.step() }
     for team in 0..2 {
       members = world.colony.cells.filter(
         cell => first <= cell.id < first + 200 and (cell.id - first) % 2 == team
       )
       expect members.size > 10
-      expect members.any(cell => cell.stage == :swimming and cell.pilot.is_improving) == has_memory
+      expect members.any(cell => cell.stage == :swimming and cell.pilot.is_improving)
+        == is_memory_on
     }
   }
 }

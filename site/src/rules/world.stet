@@ -21,12 +21,12 @@ const ticks_between_spores = 6
 
 const most_results = 3
 
-// Without `has_memory`, swimmers forget their past at every tick, unless they're racing. `race` is
-// running or has just finished, and `earlier_results` are from before it. `wind` decides
-// where spores land.
+// `is_memory_on` is the Memory switch. While it's off, swimmers forget their past at every tick,
+// unless they're racing. `race` is running or has just finished, and `earlier_results` are from
+// before it. `wind` decides where spores land.
 pub type World {
   pub pool: Pool,
-  pub has_memory: Bool = true,
+  pub is_memory_on: Bool = true,
   pub readonly colony: Colony,
   pub readonly ticks: Size = 0,
   pub readonly race: Race? = none,
@@ -157,8 +157,8 @@ pub fn World.judge_race(edit self) {
 pub fn World.step(edit self) {
   // The cells swim once, in the pool that the viewer sees, and no current carries them.
   claim Colony.swim.calls.size == 1
-  claim every Colony.swim(_, water, has_memory, _) returned _ {
-    identical(water, @pool) and has_memory == old @has_memory
+  claim every Colony.swim(_, water, is_memory_on, _) returned _ {
+    identical(water, @pool) and is_memory_on == old @is_memory_on
   }
 
   claim never uses Cell.drift
@@ -182,7 +182,7 @@ pub fn World.step(edit self) {
   @ticks += 1
   @pool.step()
   @judge_race()
-  @colony.swim(@pool, @has_memory, race: @race)
+  @colony.swim(@pool, @is_memory_on, @race)
   @judge_race()
   @colony.live(@pool, @ticks)
   @judge_race()

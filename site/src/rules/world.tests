@@ -92,7 +92,7 @@ test "the water clears soon after a new vent has uprooted the rings" {
 
 test "with no memory, far fewer swimmers find their way home" {
   var clever = World(:great, 6), forgetful = World(:great, 6)
-  forgetful.has_memory = false
+  forgetful.is_memory_on = false
   founders = clever.colony.cells.size
   run(edit clever, 20)
   run(edit forgetful, 20)

@@ -24,7 +24,7 @@ pub view Settings() {
       <input
         type="checkbox"
         role="switch"
-        checked={controls.has_memory}
+        checked={controls.is_memory_on}
         on.change={controls.toggle_memory()}
       />
       "Memory"

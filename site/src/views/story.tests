@@ -36,7 +36,7 @@ fn discomfort(seen: Journey) -> Int {
 test "no swimmer is said to be no better while its water keeps getting better" {
   set_time_limit(120s)
   var world = World(:great, 1)
-  world.has_memory = each(true, false)
+  world.is_memory_on = each(true, false)
   expect world.start_race(:lemon, map.place(86.0, 45.0)) is none
 
   // There are twenty ordinary cells and twenty racers, who become ordinary halfway through.
